@@ -2,3 +2,13 @@
 // from a grid of partly filled cells.
 
 pub module
+
+import ./geometry
+import ./polyhedron
+
+pub type Point = geometry.Point
+pub type Vector = geometry.Vector
+pub type Face = geometry.Face
+
+pub type Polyhedron = polyhedron.Polyhedron
+pub type BadSolid = polyhedron.BadSolid

@@ -1,0 +1,59 @@
+// Points, and the polygons that are made of them.
+
+import math
+import vectors { Vec3 }
+
+pub type Point = Vec3<F64>
+pub type Vector = Vec3<F64>
+
+// A face lists its corners as positions in a list of vertices.
+pub type Face = List<Int>
+
+// Returns a vector that's as long as the face is large. Seen from its tip, the corners run
+// counterclockwise.
+pub fn area_vector(vertices: [Point], face: [Int]) -> Vector {
+  var sum = Vector.zero()
+  for i in 2..face.size {
+    sum += triangle_area_vector(vertices, face[0], face[i - 1], face[i])
+  }
+
+  sum
+}
+
+pub fn triangle_area_vector(vertices: [Point], a: Int, b: Int, c: Int) -> Vector {
+  (vertices[b] - vertices[a]).cross(vertices[c] - vertices[b]) / 2.0
+}
+
+// Returns the volume inside a closed surface. It's negative if the faces run clockwise.
+pub fn enclosed_volume(vertices: [Point], faces: [Face]) -> F64 {
+  var sum = math.ExactSum.new()
+  for face in faces {
+    // Measuring from a vertex, and not from the origin, keeps the digits of a distant solid.
+    offset = vertices[face[0]] - vertices[0]
+    for i in 2..face.size {
+      sum.add(offset.dot(triangle_area_vector(vertices, face[0], face[i - 1], face[i])))
+    }
+  }
+
+  sum.value() / 3.0
+}
+
+// The two lengths that decide how much rounding costs.
+pub data Extent {
+  size: F64,   // The diagonal of the bounding box.
+  reach: F64,  // The distance from the origin to that box's farthest corner.
+}
+
+pub fn Extent.of(points: [Point]) -> Extent {
+  require not points.is_empty()
+
+  var low = points[0], high = points[0]
+  for point in points { (low, high) = (low.min(point), high.max(point)) }
+  Extent { size: (high - low).length(), reach: low.abs().max(high.abs()).length() }
+}
+
+// Returns how far rounding may have moved a point, or its height along a direction.
+pub fn Extent.length_rounding(self) -> F64 { 8.0 * F64.epsilon() * @reach }
+
+// Returns the most that rounding is expected to change a volume of this extent.
+pub fn Extent.volume_rounding(self) -> F64 { 1e-14 * @reach * @size * @size }

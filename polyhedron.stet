@@ -1,0 +1,117 @@
+// A convex solid, which is checked once, when it's made.
+
+import vectors { vec3 }
+import ./geometry { Extent, Face, Point }
+
+pub type Polyhedron {
+  pub readonly vertices: List<Point>,
+
+  // Seen from outside, each face's corners run counterclockwise.
+  pub readonly faces: List<Face>,
+  pub readonly volume: F64,
+} where not vertices.is_empty()
+  claim @volume > 0.0
+
+pub type BadSolid =
+  | not_finite(Int)  // The vertex.
+  | bad_face(Int)    // The face.
+  | unused_vertex(Int)
+  | unmatched_edge(Int, Int)  // The vertices at its ends.
+  | not_one_surface
+  | no_volume
+  | too_large
+
+BadSolid is Shown {
+  fn text(self) -> Text {
+    match self {
+      :not_finite(vertex) => "vertex {vertex} isn't finite"
+      :bad_face(face) => "face {face} has to list three or more of the vertices, once each"
+      :unused_vertex(vertex) => "vertex {vertex} isn't a corner of any face"
+      :unmatched_edge(from, to) =>
+        "the edge from vertex {from} to {to} needs exactly two faces, which run opposite ways"
+      :not_one_surface => "the faces don't form one surface with no tunnel through it"
+      :no_volume => "the solid's volume can't be told from a rounding error"
+      :too_large => "the solid's volume is too large for an F64"
+    }
+  }
+}
+
+// Makes a solid from its vertices, and from faces that list their corners by position in
+// `vertices`. The faces may all run counterclockwise, or all clockwise.
+pub fn Polyhedron.new(take vertices: List<Point>, take faces: List<Face>) -> Polyhedron
+    fails BadSolid {
+  if vertices.find_where(vertex => not vertex.is_finite()) is some(at) {
+    fail BadSolid.not_finite(at)
+  }
+
+  if faces.is_empty() { fail BadSolid.no_volume }
+  check_corners(vertices.size, faces)
+  check_closed(vertices.size, faces)
+
+  signed_volume = geometry.enclosed_volume(vertices, faces)
+  if signed_volume < 0.0 {
+    for edit face in faces { face.reverse() }
+  }
+
+  volume = signed_volume.abs()
+  if not volume.is_finite() { fail BadSolid.too_large }
+  if not is_measurable(volume, Extent.of(vertices)) { fail BadSolid.no_volume }
+  Polyhedron { vertices, faces, volume }
+}
+
+// Makes the box that has these two points as opposite corners, with its edges along the axes.
+pub fn Polyhedron.box(a: Point, b: Point) -> Polyhedron fails BadSolid {
+  vertices = List.filled_by(
+    8,
+    i => vec3(
+      if (i & 1) == 0 { a.x } else { b.x },
+      if (i & 2) == 0 { a.y } else { b.y },
+      if (i & 4) == 0 { a.z } else { b.z },
+    ),
+  )
+
+  Polyhedron.new(vertices, [
+    [0, 2, 3, 1],
+    [4, 5, 7, 6],
+    [0, 1, 5, 4],
+    [2, 6, 7, 3],
+    [0, 4, 6, 2],
+    [1, 3, 7, 5],
+  ])
+}
+
+// No fraction can be taken of a volume that's lost in rounding, or that has too few digits left.
+fn is_measurable(volume: F64, extent: Extent) -> Bool {
+  volume > extent.volume_rounding() and volume * F64.epsilon() >= F64.smallest_normal()
+}
+
+fn check_corners(vertex_count: Size, faces: [Face]) {
+  var last_face = List<Int?>.filled(vertex_count, none)
+  for at, face in faces {
+    if face.size < 3 { fail BadSolid.bad_face(at) }
+    for corner in face {
+      if not (0 <= corner < vertex_count) or last_face[corner] == at { fail BadSolid.bad_face(at) }
+      last_face[corner] = at
+    }
+  }
+
+  if last_face.find_where(face => face is none) is some(at) { fail BadSolid.unused_vertex(at) }
+}
+
+fn check_closed(vertex_count: Size, faces: [Face]) {
+  var edges = Set<(Int, Int)>()
+  for face in faces {
+    for i, from in face {
+      to = face[(i + 1) % face.size]
+      if edges.has((from, to)) { fail BadSolid.unmatched_edge(from, to) }
+      edges.add((from, to))
+    }
+  }
+
+  for (from, to) in edges {
+    if not edges.has((to, from)) { fail BadSolid.unmatched_edge(from, to) }
+  }
+
+  // This is Euler's formula. Without it, a solid that was listed twice would count double.
+  if vertex_count - edges.size / 2 + faces.size != 2 { fail BadSolid.not_one_surface }
+}

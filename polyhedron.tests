@@ -1,0 +1,63 @@
+import math { tau }
+import ./samples
+
+test "a box has the volume of its sides, whichever corners name it" {
+  (x, y, z) = (each(2.0, -2.0), each(3.0, -3.0), each(4.0, -4.0))
+  box = Polyhedron.box(vec3(1.0, 1.0, 1.0), vec3(1.0 + x, 1.0 + y, 1.0 + z))
+  expect box.volume == 24.0
+  expect geometry.enclosed_volume(box.vertices, box.faces) == 24.0
+}
+
+test "volumes match the school formulas" {
+  expect samples.tetrahedron().volume.is_near(1.0 / 6.0, 1e-16)
+  expect samples.globe(2, 4).volume.is_near(4.0 / 3.0, 1e-15)
+  expect samples.prism(7).volume.is_near(3.5 * (tau / 7.0).sin(), 1e-15)
+}
+
+test "a solid that's far from the origin keeps its volume" {
+  expect Polyhedron.box(vec3(1e9, 1e9, 1e9), vec3(1e9 + 1.0, 1e9 + 2.0, 1e9 + 3.0)).volume == 6.0
+}
+
+test "a vertex has to be finite" {
+  cube = samples.cube()
+  var vertices = copy cube.vertices
+  vertices[5].y = each(F64.nan(), F64.infinity(), -F64.infinity())
+  expect Polyhedron.new(vertices, cube.faces) fails :not_finite(5)
+}
+
+test "a face needs three different vertices that exist" {
+  cube = samples.cube()
+  bad: List<Face> = [[], [0, 1], [0, 1, 8], [0, 1, -1], [0, 1, 5, 1]]
+  var faces = copy cube.faces
+  faces[2] = bad[each(0..5)]
+  expect Polyhedron.new(cube.vertices, faces) fails :bad_face(2)
+}
+
+test "every vertex has to be used" {
+  cube = samples.cube()
+  expect Polyhedron.new(cube.vertices + [vec3(9.0, 9.0, 9.0)], cube.faces) fails :unused_vertex(8)
+}
+
+test "a face that's missing, repeated or turned over is refused" {
+  cube = samples.cube()
+  expect Polyhedron.new(cube.vertices, cube.faces[1..]) fails :unmatched_edge(0, 1)
+  expect Polyhedron.new(cube.vertices, cube.faces + [cube.faces[0]]) fails :unmatched_edge(0, 2)
+
+  var faces = copy cube.faces
+  faces[0].reverse()
+  expect Polyhedron.new(cube.vertices, faces) fails :unmatched_edge(0, 1)
+}
+
+test "a solid that's listed twice is refused" {
+  cube = samples.cube()
+  faces = cube.faces + cube.faces.map(face => face.map(corner => corner + 8))
+  expect Polyhedron.new(cube.vertices + cube.vertices, faces) fails :not_one_surface
+}
+
+test "a volume has to be one that an F64 can measure" {
+  origin = Point.zero()
+  expect Polyhedron.new([], []) fails :no_volume
+  expect Polyhedron.box(origin, vec3(1.0, 1.0, each(0.0, 1e-15))) fails :no_volume
+  expect Polyhedron.box(origin, vec3(1e-105, 1e-105, 1e-105)) fails :no_volume
+  expect Polyhedron.box(origin, vec3(1e105, 1e105, 1e105)) fails :too_large
+}
