@@ -9,6 +9,18 @@ pub type Vector = Vec3<F64>
 // A face lists its corners as positions in a list of vertices.
 pub type Face = List<Int>
 
+// Unlike Vec3.length, this doesn't square the parts, which could overflow or round to zero.
+pub fn length(vector: Vector) -> F64 { vector.x.hypot(vector.y).hypot(vector.z) }
+
+pub fn perimeter(vertices: [Point], face: [Int]) -> F64 {
+  var sum = 0.0
+  for i, from in face {
+    sum += length(vertices[face[(i + 1) % face.size]] - vertices[from])
+  }
+
+  sum
+}
+
 // Returns a vector that's as long as the face is large. Seen from its tip, the corners run
 // counterclockwise.
 pub fn area_vector(vertices: [Point], face: [Int]) -> Vector {
@@ -49,7 +61,7 @@ pub fn Extent.of(points: [Point]) -> Extent {
 
   var low = points[0], high = points[0]
   for point in points { (low, high) = (low.min(point), high.max(point)) }
-  Extent { size: (high - low).length(), reach: low.abs().max(high.abs()).length() }
+  Extent { size: length(high - low), reach: length(low.abs().max(high.abs())) }
 }
 
 // Returns how far rounding may have moved a point, or its height along a direction.

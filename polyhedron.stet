@@ -9,6 +9,9 @@ pub type Polyhedron {
   // Seen from outside, each face's corners run counterclockwise.
   pub readonly faces: List<Face>,
   pub readonly volume: F64,
+
+  // How far a vertex may be from its true place, beyond the rounding of an F64.
+  pub readonly precision: F64,
 } where not vertices.is_empty()
   claim @volume > 0.0
 
@@ -20,6 +23,9 @@ pub type BadSolid =
   | not_one_surface
   | no_volume
   | too_large
+  | bad_precision
+  | warped_face(Int)
+  | not_convex(Int, Int)  // A face, and a vertex that's outside it.
 
 BadSolid is Shown {
   fn text(self) -> Text {
@@ -32,14 +38,25 @@ BadSolid is Shown {
       :not_one_surface => "the faces don't form one surface with no tunnel through it"
       :no_volume => "the solid's volume can't be told from a rounding error"
       :too_large => "the solid's volume is too large for an F64"
+      :bad_precision => "the precision has to be finite, and can't be negative"
+      :warped_face(face) => "face {face} isn't flat, to within the precision that was given"
+      :not_convex(face, vertex) =>
+        "vertex {vertex} is outside face {face}, by more than the precision that was given"
     }
   }
 }
 
 // Makes a solid from its vertices, and from faces that list their corners by position in
 // `vertices`. The faces may all run counterclockwise, or all clockwise.
-pub fn Polyhedron.new(take vertices: List<Point>, take faces: List<Face>) -> Polyhedron
-    fails BadSolid {
+//
+// Rounded coordinates leave faces a little warped and dented. For those, give a `precision`, such
+// as 0.001 if they have three decimals.
+pub fn Polyhedron.new(
+  take vertices: List<Point>,
+  take faces: List<Face>,
+  precision: F64 = 0.0,
+) -> Polyhedron fails BadSolid {
+  if not (precision >= 0.0 and precision.is_finite()) { fail BadSolid.bad_precision }
   if vertices.find_where(vertex => not vertex.is_finite()) is some(at) {
     fail BadSolid.not_finite(at)
   }
@@ -55,8 +72,10 @@ pub fn Polyhedron.new(take vertices: List<Point>, take faces: List<Face>) -> Pol
 
   volume = signed_volume.abs()
   if not volume.is_finite() { fail BadSolid.too_large }
-  if not is_measurable(volume, Extent.of(vertices)) { fail BadSolid.no_volume }
-  Polyhedron { vertices, faces, volume }
+  extent = Extent.of(vertices)
+  if not is_measurable(volume, extent) { fail BadSolid.no_volume }
+  check_convex(vertices, faces, precision + extent.length_rounding(), extent.size)
+  Polyhedron { vertices, faces, volume, precision }
 }
 
 // Makes the box that has these two points as opposite corners, with its edges along the axes.
@@ -114,4 +133,26 @@ fn check_closed(vertex_count: Size, faces: [Face]) {
 
   // This is Euler's formula. Without it, a solid that was listed twice would count double.
   if vertex_count - edges.size / 2 + faces.size != 2 { fail BadSolid.not_one_surface }
+}
+
+// `blur` is how far a vertex may be from its true place. A sliver of a face has no reliable normal,
+// so these tests use area vectors as they are, and allow for how much the blur can change them.
+fn check_convex(vertices: [Point], faces: [Face], blur: F64, size: F64) {
+  for at, face in faces {
+    anchor = vertices[face[0]]
+    area = geometry.area_vector(vertices, face)
+    perimeter = geometry.perimeter(vertices, face)
+    area_blur = blur * perimeter
+
+    rounding = F64.epsilon() * perimeter * perimeter * perimeter
+    warp_limit = 8.0 * blur * (geometry.length(area) + area_blur) + rounding
+    if face.any(corner => area.dot(vertices[corner] - anchor).abs() > warp_limit) {
+      fail BadSolid.warped_face(at)
+    }
+
+    dent_limit = 2.0 * area_blur * size
+    if vertices.find_where(vertex => area.dot(vertex - anchor) > dent_limit) is some(outside) {
+      fail BadSolid.not_convex(at, outside)
+    }
+  }
 }

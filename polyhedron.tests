@@ -1,4 +1,5 @@
 import math { tau }
+import random
 import ./samples
 
 test "a box has the volume of its sides, whichever corners name it" {
@@ -60,4 +61,42 @@ test "a volume has to be one that an F64 can measure" {
   expect Polyhedron.box(origin, vec3(1.0, 1.0, each(0.0, 1e-15))) fails :no_volume
   expect Polyhedron.box(origin, vec3(1e-105, 1e-105, 1e-105)) fails :no_volume
   expect Polyhedron.box(origin, vec3(1e105, 1e105, 1e105)) fails :too_large
+}
+
+test "a dented solid is refused, however shallow the dent" {
+  octahedron = samples.globe(2, 4)
+  var vertices = copy octahedron.vertices
+  vertices[5].z = each(-0.5, -1e-12)
+  expect Polyhedron.new(vertices, octahedron.faces) fails :not_convex(_, _)
+
+  vertices[5].z = 0.0
+  expect Polyhedron.new(vertices, octahedron.faces).volume.is_near(2.0 / 3.0, 1e-15)
+}
+
+test "a warped face is refused, unless the precision covers it" {
+  cube = samples.cube()
+  var vertices = copy cube.vertices
+  vertices[7].z += each(1e-6, -1e-6)
+  expect Polyhedron.new(vertices, cube.faces) fails :warped_face(1)
+  expect Polyhedron.new(vertices, cube.faces, precision: 1e-8) fails :warped_face(1)
+  expect Polyhedron.new(vertices, cube.faces, precision: 1e-6) succeeds
+}
+
+test "a precision has to be a length" {
+  cube = samples.cube()
+  precision = each(-1e-9, F64.nan(), F64.infinity())
+  expect Polyhedron.new(cube.vertices, cube.faces, precision) fails :bad_precision
+}
+
+test "a convex solid is accepted, however it's stretched, turned and moved" (seed: u32) {
+  var rng = random.new(seed)
+  solid = samples.any_solid(edit rng)
+  expect Polyhedron.new(solid.vertices, samples.triangles(solid.faces)) succeeds
+}
+
+test "rounded coordinates are accepted at their precision" (seed: u32) {
+  var rng = random.new(seed)
+  solid = samples.turned(samples.any_shape(edit rng), edit rng)
+  rounded = solid.vertices.map(vertex => vertex.map(x => x.round_to(3)))
+  expect Polyhedron.new(rounded, solid.faces, precision: 0.001) succeeds
 }

@@ -1,8 +1,9 @@
 // Solids that several modules' tests use.
 
 import math { pi, tau }
+import random { Rng }
 import vectors { vec3 }
-import ./geometry { Face, Point }
+import ./geometry { Face, Point, Vector }
 import ./polyhedron { Polyhedron }
 
 pub fn cube() -> Polyhedron { Polyhedron.box(Point.zero(), vec3(1.0, 1.0, 1.0)) }
@@ -51,4 +52,60 @@ fn ring(sides: Size, radius: F64, z: F64) -> List<Point> {
 fn band_face(first: Int, sides: Size, i: Int) -> Face {
   next = (i + 1) % sides
   [first + i, first + next, first + sides + next, first + sides + i]
+}
+
+pub fn triangles(faces: [Face]) -> List<Face> {
+  faces.flat_map(face => List<Face>.filled_by(face.size - 2, i => [
+    face[0],
+    face[i + 1],
+    face[i + 2],
+  ]))
+}
+
+pub fn any_direction(edit rng: Rng) -> Vector {
+  vec3(rng.normal(), rng.normal(), rng.normal()).normalize() else any_direction(edit rng)
+}
+
+// Returns one of the solids above, as it stands.
+pub fn any_shape(edit rng: Rng) -> Polyhedron {
+  match rng.below(4) {
+    0 => cube()
+    1 => tetrahedron()
+    2 => prism(3 + rng.below(12))
+    else => globe(2 + rng.below(5), 3 + rng.below(6))
+  }
+}
+
+// Returns a solid that may be a plate or a needle, tiny or huge, askew, and far from the origin.
+pub fn any_solid(edit rng: Rng) -> Polyhedron {
+  var solid = any_shape(edit rng)
+  if rng.chance(0.5) {
+    stretch = vec3(1.0, power_of_ten(edit rng, -3, 0), power_of_ten(edit rng, -3, 0))
+    solid = moved(solid, vertex => vertex * stretch)
+  }
+
+  if rng.chance(0.7) { solid = turned(solid, edit rng) }
+  if rng.chance(0.3) {
+    offset = any_direction(edit rng) * power_of_ten(edit rng, 0, 4)
+    solid = moved(solid, vertex => vertex + offset)
+  }
+
+  scale = if rng.chance(0.3) { power_of_ten(edit rng, -90, 90) } else { 1.0 }
+  moved(solid, vertex => vertex * scale)
+}
+
+pub fn turned(solid: Polyhedron, edit rng: Rng) -> Polyhedron {
+  // Two reflections make a rotation.
+  (first, second) = (any_direction(edit rng), any_direction(edit rng))
+  moved(solid, vertex => reflected(reflected(vertex, first), second))
+}
+
+pub fn power_of_ten(edit rng: Rng, low: Int, high: Int) -> F64 {
+  F64(10).pow(F64(low) + F64(high - low) * rng.float())
+}
+
+fn reflected(point: Point, normal: Vector) -> Point { point - normal * (2.0 * point.dot(normal)) }
+
+fn moved(solid: Polyhedron, to: fn(Point) -> Point) -> Polyhedron {
+  Polyhedron.new(solid.vertices.map(vertex => to(vertex)), solid.faces)
 }
