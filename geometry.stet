@@ -9,6 +9,17 @@ pub type Vector = Vec3<F64>
 // A face lists its corners as positions in a list of vertices.
 pub type Face = List<Int>
 
+// The points p for which `normal.dot(p) == height`. The normal's length is 1.
+pub data Plane { normal: Vector, height: F64 }
+
+// Returns a vector's direction, or none if it's zero or isn't finite.
+pub fn unit(vector: Vector) -> Vector? {
+  largest = vector.max_abs_component()
+  if not vector.is_finite() or largest == 0.0 { return none }
+  scaled = vector / largest
+  scaled / scaled.length()
+}
+
 // Unlike Vec3.length, this doesn't square the parts, which could overflow or round to zero.
 pub fn length(vector: Vector) -> F64 { vector.x.hypot(vector.y).hypot(vector.z) }
 

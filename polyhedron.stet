@@ -1,7 +1,12 @@
 // A convex solid, which is checked once, when it's made.
 
+import math
 import vectors { vec3 }
 import ./geometry { Extent, Face, Point }
+
+// If the corners of a flat face each move by some distance, they stay within this many times that
+// distance of its new plane.
+const max_warp = 8.0
 
 pub type Polyhedron {
   pub readonly vertices: List<Point>,
@@ -99,6 +104,13 @@ pub fn Polyhedron.box(a: Point, b: Point) -> Polyhedron fails BadSolid {
   ])
 }
 
+// Returns how far a cut may be from the fraction that was asked for. It's about 5e-13 for a unit
+// cube, and grows if the solid is thin, is far from the origin or has a `precision`.
+pub fn Polyhedron.tolerance(self) -> F64 {
+  area = math.sum_of(@faces, face => geometry.length(geometry.area_vector(@vertices, face)))
+  (10.0 * Extent.of(@vertices).volume_rounding() + max_warp * @precision * area) / @volume
+}
+
 // No fraction can be taken of a volume that's lost in rounding, or that has too few digits left.
 fn is_measurable(volume: F64, extent: Extent) -> Bool {
   volume > extent.volume_rounding() and volume * F64.epsilon() >= F64.smallest_normal()
@@ -145,7 +157,7 @@ fn check_convex(vertices: [Point], faces: [Face], blur: F64, size: F64) {
     area_blur = blur * perimeter
 
     rounding = F64.epsilon() * perimeter * perimeter * perimeter
-    warp_limit = 8.0 * blur * (geometry.length(area) + area_blur) + rounding
+    warp_limit = max_warp * blur * (geometry.length(area) + area_blur) + rounding
     if face.any(corner => area.dot(vertices[corner] - anchor).abs() > warp_limit) {
       fail BadSolid.warped_face(at)
     }

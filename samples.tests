@@ -109,3 +109,28 @@ fn reflected(point: Point, normal: Vector) -> Point { point - normal * (2.0 * po
 fn moved(solid: Polyhedron, to: fn(Point) -> Point) -> Polyhedron {
   Polyhedron.new(solid.vertices.map(vertex => to(vertex)), solid.faces)
 }
+
+// Returns a direction that's often along an edge or square to a face, or very nearly so.
+pub fn awkward_direction(solid: Polyhedron, edit rng: Rng) -> Vector {
+  face = solid.faces[rng.below(solid.faces.size)]
+  aim = match rng.below(4) {
+    0 => geometry.area_vector(solid.vertices, face)
+    1 => solid.vertices[face[1]] - solid.vertices[face[0]]
+    2 => vec3(F64(rng.below(3) - 1), F64(rng.below(3) - 1), F64(rng.below(3) - 1))
+    else => any_direction(edit rng)
+  }
+
+  direction = geometry.unit(aim) else any_direction(edit rng)
+  wobble = if rng.chance(0.5) { power_of_ten(edit rng, -18, -3) } else { 0.0 }
+  (direction + any_direction(edit rng) * wobble) * if rng.chance(0.5) { 1.0 } else { -1.0 }
+}
+
+// Returns a fraction that's often round, or very near 0 or 1.
+pub fn awkward_fraction(edit rng: Rng) -> F64 {
+  match rng.below(4) {
+    0 => F64(rng.below(13)) / 12.0
+    1 => power_of_ten(edit rng, -50, 0)
+    2 => 1.0 - power_of_ten(edit rng, -17, 0)
+    else => rng.float()
+  }
+}

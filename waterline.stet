@@ -3,12 +3,17 @@
 
 pub module
 
+import ./gauge
 import ./geometry
 import ./polyhedron
 
 pub type Point = geometry.Point
 pub type Vector = geometry.Vector
 pub type Face = geometry.Face
+pub type Plane = geometry.Plane
 
 pub type Polyhedron = polyhedron.Polyhedron
 pub type BadSolid = polyhedron.BadSolid
+
+pub type Gauge = gauge.Gauge
+pub type BadRequest = gauge.BadRequest

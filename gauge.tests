@@ -1,0 +1,77 @@
+import random
+import vectors { vec3 }
+import ./model
+import ./samples
+
+const upward = vec3(0.0, 0.0, 1.0)
+
+test "an upright tank's level is in proportion to what it holds" {
+  gauge = Gauge.new(Polyhedron.box(vec3(0.0, 0.0, 10.0), vec3(2.0, 1.0, 14.0)), upward)
+  fraction = each(0.0, 0.125, 0.5, 0.75, 1.0)
+  expect gauge.plane_at(fraction) == Plane { normal: upward, height: 10.0 + 4.0 * fraction }
+}
+
+test "a cube on its corner fills as a cube root, and is half full at its center" {
+  gauge = Gauge.new(samples.cube(), vec3(1.0, 1.0, 1.0))
+  (fraction, coordinate_sum) =
+    each((1.0 / 48.0, 0.5), (1.0 / 6.0, 1.0), (0.5, 1.5), (5.0 / 6.0, 2.0))
+  expect gauge.plane_at(fraction).height.is_near(coordinate_sum / F64(3).sqrt(), 1e-15)
+}
+
+test "an empty or a full solid has its plane at the very tip" {
+  gauge = Gauge.new(samples.globe(2, 4), upward)
+  expect gauge.plane_at(0.0).height == -1.0
+  expect gauge.plane_at(1.0).height == 1.0
+}
+
+test "a direction's length doesn't matter" {
+  gauge = Gauge.new(samples.cube(), vec3(0.0, 1.0, -1.0) * each(5e-324, 1e-200, 7.0, 1.7e308))
+  expect gauge.plane_at(0.3) == Gauge.new(samples.cube(), vec3(0.0, 1.0, -1.0)).plane_at(0.3)
+}
+
+test "a direction or a fraction that makes no sense is refused" {
+  direction = vec3(0.0, each(0.0, F64.nan(), F64.infinity()), 0.0)
+  expect Gauge.new(samples.cube(), direction) fails :bad_direction
+
+  fraction = each(-5e-324, F64(1).nextafter(2.0), F64.nan(), F64.infinity())
+  expect Gauge.new(samples.cube(), upward).plane_at(fraction) fails :bad_fraction
+}
+
+test "the volume below the plane is within tolerance" (seed: u32) {
+  var rng = random.new(seed)
+  solid = samples.any_solid(edit rng)
+  gauge = Gauge.new(solid, samples.awkward_direction(solid, edit rng))
+  for _ in 0..10 {
+    fraction = samples.awkward_fraction(edit rng)
+    expect model.fraction_below(solid, gauge.plane_at(fraction))
+      .is_near(fraction, solid.tolerance())
+  }
+}
+
+// The tolerance comes from the package, so this test has a limit of its own.
+test "a compact solid near the origin is cut to 14 decimals" (seed: u32) {
+  var rng = random.new(seed)
+  solid = samples.turned(samples.any_shape(edit rng), edit rng)
+  fraction = samples.awkward_fraction(edit rng)
+  plane = Gauge.new(solid, samples.awkward_direction(solid, edit rng)).plane_at(fraction)
+  expect model.fraction_below(solid, plane).is_near(fraction, 1e-14)
+  expect solid.tolerance() < 1e-11
+}
+
+test "the next greater F64 never lowers the plane" (seed: u32) {
+  var rng = random.new(seed)
+  solid = samples.any_solid(edit rng)
+  gauge = Gauge.new(solid, samples.awkward_direction(solid, edit rng))
+
+  // Where one slice meets the next, two cubics have to agree.
+  level = gauge.levels[rng.below(gauge.levels.size)]
+  seam = model.fraction_below(solid, Plane { normal: gauge.up, height: level })
+  for start in [samples.awkward_fraction(edit rng), (seam - 1e-15).clamp(0.0, 1.0)] {
+    var fraction = start
+    for _ in 0..30 {
+      next = fraction.nextafter(1.0)
+      expect gauge.plane_at(fraction).height <= gauge.plane_at(next).height
+      fraction = next
+    }
+  }
+}

@@ -1,0 +1,37 @@
+// A slow and plain way to measure a cut, which shares no code with the package.
+
+import vectors { Vec3 }
+import ./geometry { Plane }
+import ./polyhedron { Polyhedron }
+
+// Returns the fraction of a solid that's below a plane. It splits the solid into tetrahedra, and
+// splits those at the plane until each is wholly on one side.
+pub fn fraction_below(solid: Polyhedron, plane: Plane) -> F64 {
+  var below = 0.0, whole = 0.0
+  for face in solid.faces {
+    for i in 2..face.size {
+      corners = [0, face[0], face[i - 1], face[i]].map(at => solid.vertices[at])
+      volume = tetrahedron_volume(corners)
+      whole += volume
+      below += volume * share_below(corners.map(corner => corner.dot(plane.normal) - plane.height))
+    }
+  }
+
+  below / whole
+}
+
+fn tetrahedron_volume(corners: [Vec3<F64>]) -> F64 {
+  (corners[1] - corners[0]).dot((corners[2] - corners[0]).cross(corners[3] - corners[0])) / 6.0
+}
+
+// The heights are those of a tetrahedron's corners over the plane.
+fn share_below(heights: [F64]) -> F64 {
+  under = heights.find_where(height => height < 0.0) else return 0.0
+  over = heights.find_where(height => height > 0.0) else return 1.0
+  t = heights[under] / (heights[under] - heights[over])
+  t * share_below(on_plane(heights, over)) + (1.0 - t) * share_below(on_plane(heights, under))
+}
+
+fn on_plane(heights: [F64], corner: Int) -> List<F64> {
+  List.filled_by(4, i => if i == corner { 0.0 } else { heights[i] })
+}

@@ -1,0 +1,87 @@
+// Works out how much of a solid lies below each height.
+//
+// By the divergence theorem, the volume below a plane is a sum over the solid's own triangles. Each
+// adds its shadow's area times its mean depth under the plane, with a minus sign if it faces up.
+// The cut face is at depth zero and adds nothing, so it never has to be built.
+
+import ./geometry { Vector }
+import ./polyhedron { Polyhedron }
+
+// A triangle of the surface, reduced to the heights of its corners and its part in the sum.
+pub type Triangle { low: F64, middle: F64, high: F64, weight: F64 }
+
+// Between two neighboring vertex heights, the fraction that's below a plane is a cubic.
+pub type Slice { low: F64, high: F64, curve: Cubic }
+
+// A polynomial in t, which goes from 0 at the bottom of a slice to 1 at its top.
+data Cubic { constant: F64 = 0.0, linear: F64 = 0.0, square: F64 = 0.0, cube: F64 = 0.0 }
+
+Cubic is vector
+
+// `heights` has each vertex's height along `up`.
+pub fn triangles(solid: Polyhedron, up: Vector, heights: [F64]) -> List<Triangle> {
+  var found = List<Triangle>()
+  for face in solid.faces {
+    for i in 2..face.size {
+      area = geometry.triangle_area_vector(solid.vertices, face[0], face[i - 1], face[i])
+      (a, b, c) = (heights[face[0]], heights[face[i - 1]], heights[face[i]])
+      found.push(Triangle {
+        low: min(min(a, b), c),
+        middle: max(min(a, b), min(max(a, b), c)),
+        high: max(max(a, b), c),
+        weight: -area.dot(up) / solid.volume,
+      })
+    }
+  }
+
+  found
+}
+
+// No vertex may be strictly between `low` and `high`.
+pub fn Slice.new(surface: [Triangle], low: F64, high: F64) -> Slice {
+  // This is Kahan's sum, which keeps the error from growing with the number of triangles.
+  var curve = Cubic {}, excess = Cubic {}
+  for triangle in surface {
+    if triangle.low > low { continue }
+    term = triangle.mean_depth(low, high - low) * triangle.weight - excess
+    sum = curve + term
+    (curve, excess) = (sum, (sum - curve) - term)
+  }
+
+  Slice { low, high, curve }
+}
+
+// Returns the fraction of the whole solid that's below a height in this slice.
+pub fn Slice.fraction_below(self, height: F64) -> F64 {
+  t = (height - @low) / (@high - @low)
+  @curve.constant + t * (@curve.linear + t * (@curve.square + t * @curve.cube))
+}
+
+// Returns the triangle's mean depth as a plane rises from `bottom`, which its lowest corner isn't
+// above. Whatever is over the plane counts as depth zero.
+fn Triangle.mean_depth(self, bottom: F64, rise: F64) -> Cubic {
+  span = @high - @low
+  if bottom < @middle { return tip_depth(bottom - @low, rise, @middle - @low, span) }
+
+  constant = ((bottom - @low) + (bottom - @middle) + (bottom - @high)) / 3.0
+  whole = Cubic { constant, linear: rise }
+  if bottom >= @high { return whole }
+
+  // `whole` counted the dry tip's depth as negative.
+  whole + tip_depth(@high - bottom, -rise, @high - @middle, span)
+}
+
+// Returns (depth + rise t)^3 / (3 near far), which is the mean depth of a triangle that has just
+// one corner past the plane. That corner's height differs from the others' by `near` and `far`.
+fn tip_depth(depth: F64, rise: F64, near: F64, far: F64) -> Cubic {
+  // No ratio here is over 1, so a nearly level edge loses no accuracy.
+  (p, q) = (depth / near, rise / near)
+  shape = Cubic {
+    constant: p * p * p,
+    linear: 3.0 * p * p * q,
+    square: 3.0 * p * q * q,
+    cube: q * q * q,
+  }
+
+  shape * (near * (near / far) / 3.0)
+}
