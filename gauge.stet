@@ -18,6 +18,7 @@ pub type Gauge {
   levels: List<F64>,        // The heights of the vertices, in order and without repeats.
   surface: List<Triangle>,
 } where not levels.is_empty()
+  claim is_in_order(@levels)
 
 pub type BadRequest = bad_direction | bad_fraction
 
@@ -32,6 +33,8 @@ BadRequest is Shown {
 
 // `direction` points from the filled part to the empty part, and may have any length.
 pub fn Gauge.new(solid: Polyhedron, direction: Vector) -> Gauge fails BadRequest {
+  claim fails == not geometry.is_direction(direction)
+
   up = geometry.unit(direction) else fail BadRequest.bad_direction
   heights = solid.vertices.map(vertex => vertex.dot(up))
   Gauge { up, levels: distinct_in_order(heights), surface: profile.triangles(solid, up, heights) }
@@ -39,6 +42,9 @@ pub fn Gauge.new(solid: Polyhedron, direction: Vector) -> Gauge fails BadRequest
 
 // Returns the plane that has this fraction of the solid's volume below it.
 pub fn Gauge.plane_at(self, fraction: F64) -> Plane fails BadRequest {
+  claim succeeds == (0.0 <= fraction <= 1.0)
+  claim if succeeds { identical(result.normal, @up) and result.height.is_finite() }
+
   if not (0.0 <= fraction <= 1.0) { fail BadRequest.bad_fraction }
   Plane { normal: @up, height: @height_at(fraction) }
 }
@@ -55,6 +61,7 @@ fn Gauge.height_at(self, fraction: F64) -> F64 {
 fn Gauge.search_levels(self, fraction: F64, first: Size, last: Size) -> F64 {
   require first <= last < @levels.size
   decreases last - first
+  claim @levels[first] <= result <= @levels[last]
 
   if last - first <= 1 {
     (low, high) = (@levels[first], @levels[last])
@@ -69,8 +76,10 @@ fn Gauge.search_levels(self, fraction: F64, first: Size, last: Size) -> F64 {
   @levels[middle]
 }
 
+// allow(deep-input): `steps` starts at `halvings`, so this is never deep.
 fn search_slice(slice: Slice, fraction: F64, low: F64, high: F64, steps: Size) -> F64 {
   decreases steps
+  claim if low <= high { low <= result <= high }
 
   middle = low + (high - low) / 2.0
   if steps == 0 or not (low < middle < high) { return high }
@@ -84,7 +93,56 @@ fn search_slice(slice: Slice, fraction: F64, low: F64, high: F64, steps: Size) -
 }
 
 fn distinct_in_order(heights: [F64]) -> List<F64> {
+  require heights.all(height => height.is_finite())
+  claim is_in_order(result)
+
   var levels = heights.sorted_by(height => height)
   levels.dedup()
   levels
+}
+
+spec fn is_in_order(levels: [F64]) -> Bool {
+  (every level in levels { level.is_finite() }) and every i in 0..levels.size {
+    every j in i..levels.size { levels[i] <= levels[j] }
+  }
+}
+
+pub proof fn greater_fraction_never_lowers_the_plane(gauge: Gauge, less: F64, more: F64) {
+  require 0.0 <= less <= more <= 1.0
+  claim gauge.plane_at(less).height <= gauge.plane_at(more).height
+
+  level_search_keeps_order(gauge, less, more, 0, gauge.levels.size - 1)
+}
+
+proof fn level_search_keeps_order(gauge: Gauge, less: F64, more: F64, first: Size, last: Size) {
+  require less <= more, first <= last < gauge.levels.size
+  decreases last - first
+  claim gauge.search_levels(less, first, last) <= gauge.search_levels(more, first, last)
+
+  if last - first <= 1 {
+    (low, high) = (gauge.levels[first], gauge.levels[last])
+    slice_search_keeps_order(Slice.new(gauge.surface, low, high), less, more, low, high, halvings)
+  } else {
+    level_search_keeps_order(gauge, less, more, first, (first + last) / 2)
+    level_search_keeps_order(gauge, less, more, (first + last) / 2, last)
+  }
+}
+
+proof fn slice_search_keeps_order(
+  slice: Slice,
+  less: F64,
+  more: F64,
+  low: F64,
+  high: F64,
+  steps: Size,
+) {
+  require less <= more, low <= high
+  decreases steps
+  claim search_slice(slice, less, low, high, steps) <= search_slice(slice, more, low, high, steps)
+
+  middle = low + (high - low) / 2.0
+  if steps > 0 and low < middle < high {
+    slice_search_keeps_order(slice, less, more, low, middle, steps - 1)
+    slice_search_keeps_order(slice, less, more, middle, high, steps - 1)
+  }
 }

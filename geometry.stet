@@ -14,10 +14,19 @@ pub data Plane { normal: Vector, height: F64 }
 
 // Returns a vector's direction, or none if it's zero or isn't finite.
 pub fn unit(vector: Vector) -> Vector? {
+  claim (result is not none) == is_direction(vector)
+
   largest = vector.max_abs_component()
   if not vector.is_finite() or largest == 0.0 { return none }
   scaled = vector / largest
   scaled / scaled.length()
+}
+
+pub spec fn is_direction(vector: Vector) -> Bool {
+  vector.x.is_finite()
+    and vector.y.is_finite()
+    and vector.z.is_finite()
+    and (vector.x != 0.0 or vector.y != 0.0 or vector.z != 0.0)
 }
 
 // Unlike Vec3.length, this doesn't square the parts, which could overflow or round to zero.
