@@ -35,3 +35,20 @@ fn share_below(heights: [F64]) -> F64 {
 fn on_plane(heights: [F64], corner: Int) -> List<F64> {
   List.filled_by(4, i => if i == corner { 0.0 } else { heights[i] })
 }
+
+// Says whether every edge is in exactly two faces, which run along it in opposite ways, and whether
+// those faces are real polygons that use all of the vertices.
+pub fn is_closed(vertex_count: Int, faces: [List<Int>]) -> Bool {
+  var sharers = Map<(Int, Int), List<Int>>(), used = Set<Int>()
+  for face in faces {
+    if face.size < 3 or Set.of(face).size < face.size { return false }
+    used.extend(face)
+    for i, to in face {
+      from = face[(i + face.size - 1) % face.size]
+      sharers.get_or_insert((min(from, to), max(from, to)), []).push(from)
+    }
+  }
+
+  used == Set.of(List.filled_by(vertex_count, i => i))
+    and sharers.all((_, starts) => starts.size == 2 and starts[0] != starts[1])
+}
