@@ -87,5 +87,8 @@ pub fn Extent.of(points: [Point]) -> Extent {
 // Returns how far rounding may have moved a point, or its height along a direction.
 pub fn Extent.length_rounding(self) -> F64 { 8.0 * F64.epsilon() * @reach }
 
-// Returns the most that rounding is expected to change a volume of this extent.
-pub fn Extent.volume_rounding(self) -> F64 { 1e-14 * @reach * @size * @size }
+// Returns the most that rounding is expected to change a volume of this extent. The second term is
+// for volumes so small that their last digits underflow.
+pub fn Extent.volume_rounding(self) -> F64 {
+  1e-14 * @reach * @size * @size + F64.smallest_normal() / F64.epsilon()
+}

@@ -111,10 +111,25 @@ pub fn Polyhedron.tolerance(self) -> F64 {
   (10.0 * Extent.of(@vertices).volume_rounding() + max_warp * @precision * area) / @volume
 }
 
-// No fraction can be taken of a volume that's lost in rounding, or that has too few digits left.
-fn is_measurable(volume: F64, extent: Extent) -> Bool {
-  volume > extent.volume_rounding() and volume * F64.epsilon() >= F64.smallest_normal()
+// Makes a solid from a closed surface that was clipped from another, or returns none if it has no
+// volume to speak of. Such a piece is already convex, so that isn't checked again.
+pub fn piece_of(
+  whole: Polyhedron,
+  take vertices: List<Point>,
+  take faces: List<Face>,
+) -> Polyhedron? {
+  if vertices.is_empty() { return none }
+  volume = geometry.enclosed_volume(vertices, faces)
+  if not is_measurable(volume, Extent.of(vertices)) { return none }
+
+  // The new vertices were rounded at the scale of the whole, which may be far larger than the
+  // piece.
+  precision = whole.precision + Extent.of(whole.vertices).length_rounding()
+  Polyhedron { vertices, faces, volume, precision }
 }
+
+// No fraction can be taken of a volume that's lost in rounding.
+fn is_measurable(volume: F64, extent: Extent) -> Bool { volume > extent.volume_rounding() }
 
 fn check_corners(vertex_count: Size, faces: [Face]) {
   var last_face = List<Int?>.filled(vertex_count, none)

@@ -3,6 +3,7 @@
 
 pub module
 
+import ./cutting
 import ./gauge
 import ./geometry
 import ./polyhedron
@@ -17,3 +18,10 @@ pub type BadSolid = polyhedron.BadSolid
 
 pub type Gauge = gauge.Gauge
 pub type BadRequest = gauge.BadRequest
+pub type Cut = cutting.Cut
+
+// Cuts a solid so that `fraction` of its volume is below the plane. `direction` points from that
+// piece to the other, as "up" does in a tank, and may have any length.
+pub fn cut(solid: Polyhedron, direction: Vector, fraction: F64) -> Cut fails BadRequest {
+  cutting.cut(solid, direction, fraction)
+}

@@ -1,0 +1,53 @@
+// Cuts a solid into two pieces at a given fraction of its volume.
+
+import ./clip { Clipped }
+import ./gauge { BadRequest, Gauge }
+import ./geometry { Extent, Plane, Point, Vector }
+import ./polyhedron { Polyhedron }
+
+pub data Cut {
+  plane: Plane,
+
+  // A piece is none if it's empty, or too thin to tell from empty. The other is then the whole
+  // solid.
+  below: Polyhedron?,
+  above: Polyhedron?,
+
+  // The corners of the cut face, counterclockwise when seen from above. There are none if the plane
+  // only touches a vertex or an edge.
+  face: List<Point>,
+}
+
+pub fn cut(solid: Polyhedron, direction: Vector, fraction: F64) -> Cut fails BadRequest {
+  plane = Gauge.new(solid, direction).plane_at(fraction)
+  depths = depths_under(plane, solid.vertices)
+  lower = clip.clip(solid.vertices, solid.faces, depths)
+  upper = clip.clip(solid.vertices, solid.faces, depths.map(depth => -depth))
+
+  // The smaller piece may be missing, so the larger one gives the cut face.
+  is_mostly_below = fraction >= 0.5
+  face = if is_mostly_below { cap_corners(lower) } else { cap_corners(upper).reversed() }
+  below = polyhedron.piece_of(solid, lower.vertices, lower.faces + lower.caps)
+  above = polyhedron.piece_of(solid, upper.vertices, upper.faces + upper.caps)
+  if below is not none and above is not none { return Cut { plane, below, above, face } }
+  if is_mostly_below { return Cut { plane, below: solid, above: none, face } }
+  Cut { plane, below: none, above: solid, face }
+}
+
+// A vertex that's within rounding of the plane is put on it, or the pieces would have edges of no
+// length beside it.
+fn depths_under(plane: Plane, vertices: [Point]) -> List<F64> {
+  rounding = Extent.of(vertices).length_rounding()
+  vertices.map(vertex => {
+    depth = plane.height - vertex.dot(plane.normal)
+    if depth.abs() <= rounding { 0.0 } else { depth }
+  })
+}
+
+// A plane that grazes a face with rounding errors in it can make several caps. Then the largest
+// stands for the cut face.
+fn cap_corners(piece: Clipped) -> List<Point> {
+  cap = piece.caps.max_by(face => geometry.length(geometry.area_vector(piece.vertices, face)))
+    else return []
+  cap.map(corner => piece.vertices[corner])
+}

@@ -1,0 +1,123 @@
+import random
+import vectors { vec3 }
+import ./model
+import ./samples
+
+fn volume_of(piece: Polyhedron?) -> F64 { piece?.volume else 0.0 }
+
+fn area_of(corners: [Point]) -> Vector {
+  geometry.area_vector(corners, List.filled_by(corners.size, i => i))
+}
+
+// Cuts a solid, and checks all that a caller is promised.
+fn checked_cut(solid: Polyhedron, direction: Vector, fraction: F64) -> Cut {
+  made = cut(solid, direction, fraction)
+  expect (volume_of(made.below) / solid.volume).is_near(fraction, solid.tolerance())
+  expect (volume_of(made.above) / solid.volume).is_near(1.0 - fraction, solid.tolerance())
+
+  slack = 1e-14 * Extent.of(solid.vertices).reach
+  expect made.face.all(corner => corner.dot(made.plane.normal).is_near(made.plane.height, slack))
+  for (maybe_piece, side) in [(made.below, -1.0), (made.above, 1.0)] {
+    piece = maybe_piece else continue
+    expect model.is_closed(piece.vertices.size, piece.faces)
+    if made.below is none or made.above is none {
+      expect piece.vertices == solid.vertices and piece.faces == solid.faces
+    } else {
+      heights = piece.vertices.map(vertex => vertex.dot(made.plane.normal) - made.plane.height)
+      expect heights.all(height => side * height >= -slack)
+    }
+  }
+
+  made
+}
+
+test "half of a cube on its corner has a regular hexagon for a cut face" {
+  made = checked_cut(samples.cube(), vec3(1.0, 1.0, 1.0), 0.5)
+  expect made.face.size == 6
+  expect (area_of(made.face) - vec3(0.75, 0.75, 0.75)).length() < 1e-15
+  expect made.below?.faces.size == 7 and made.above?.faces.size == 7
+}
+
+test "a plane through vertices leaves no slivers, however the solid is turned" (seed: u32) {
+  var rng = random.new(seed)
+  cube = samples.turned(samples.cube(), edit rng)
+  wedges = checked_cut(cube, cube.vertices[3] - cube.vertices[0], 0.5)
+  expect wedges.below?.vertices.size == 6 and wedges.above?.vertices.size == 6
+
+  corner = checked_cut(cube, cube.vertices[7] - cube.vertices[0], 1.0 / 6.0)
+  expect corner.below?.vertices.size == 4 and corner.above?.vertices.size == 7
+}
+
+test "fractions of 0 and 1 leave the solid whole, with a cut face only where it lies flat" {
+  (direction, area) =
+    each((vec3(0.0, 0.0, 1.0), 1.0), (vec3(0.0, 1.0, 1.0), 0.0), (vec3(1.0, 1.0, 1.0), 0.0))
+  empty = checked_cut(samples.cube(), direction, 0.0)
+  full = checked_cut(samples.cube(), direction, 1.0)
+  expect empty.below is none and full.above is none
+  for face in [empty.face, full.face] {
+    expect area_of(face) == vec3(0.0, 0.0, area) and face.is_empty() == (area == 0.0)
+  }
+}
+
+test "a convex solid may have a face that isn't convex" {
+  // The cube's lid is a triangle, and a pentagon with that notch in it.
+  cube = samples.cube()
+  faces = [cube.faces[0]] + cube.faces[2..] + [[4, 5, 8], [4, 8, 5, 7, 6]]
+  solid = Polyhedron.new(cube.vertices + [vec3(0.5, 0.5, 1.0)], faces)
+  side = each(1.0, -1.0)
+  made = checked_cut(solid, vec3(0.0, side, 0.0), each(0.25, 0.5, 0.75))
+  expect area_of(made.face) == vec3(0.0, side, 0.0)
+}
+
+test "a bad direction or fraction is refused" {
+  expect cut(samples.cube(), Vector.zero(), 0.5) fails :bad_direction
+  expect cut(samples.cube(), vec3(0.0, 0.0, 1.0), 1.2) fails :bad_fraction
+}
+
+test "both pieces have the cut face, which faces up" (seed: u32) {
+  var rng = random.new(seed)
+  solid = samples.any_solid(edit rng)
+  made = checked_cut(solid, samples.any_direction(edit rng), 0.001 + 0.998 * rng.float())
+  expect area_of(made.face).dot(made.plane.normal) > 0.0
+  for (maybe_piece, corners) in [(made.below, made.face), (made.above, made.face.reversed())] {
+    piece = maybe_piece else panic("neither piece is empty")
+    cap = piece.faces[piece.faces.size - 1].map(corner => piece.vertices[corner])
+    expect List.filled_by(cap.size, start => cap[start..] + cap[..start]).has(corners)
+  }
+}
+
+test "pieces are closed, convex and the right size, and can be cut again" (seed: u32) {
+  var rng = random.new(seed)
+  var solid = samples.any_solid(edit rng)
+  for _ in 0..6 {
+    made = checked_cut(
+      solid,
+      samples.awkward_direction(solid, edit rng),
+      samples.awkward_fraction(edit rng),
+    )
+    pieces = [made.below, made.above].filter_map(piece => piece)
+    for piece in pieces {
+      expect Polyhedron.new(piece.vertices, piece.faces, piece.precision) succeeds
+    }
+
+    solid = pieces[rng.below(pieces.size)]
+  }
+}
+
+test "a solid with rounded coordinates is cut within its wider tolerance" (seed: u32) {
+  var rng = random.new(seed)
+  exact = samples.turned(samples.any_shape(edit rng), edit rng)
+  rounded = exact.vertices.map(vertex => vertex.map(x => x.round_to(6)))
+  solid = Polyhedron.new(rounded, exact.faces, precision: 1e-6)
+  expect solid.tolerance() < 2e-4
+  _ = checked_cut(
+    solid,
+    samples.awkward_direction(solid, edit rng),
+    samples.awkward_fraction(edit rng),
+  )
+}
+
+test "the tolerance allows for a piece whose volume underflows" {
+  speck = Polyhedron.box(Point.zero(), vec3(1e-97, 1e-97, 1e-97))
+  _ = checked_cut(speck, vec3(0.0, 0.0, 1.0), 11.0 / 12.0)
+}
