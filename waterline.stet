@@ -6,6 +6,7 @@ pub module
 import ./cutting
 import ./gauge
 import ./geometry
+import ./grid
 import ./polyhedron
 
 pub type Point = geometry.Point
@@ -25,3 +26,7 @@ pub type Cut = cutting.Cut
 pub fn cut(solid: Polyhedron, direction: Vector, fraction: F64) -> Cut fails BadRequest {
   cutting.cut(solid, direction, fraction)
 }
+
+pub type Grid = grid.Grid
+pub type Cell = grid.Cell
+pub type BadGrid = grid.BadGrid
