@@ -1,13 +1,9 @@
 import random
 import vectors { vec3 }
 import ./model
-import ./samples
+import ./samples { area_of }
 
 fn volume_of(piece: Polyhedron?) -> F64 { piece?.volume else 0.0 }
-
-fn area_of(corners: [Point]) -> Vector {
-  geometry.area_vector(corners, List.filled_by(corners.size, i => i))
-}
 
 // Cuts a solid, and checks all that a caller is promised.
 fn checked_cut(solid: Polyhedron, direction: Vector, fraction: F64) -> Cut {

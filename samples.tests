@@ -1,4 +1,4 @@
-// Solids that several modules' tests use.
+// Inputs and helpers that several modules' tests use.
 
 import math { pi, tau }
 import random { Rng }
@@ -133,4 +133,8 @@ pub fn awkward_fraction(edit rng: Rng) -> F64 {
     2 => 1.0 - power_of_ten(edit rng, -17, 0)
     else => rng.float()
   }
+}
+
+pub fn area_of(corners: [Point]) -> Vector {
+  geometry.area_vector(corners, List.filled_by(corners.size, i => i))
 }
