@@ -3,7 +3,9 @@
 import math { pi, tau }
 import random { Rng }
 import vectors { vec3 }
-import ./geometry { Face, Point, Vector }
+import ./geometry { Face, Plane, Point, Vector }
+import ./grid { Grid }
+import ./model
 import ./polyhedron { Polyhedron }
 
 pub fn cube() -> Polyhedron { Polyhedron.box(Point.zero(), vec3(1.0, 1.0, 1.0)) }
@@ -137,4 +139,32 @@ pub fn awkward_fraction(edit rng: Rng) -> F64 {
 
 pub fn area_of(corners: [Point]) -> Vector {
   geometry.area_vector(corners, List.filled_by(corners.size, i => i))
+}
+
+pub fn plane_through(point: Point, up: Vector) -> Plane {
+  Plane { normal: up, height: point.dot(up) }
+}
+
+// Makes a grid that's filled up to a plane.
+pub fn filled_to(
+  counts: [Int; 3],
+  plane: Plane,
+  spacing: Vector = vec3(1.0, 1.0, 1.0),
+  origin: Point = Point.zero(),
+) -> Grid {
+  var fractions = List<F64>()
+  for z in 0..counts[2] {
+    for y in 0..counts[1] {
+      for x in 0..counts[0] {
+        fractions.push(model.fraction_below(cell_box([x, y, z], spacing, origin), plane))
+      }
+    }
+  }
+
+  Grid.new(counts, fractions, spacing, origin, noise: 1e-14)
+}
+
+pub fn cell_box(cell: [Int; 3], spacing: Vector, origin: Point) -> Polyhedron {
+  low = origin + vec3(F64(cell[0]), F64(cell[1]), F64(cell[2])) * spacing
+  Polyhedron.box(low, low + spacing)
 }
