@@ -8,6 +8,7 @@ import ./gauge
 import ./geometry
 import ./grid
 import ./polyhedron
+import ./surface
 
 pub type Point = geometry.Point
 pub type Vector = geometry.Vector
@@ -30,3 +31,7 @@ pub fn cut(solid: Polyhedron, direction: Vector, fraction: F64) -> Cut fails Bad
 pub type Grid = grid.Grid
 pub type Cell = grid.Cell
 pub type BadGrid = grid.BadGrid
+pub type Facet = surface.Facet
+
+// Returns one facet for each cell that's neither empty nor full, in the order of the fractions.
+pub fn reconstruct(cells: Grid) -> List<Facet> { surface.reconstruct(cells) }
