@@ -1,6 +1,9 @@
 // Estimates which way the surface faces in a mixed cell, from the cells around it.
 //
-// All of it is measured in cells, as if each were a unit cube.
+// The gradient of the fractions says whether there's a direction at all, and gives it to within a
+// few degrees. Where the surface is sharp, the levels in the columns beside the cell then improve
+// on that, and are exact for a flat surface. All of it is measured in cells, as if each were a unit
+// cube.
 
 import vectors { vec3 }
 import ./geometry { Vector }
@@ -11,12 +14,74 @@ import ./grid { Cell, Grid }
 // droplet or a thin sheet.
 const least_clear_gradient = 0.05
 
+// A flat surface is within three cells along the steepest axis. The fourth is for when the gradient
+// picks an axis that's only nearly the steepest.
+const column_reach = 4
+
+type Column = level(F64) | off_grid | no_level
+
 // Returns a direction of length 1 from the filled side to the empty side, or none if no direction
 // is clear.
 pub fn estimate(cells: Grid, cell: Cell) -> Vector? {
   downhill = relative_downhill(cells, cell)
   if downhill.length() < least_clear_gradient { return none }
-  geometry.unit(downhill)
+  geometry.unit(from_levels(cells, cell, downhill) else downhill)
+}
+
+// Returns the direction that's square to the slope of the levels, or none if some are missing.
+fn from_levels(cells: Grid, cell: Cell, downhill: Vector) -> Vector? {
+  vertical = downhill.dominant_axis()
+  upward = if downhill.component(vertical) > 0.0 { 1 } else { -1 }
+  :level(own) = column(cells, cell, vertical, upward) else return none
+
+  var parts = [0.0; 3]
+  parts[vertical] = F64(upward)
+  for axis in 0..3 {
+    if axis == vertical or cells.counts[axis] == 1 { continue }
+    before = column(cells, moved(cell, axis, -1), vertical, upward)
+    after = column(cells, moved(cell, axis, 1), vertical, upward)
+
+    // One side alone is a poor guide to a curved surface, so it's only used beside a wall.
+    parts[axis] = match (before, after) {
+      (:level(a), :level(b)) => (a - b) / 2.0
+      (:level(a), :off_grid) => a - own
+      (:off_grid, :level(b)) => own - b
+      else => return none
+    }
+  }
+
+  vec3(parts[0], parts[1], parts[2])
+}
+
+// Finds how far a column is filled above the floor of `start`. It only has a level if its fractions
+// fall steadily from full to empty.
+fn column(cells: Grid, start: Cell, vertical: Int, upward: Int) -> Column {
+  first = grid.fraction_in(cells, start) else return :off_grid
+  var level = first
+
+  // Add what's filled above the first cell, and take away what's missing below it.
+  for (step, end) in [(upward, 0.0), (-upward, 1.0)] {
+    var gap = first - end, distance = 0
+    while gap != 0.0 {
+      distance += 1
+      if distance > column_reach { return :no_level }
+      fraction =
+        grid.fraction_in(cells, moved(start, vertical, step * distance)) else return :off_grid
+      if (fraction - end).abs() > gap.abs() { return :no_level }
+      gap = fraction - end
+      level += gap
+    }
+  }
+
+  :level(level)
+}
+
+fn moved(cell: Cell, axis: Int, distance: Int) -> Cell {
+  [
+    cell[0] + distance * Int(axis == 0),
+    cell[1] + distance * Int(axis == 1),
+    cell[2] + distance * Int(axis == 2),
+  ]
 }
 
 // Returns how fast the fraction falls along each axis, by Youngs's weighted differences over the

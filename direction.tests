@@ -58,3 +58,23 @@ test "a flat surface is clear in every cell, and within five degrees away from t
     expect found.dot(up) > if cell == center { F64(5).to_radians().cos() } else { 0.5 }
   }
 }
+
+test "a gentle slope is exact beside a wall, and in a flat grid" {
+  depth = each(1, 2)
+  up = geometry.unit(vec3(0.2, 0.1 * F64(depth - 1), 1.0)) else panic("it isn't zero")
+  cells = samples.filled_to([3, depth, 3], samples.plane_through(vec3(1.5, 1.0, 1.5), up))
+  found = estimate(cells, [each(0..3), 0, 1]) else panic("it has to be clear")
+  expect (found - up).length() < 1e-14
+}
+
+test "a column has a level only if it falls steadily from full to empty nearby" {
+  column_of = each(
+    ([1.0, 1.0, 0.75, 0.5, 0.125, 0.0, 0.5, 1.0, 1.0], Column.level(0.375)),
+    ([1.0, 0.5, 0.0, 0.0, 0.0, 0.0, 0.0, 0.0, 0.0], Column.level(-1.5)),
+    ([1.0, 1.0, 1.0, 0.5, 0.75, 0.0, 0.0, 0.0, 0.0], Column.no_level),
+    ([1.0, 1.0, 1.0, 0.5, 0.4, 0.3, 0.2, 0.1, 0.0], Column.no_level),
+    ([0.9, 0.8, 0.7, 0.5, 0.0, 0.0, 0.0, 0.0, 0.0], Column.off_grid),
+  )
+
+  expect column(Grid.new([1, 1, 9], copy column_of.0), [0, 0, 3], 2, 1) == column_of.1
+}

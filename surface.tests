@@ -1,3 +1,4 @@
+import math
 import random { Rng }
 import ./geometry { Extent }
 import ./model
@@ -79,4 +80,55 @@ test "each mixed cell gets one facet, which cuts off its fraction" (seed: u32) {
       expect area_of(facet.corners).dot(facet.plane.normal) > 0.0
     }
   }
+}
+
+test "a flat surface is rebuilt exactly, away from the walls" (seed: u32) {
+  var rng = random.new(seed)
+  spacing = vec3(0.5 + rng.float(), 0.5 + rng.float(), 0.5 + rng.float())
+  up = geometry.unit(samples.awkward_direction(samples.cube(), edit rng))
+    else panic("it isn't zero")
+  within = vec3(0.1, 0.1, 0.1) + vec3(rng.float(), rng.float(), rng.float()) * 0.8
+  plane = samples.plane_through((within + 4.0) * spacing, up)
+
+  facets = reconstruct(samples.filled_to([9, 9, 9], plane, spacing))
+  expect facets.all(facet => not facet.is_unclear)
+  middle = facets.first_where(facet => facet.cell == [4, 4, 4]) else panic("the plane crosses it")
+  expect (middle.plane.normal - up).length() < 1e-12
+  expect middle.plane.height.is_near(plane.height, 1e-11)
+}
+
+// A flat facet sags, and takes its slope from the middle of its column. Both errors shrink in step
+// with the ball's curvature.
+test "a ball is rebuilt with the right area, and more closely the more cells it spans" {
+  count = each(20, 36)
+  radius = F64(count) / 2.0 - 2.0
+  center = vec3(2.1, 1.8, 2.3) + vec3(radius, radius, radius)
+  facets = reconstruct(ball(count, center, radius))
+  for facet in facets {
+    expect not facet.is_unclear
+    expect facet.corners.all(corner => (corner - center).length().is_near(radius, 0.8 / radius))
+    expect facet.plane.normal.dot(facet.corners[0] - center) > 0.0
+  }
+
+  area = math.sum_of(facets, facet => area_of(facet.corners).length())
+  expect (area / (4.0 * math.pi * radius * radius)).is_near(1.0, 0.01)
+}
+
+// Each fraction is the mean of the ball's chords through the cell, along z.
+fn ball(count: Size, center: Point, radius: F64) -> Grid {
+  fractions = List.filled_by(count * count * count, i => {
+    low = vec3(F64(i % count), F64(i / count % count), F64(i / count / count)) - center
+    distance = (low + 0.5).length()
+    if (distance - radius).abs() > 0.9 { return F64(Int(distance < radius)) }
+    var sum = 0.0
+    for k in 0..1024 {
+      (x, y) = (low.x + (F64(k % 32) + 0.5) / 32.0, low.y + (F64(k / 32) + 0.5) / 32.0)
+      half = max(radius * radius - x * x - y * y, 0.0).sqrt()
+      sum += max(min(half - low.z, 1.0) - max(-half - low.z, 0.0), 0.0)
+    }
+
+    sum / 1024.0
+  })
+
+  Grid.new([count, count, count], fractions)
 }
