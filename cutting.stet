@@ -19,6 +19,15 @@ pub data Cut {
 }
 
 pub fn cut(solid: Polyhedron, direction: Vector, fraction: F64) -> Cut fails BadRequest {
+  claim succeeds == (geometry.is_direction(direction) and 0.0 <= fraction <= 1.0)
+  claim if succeeds {
+    identical(result.plane, Gauge.new(solid, direction).plane_at(fraction))
+  }
+
+  // The solid is never lost: if one piece is missing, the other is all of it.
+  claim if succeeds and result.below is none { identical(result.above, some(solid)) }
+  claim if succeeds and result.above is none { identical(result.below, some(solid)) }
+
   plane = Gauge.new(solid, direction).plane_at(fraction)
   depths = depths_under(plane, solid.vertices)
   lower = clip.clip(solid.vertices, solid.faces, depths)

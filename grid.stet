@@ -13,6 +13,7 @@ pub type Grid {
   pub readonly spacing: Vector,       // The sides of one cell.
   pub readonly origin: Point,         // The lowest corner of the first cell.
 }
+  claim @fractions.size == @counts[0] * @counts[1] * @counts[2]
   claim every fraction in @fractions { 0.0 <= fraction <= 1.0 }
 
 pub type BadGrid =
@@ -46,6 +47,9 @@ pub fn Grid.new(
   origin: Point = Point.zero(),
   noise: F64 = 0.0,
 ) -> Grid fails BadGrid {
+  // With no noise allowed, the grid holds just the fractions that it was given.
+  claim if succeeds and noise == 0.0 { result.fractions == old fractions }
+
   if cell_count(counts) != fractions.size { fail BadGrid.wrong_count }
   if not [spacing.x, spacing.y, spacing.z].all(side => side >= F64.smallest_normal()) {
     fail BadGrid.bad_spacing
@@ -57,6 +61,13 @@ pub fn Grid.new(
   if not (0.0 <= noise < 0.5) { fail BadGrid.bad_noise }
 
   for at in 0..fractions.size {
+    invariant every done in 0..at { 0.0 <= fractions[done] <= 1.0 }
+    invariant if noise == 0.0 {
+      every i in 0..at { fractions[i] == (old fractions)[i] }
+    }
+
+    invariant every i in at..fractions.size { identical(fractions[i], (old fractions)[i]) }
+
     fractions[at] = without_noise(fractions[at], noise) else fail BadGrid.bad_fraction(at)
   }
 
@@ -65,8 +76,16 @@ pub fn Grid.new(
 
 // Returns the cell whose fraction is at this position in the list.
 pub fn cell_at(grid: Grid, index: Size) -> Cell {
+  require index < grid.fractions.size
+  claim is_at(grid, result, index)
+
   row = index / grid.counts[0]
   [index % grid.counts[0], row % grid.counts[1], row / grid.counts[1]]
+}
+
+pub spec fn is_at(grid: Grid, cell: Cell, index: Int) -> Bool {
+  (every axis in 0..3 { 0 <= cell[axis] < grid.counts[axis] })
+    and index == cell[0] + grid.counts[0] * (cell[1] + grid.counts[1] * cell[2])
 }
 
 // Returns none for a cell that's outside the grid.

@@ -17,8 +17,7 @@ pub type Polyhedron {
 
   // How far a vertex may be from its true place, beyond the rounding of an F64.
   pub readonly precision: F64,
-} where not vertices.is_empty()
-  claim @volume > 0.0
+} where not vertices.is_empty() and volume > 0.0
 
 pub type BadSolid =
   | not_finite(Int)  // The vertex.

@@ -19,15 +19,34 @@ pub data Facet {
 }
 
 pub fn reconstruct(cells: Grid) -> List<Facet> {
+  claim result.map(facet => facet.index) == mixed_before(cells, cells.fractions.size)
+  claim every facet in result { grid.is_at(cells, facet.cell, facet.index) }
+  claim every facet in result { 3 <= facet.corners.size <= 6 }
+
   var facets = List<Facet>()
   for index, fraction in cells.fractions {
+    invariant facets.map(facet => facet.index) == mixed_before(cells, index)
+    invariant every facet in facets {
+      grid.is_at(cells, facet.cell, facet.index) and 3 <= facet.corners.size <= 6
+    }
+
     if 0.0 < fraction < 1.0 { facets.push(facet_of(cells, index)) }
   }
 
   facets
 }
 
+// Lists the cells that are neither empty nor full, among the first few.
+spec fn mixed_before(cells: Grid, end: Int) -> List<Int> {
+  range_list(0, end)
+    .filter(at => cells.fractions.get(at) is some(fraction) and fraction != 0.0 and fraction != 1.0)
+}
+
 fn facet_of(cells: Grid, index: Size) -> Facet {
+  require index < cells.fractions.size
+  claim result.index == index and grid.is_at(cells, result.cell, index)
+  claim 3 <= result.corners.size <= 6
+
   cell = grid.cell_at(cells, index)
   estimate = direction.estimate(cells, cell)
   up = estimate else vec3(0.0, 0.0, 1.0)

@@ -16,6 +16,7 @@ pub data Section {
 // The length of `up` has to be 1.
 pub fn section(up: Vector, fraction: F64) -> Section {
   require 0.0 < fraction < 1.0
+  claim 3 <= result.corners.size <= 6
 
   slopes = up.abs()
   is_mostly_full = fraction > 0.5
