@@ -1,0 +1,75 @@
+// Runs large inputs through the package as a user would import it, and prints how long each takes.
+
+import math { pi, tau }
+import vectors { vec3 }
+import waterline { Face, Gauge, Grid, Point, Polyhedron }
+
+data Wrong { what: Text }
+
+fn main() {
+  cut_a_fine_ball(300, 400)
+  rebuild_a_large_sea(256)
+}
+
+fn cut_a_fine_ball(bands: Size, sides: Size) {
+  (vertices, faces) = ball(bands, sides)
+  solid = timed("check {vertices.size} vertices", () => Polyhedron.new(vertices, faces))
+  up = vec3(0.3, -0.4, 1.0)
+  gauge = timed("make a gauge", () => Gauge.new(solid, up))
+  plane = timed("place a plane", () => gauge.plane_at(0.15625))
+  cut = timed("cut", () => waterline.cut(solid, up, 0.15625))
+
+  // That's the fraction of a true ball that's below half its radius.
+  check(plane.height.is_near(-0.5, 1e-3), "the plane's height")
+  below = cut.below else fail Wrong { what: "the lower piece" }
+  above = cut.above else fail Wrong { what: "the upper piece" }
+  check((below.volume / solid.volume).is_near(0.15625, 1e-14), "the lower volume")
+  check((above.volume / solid.volume).is_near(0.84375, 1e-14), "the upper volume")
+
+  // This fails unless a piece is closed and convex.
+  for piece in [below, above] {
+    _ = Polyhedron.new(piece.vertices, piece.faces, piece.precision)
+  }
+}
+
+fn rebuild_a_large_sea(count: Size) {
+  sea = List.filled_by(count * count * count, i => {
+    (x, y, z) = (F64(i % count), F64(i / count % count), F64(i / count / count))
+    (F64(count) / 2.0 + 10.0 * (x / 20.0).sin() * (y / 30.0).cos() - z).clamp(0.0, 1.0)
+  })
+
+  mixed = sea.count(fraction => 0.0 < fraction < 1.0)
+  cells = timed("check {sea.size} cells", () => Grid.new([count, count, count], sea))
+  facets = timed("rebuild {mixed} facets", () => waterline.reconstruct(cells))
+  check(facets.size == mixed, "the number of facets")
+  check(facets.all(facet => not facet.is_unclear and facet.plane.normal.z > 0.85), "a direction")
+}
+
+fn ball(bands: Size, sides: Size) -> (List<Point>, List<Face>) {
+  var vertices: List<Point> = [vec3(0.0, 0.0, -1.0), vec3(0.0, 0.0, 1.0)], faces = List<Face>()
+  for band in 1..bands {
+    (first, latitude) = (vertices.size, pi * F64(band) / F64(bands))
+    for i in 0..sides {
+      longitude = tau * F64(i) / F64(sides)
+      vertices.push(
+        vec3(latitude.sin() * longitude.cos(), latitude.sin() * longitude.sin(), -latitude.cos())
+      )
+      (here, next) = (first + i, first + (i + 1) % sides)
+      faces.push(if band == 1 { [0, next, here] } else { [here - sides, next - sides, next, here] })
+      if band == bands - 1 { faces.push([1, here, next]) }
+    }
+  }
+
+  (vertices, faces)
+}
+
+fn timed<T: Owned, E>(job: Str, work: fn() -> T fails E) -> T fails E {
+  start = Clock.monotonic()
+  made = work()
+  Console.print("{job}: {Clock.monotonic() - start}")
+  made
+}
+
+fn check(is_right: Bool, what: Str) {
+  if not is_right { fail Wrong { what } }
+}
