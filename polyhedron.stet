@@ -3,6 +3,7 @@
 import math
 import vectors { vec3 }
 import ./geometry { Extent, Face, Point }
+import ./point_tree { PointTree }
 
 // If the corners of a flat face each move by some distance, they stay within this many times that
 // distance of its new plane.
@@ -164,6 +165,7 @@ fn check_closed(vertex_count: Size, faces: [Face]) {
 // `blur` is how far a vertex may be from its true place. A sliver of a face has no reliable normal,
 // so these tests use area vectors as they are, and allow for how much the blur can change them.
 fn check_convex(vertices: [Point], faces: [Face], blur: F64, size: F64) {
+  tree = PointTree.new(vertices)
   for at, face in faces {
     anchor = vertices[face[0]]
     area = geometry.area_vector(vertices, face)
@@ -177,7 +179,7 @@ fn check_convex(vertices: [Point], faces: [Face], blur: F64, size: F64) {
     }
 
     dent_limit = 2.0 * area_blur * size
-    if vertices.find_where(vertex => area.dot(vertex - anchor) > dent_limit) is some(outside) {
+    if tree.find_beyond(anchor, area, dent_limit) is some(outside) {
       fail BadSolid.not_convex(at, outside)
     }
   }
