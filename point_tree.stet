@@ -33,7 +33,10 @@ pub fn PointTree.find_beyond(self, anchor: Point, normal: Vector, limit: F64) ->
   }
 }
 
+// allow(deep-input): each level halves the entries.
 fn tree_of(edit entries: [Entry]) -> PointTree {
+  decreases entries.size
+
   var low = entries[0].point, high = entries[0].point
   for entry in entries { (low, high) = (low.min(entry.point), high.max(entry.point)) }
   if entries.size <= leaf_size {
