@@ -20,3 +20,24 @@
 5. A cell with no clear direction is flagged, so a guess never passes for an estimate.
 6. Input that makes no sense, such as an open or dented solid or a fraction of 1.2, is refused with
    a reason. It never gets an answer that looks right.
+
+## Other rules that a user would notice
+- A solid's faces may all run counterclockwise or all clockwise, but not some of each. They're
+  stored counterclockwise, as seen from outside.
+- Faces have to share vertices by position, and every vertex has to be in a face. Equal points aren't
+  merged.
+- A solid is refused if its volume is lost in rounding, as a plate's is when it's 1e14 times as wide
+  as it's thick, or if its volume overflows or is under about 1e-292.
+- A dent is let through if moving the vertices by the `precision` could tilt a face that far. A
+  narrow face tilts easily, so on a fine mesh a coarse precision lets deeper dents through.
+- Fractions of 0 and 1 put the plane on the lowest and the highest vertex. The cut face is then the
+  flat side that the plane touches, and is empty if it touches only a vertex or an edge.
+- A vertex that's within rounding of the plane counts as on it, and belongs to both pieces.
+- A direction is unclear if the fraction changes, per cell, by less than 5% of the contrast in the
+  3 x 3 x 3 block around the cell. The contrast is the lesser of the block's greatest fraction and
+  its greatest empty share.
+- An unclear cell's facet faces +z.
+- Nothing is assumed about what's past a grid's walls, so directions there come from the inside
+  alone. A grid that's one cell thick is treated as two-dimensional.
+- Facets come in the order of the fractions. Those of neighboring cells needn't meet, since each
+  holds its own cell's volume.

@@ -1,4 +1,68 @@
 # waterline
 
-Positions a plane to cut a required fraction from a convex solid, and rebuilds a boundary surface
-from a grid of partly filled cells.
+A Stet package for when you know how much is filled, and need to find where the surface lies. It
+positions a plane to cut a required fraction from a convex solid, such as a tilted tank, and it
+rebuilds a boundary surface from a grid of partly filled cells, as in a fluid simulation.
+
+Add it to your project with `stet add PATH/TO/THIS/FOLDER local/waterline`.
+
+```stet
+import local/waterline { Gauge, Grid, Polyhedron }
+import vectors { vec3 }
+
+fn main() {
+  tank = Polyhedron.box(vec3(0.0, 0.0, 0.0), vec3(2.0, 1.0, 1.0))
+  up = vec3(0.1, 0.0, 1.0)  // This points from the filled part to the empty part.
+
+  cut = waterline.cut(tank, up, 0.3)
+  if cut.below is some(fuel) { Console.print(fuel.volume.to_fixed(3)) }  // 0.600
+  Console.print("{cut.face.size} corners")                               // 4 corners
+
+  // If you only need the plane, a gauge skips building the pieces.
+  Console.print(Gauge.new(tank, up).plane_at(0.5).height.to_fixed(3))  // 0.597
+
+  // Here's a column of three cells: full, a quarter full and empty.
+  for facet in waterline.reconstruct(Grid.new([1, 1, 3], [1.0, 0.25, 0.0])) {
+    if not facet.is_unclear { Console.print("{facet.plane.height}") }  // 1.25
+  }
+}
+```
+
+demo/main.stet is a longer example, with a tank that isn't a box. Run it with
+`stet run demo/main.stet`.
+
+| Call | What it does |
+|-|-|
+| `Polyhedron.new(vertices, faces, precision)` | Makes a solid, or fails with a `BadSolid` that says where it's open, warped or dented. A face lists its corners by position in `vertices`. If the coordinates were rounded, give a `precision`, such as 0.001 for three decimals. |
+| `Polyhedron.box(a, b)` | Makes a box from two opposite corners. |
+| `solid.tolerance()` | Says how far a cut may be from the fraction that you asked for. It's about 5e-13 for a unit cube, and grows if the solid is thin, is far from the origin or has a `precision`. |
+| `cut(solid, direction, fraction)` | Returns the `plane`, the pieces `below` and `above` it, and the corners of the cut `face`. A piece can be cut again. It's none if it's empty, or too thin to tell from empty. |
+| `Gauge.new(solid, direction)`, `gauge.plane_at(fraction)` | Finds just the plane: the points p for which `normal.dot(p) == height`. |
+| `Grid.new(counts, fractions, spacing, origin, noise)` | Makes a grid of box-shaped cells, with x changing fastest in `fractions`. The last three are optional. A fraction within `noise` of 0 or 1 counts as empty or full, so give one if your simulation leaves values such as -1e-17. |
+| `reconstruct(grid)` | Returns a `Facet` for each mixed cell, with its `cell`, `plane` and `corners`. If `is_unclear` is set, the neighbors gave no direction, and the facet is simply level. |
+
+On one core, a solid of 120,000 vertices takes about 0.3 s to check and 25 ms to cut. A grid takes
+about 0.4 µs for each mixed cell.
+
+## What's proved
+These hold for the real floating-point code, in every call that doesn't panic.
+- For one solid and one direction, a greater fraction never lowers the plane of a gauge or a cut.
+- A gauge or a cut is refused exactly when the direction is zero or isn't finite, or the fraction
+  isn't from 0 to 1.
+- If a cut has no piece on one side, the other piece is the whole solid.
+- Each mixed cell of a grid gets exactly one facet, which names that cell and has three to six
+  corners. Empty and full cells get none.
+- A grid only holds fractions from 0 to 1. With no `noise`, they're the ones that it was given.
+
+## What's only tested
+- **Volumes match the request.** Planes and facets are compared with a separate model that splits
+  tetrahedra, and both pieces are measured. The inputs include plates, needles, nearly level faces
+  and fractions next to 0 and 1.
+- **Both pieces are closed, with every edge in exactly two faces.** That's tried on random cuts, and
+  for four small solids on every way to put their vertices under, on or over the plane.
+- **Unclear cells are flagged,** such as a droplet, a bubble, a thin sheet and a mist.
+- **Directions are right.** A flat surface is rebuilt exactly, away from the grid's walls, and a ball
+  more closely the more cells it spans.
+- **A greater fraction never lowers a facet** that keeps its direction. Facets use faster formulas,
+  which the proof above doesn't cover.
+- **Bad solids and grids are refused.** Each is checked when it's made, and those checks are tested.
