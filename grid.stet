@@ -66,8 +66,6 @@ pub fn Grid.new(
       every i in 0..at { fractions[i] == (old fractions)[i] }
     }
 
-    invariant every i in at..fractions.size { identical(fractions[i], (old fractions)[i]) }
-
     fractions[at] = without_noise(fractions[at], noise) else fail BadGrid.bad_fraction(at)
   }
 

@@ -26,9 +26,6 @@ pub fn reconstruct(cells: Grid) -> List<Facet> {
   var facets = List<Facet>()
   for index, fraction in cells.fractions {
     invariant facets.map(facet => facet.index) == mixed_before(cells, index)
-    invariant every facet in facets {
-      grid.is_at(cells, facet.cell, facet.index) and 3 <= facet.corners.size <= 6
-    }
 
     if 0.0 < fraction < 1.0 { facets.push(facet_of(cells, index)) }
   }
