@@ -1,6 +1,5 @@
 // A block of equal, box-shaped cells, and how full each one is.
 
-import arrays
 import vectors { vec3 }
 import ./geometry { Point, Vector }
 
@@ -69,7 +68,7 @@ pub fn Grid.new(
     fractions[at] = without_noise(fractions[at], noise) else fail BadGrid.bad_fraction(at)
   }
 
-  Grid { counts: arrays.map(counts, count => Size(count)), fractions, spacing, origin }
+  Grid { counts: [Size(counts[0]), Size(counts[1]), Size(counts[2])], fractions, spacing, origin }
 }
 
 // Returns the cell whose fraction is at this position in the list.

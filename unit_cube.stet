@@ -4,7 +4,6 @@
 // The cube is mirrored so that the smaller piece lies at the origin. There the direction has no
 // negative part, and the plane is at some depth over the origin, no higher than the center.
 
-import arrays
 import vectors { vec3 }
 import ./geometry { Point, Vector }
 
@@ -25,7 +24,11 @@ pub fn section(up: Vector, fraction: F64) -> Section {
   depth = if share == 0.5 { center } else { min(depth_that_holds(slopes, share), center) }
 
   var corners = outline([slopes.x, slopes.y, slopes.z], depth)
-  mirrored = arrays.map([up.x, up.y, up.z], part => (part < 0.0) != is_mostly_full)
+  mirrored = [
+    (up.x < 0.0) != is_mostly_full,
+    (up.y < 0.0) != is_mostly_full,
+    (up.z < 0.0) != is_mostly_full,
+  ]
   for edit corner in corners {
     if mirrored[0] { corner.x = 1.0 - corner.x }
     if mirrored[1] { corner.y = 1.0 - corner.y }
