@@ -28,8 +28,9 @@
   merged.
 - A solid is refused if its volume is lost in rounding, as a plate's is when it's 1e14 times as wide
   as it's thick, or if its volume overflows or is under about 1e-292.
-- A dent is let through if moving the vertices by the `precision` could tilt a face that far. A
-  narrow face tilts easily, so on a fine mesh a coarse precision lets deeper dents through.
+- A solid is accepted if moving each vertex by up to the `precision` could make it convex. It's
+  refused if a face is sunk more than four times the precision below the solid's convex hull, however
+  fine the mesh is. Between those, it may be either.
 - Fractions of 0 and 1 put the plane on the lowest and the highest vertex. The cut face is then the
   flat side that the plane touches, and is empty if it touches only a vertex or an edge.
 - A vertex that's within rounding of the plane counts as on it, and belongs to both pieces.

@@ -4,6 +4,7 @@ import math
 import vectors { vec3 }
 import ./geometry { Extent, Face, Point }
 import ./point_tree { PointTree }
+import ./support { max_dent }
 
 // If the corners of a flat face each move by some distance, they stay within this many times that
 // distance of its new plane.
@@ -79,7 +80,7 @@ pub fn Polyhedron.new(
   if not volume.is_finite() { fail BadSolid.too_large }
   extent = Extent.of(vertices)
   if not is_measurable(volume, extent) { fail BadSolid.no_volume }
-  check_convex(vertices, faces, precision + extent.length_rounding(), extent.size)
+  check_convex(vertices, faces, precision, extent)
   Polyhedron { vertices, faces, volume, precision }
 }
 
@@ -162,11 +163,14 @@ fn check_closed(vertex_count: Size, faces: [Face]) {
   if vertex_count - edges.size / 2 + faces.size != 2 { fail BadSolid.not_one_surface }
 }
 
-// `blur` is how far a vertex may be from its true place. A sliver of a face has no reliable normal,
-// so these tests use area vectors as they are, and allow for how much the blur can change them.
-fn check_convex(vertices: [Point], faces: [Face], blur: F64, size: F64) {
+fn check_convex(vertices: [Point], faces: [Face], precision: F64, extent: Extent) {
+  // This is how far a vertex may be from its true place.
+  blur = precision + extent.length_rounding()
   tree = PointTree.new(vertices)
+  var last_support = vec3(0.0, 0.0, 1.0)
   for at, face in faces {
+    // A sliver of a face has no reliable normal, so the tests for a warp and for a tilt use its
+    // area vector as it is, and allow for how much the blur can change that.
     anchor = vertices[face[0]]
     area = geometry.area_vector(vertices, face)
     perimeter = geometry.perimeter(vertices, face)
@@ -178,9 +182,19 @@ fn check_convex(vertices: [Point], faces: [Face], blur: F64, size: F64) {
       fail BadSolid.warped_face(at)
     }
 
-    dent_limit = 2.0 * area_blur * size
-    if tree.find_beyond(anchor, area, dent_limit) is some(outside) {
+    // Most faces have every vertex behind their own plane, which settles it.
+    normal = geometry.unit(area) else last_support
+    above = support.find_above(tree, vertices, face, normal, max_dent * blur) else continue
+
+    // This catches a face that's folded back over its neighbors, which does have a supporting
+    // plane.
+    if tree.find_beyond(anchor, area, 2.0 * area_blur * extent.size) is some(outside) {
       fail BadSolid.not_convex(at, outside)
     }
+
+    // The search does some rounding of its own. A neighbor's plane often saves it the trouble.
+    search_blur = blur + 4.0 * extent.length_rounding()
+    last_support = support.find_normal(tree, vertices, face, search_blur, guess: last_support)
+      else fail BadSolid.not_convex(at, above)
   }
 }

@@ -73,6 +73,51 @@ test "a dented solid is refused, however shallow the dent" {
   expect Polyhedron.new(vertices, octahedron.faces).volume.is_near(2.0 / 3.0, 1e-15)
 }
 
+test "a precision doesn't hide a tank's waist, however narrow its faces are" {
+  (vertices, faces) = samples.round_tank(each(8, 128, 512), [1.0, each(0.7, 0.99), 1.0])
+  expect Polyhedron.new(vertices, faces, precision: 0.001) fails :not_convex(_, _)
+}
+
+test "a precision doesn't hide a gentle waist, where each ring is in line with the next" {
+  radii = List.filled_by(41, i => 1.0 - 0.005 * (tau * F64(i) / 80.0).sin())
+  (vertices, faces) = samples.round_tank(24, radii)
+  expect Polyhedron.new(vertices, faces, precision: 0.001) fails :not_convex(_, _)
+  expect Polyhedron.new(vertices, faces, precision: 0.0025) succeeds
+}
+
+test "a dent is refused if it's over four times the precision, and not if it's under twice" (
+  seed: u32,
+) {
+  var rng = random.new(seed)
+  (sides, depth) = (3 + rng.below(60), samples.power_of_ten(edit rng, -9, -2))
+  (straight, faces) = samples.round_tank(sides, [1.0, 1.0, 1.0])
+  var vertices = copy samples.turned(Polyhedron.new(straight, faces), edit rng).vertices
+
+  // The middle ring shrinks until its flat sides have sunk by the depth.
+  var center = Point.zero()
+  for vertex in vertices { center += vertex / F64(vertices.size) }
+  shrink = depth / (tau / F64(2 * sides)).cos()
+  for edit vertex in vertices[sides..2 * sides] { vertex += (center - vertex) * shrink }
+
+  mesh = if rng.chance(0.5) { samples.triangles(faces) } else { faces }
+  expect Polyhedron.new(vertices, mesh, precision: depth / 4.01) fails :not_convex(_, _)
+  expect Polyhedron.new(vertices, mesh, precision: shrink / 2.0) succeeds
+}
+
+test "a lid that's folded over itself is refused, though it lies flat" {
+  // The lid is a fan of triangles around a point that's moved past the diagonal of its square.
+  cube = samples.cube()
+  lid: List<Face> = [[4, 5, 8], [5, 7, 8], [7, 4, 8], [4, 7, 6]]
+  faces = [cube.faces[0]] + cube.faces[2..] + lid
+  precision = each(0.0, 0.001)
+  expect Polyhedron.new(cube.vertices + [vec3(0.75, 0.25, 1.0)], faces, precision) succeeds
+  expect Polyhedron.new(
+    cube.vertices + [vec3(0.25, 0.75, 1.0)],
+    faces,
+    precision,
+  ) fails :not_convex(7, _)
+}
+
 test "a warped face is refused, unless the precision covers it" {
   cube = samples.cube()
   var vertices = copy cube.vertices
@@ -97,6 +142,16 @@ test "a convex solid is accepted, however it's stretched, turned and moved" (see
 test "rounded coordinates are accepted at their precision" (seed: u32) {
   var rng = random.new(seed)
   solid = samples.turned(samples.any_shape(edit rng), edit rng)
-  rounded = solid.vertices.map(vertex => vertex.map(x => x.round_to(3)))
-  expect Polyhedron.new(rounded, solid.faces, precision: 0.001) succeeds
+  expect Polyhedron.new(samples.rounded(solid.vertices, 3), solid.faces, precision: 0.001) succeeds
+}
+
+test "a fine mesh is accepted when every vertex is off by the whole precision" (seed: u32) {
+  var rng = random.new(seed)
+  (vertices, faces) = samples.round_tank(3 + rng.below(60), List.filled(2 + rng.below(4), 1.0))
+  shape = if rng.chance(0.5) { Polyhedron.new(vertices, faces) } else { samples.globe(8, 20) }
+  solid = samples.turned(shape, edit rng)
+  precision = samples.power_of_ten(edit rng, -15, -1)
+  shaken = solid.vertices.map(vertex => vertex + samples.any_direction(edit rng) * precision)
+  mesh = if rng.chance(0.5) { samples.triangles(solid.faces) } else { solid.faces }
+  expect Polyhedron.new(shaken, mesh, precision) succeeds
 }

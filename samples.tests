@@ -43,6 +43,27 @@ pub fn globe(bands: Size, sides: Size) -> Polyhedron {
   Polyhedron.new(vertices + [vec3(0.0, 0.0, -1.0), vec3(0.0, 0.0, 1.0)], faces)
 }
 
+// Returns the vertices and faces of a round tank that lies along x. Its rings are evenly spaced
+// from 0 to 6, and have these radii.
+pub fn round_tank(sides: Size, radii: [F64]) -> (List<Point>, List<Face>) {
+  var vertices = List<Point>(), faces = List<Face>()
+  for at, radius in radii {
+    if at > 0 {
+      faces.append(List.filled_by(sides, i => band_face((at - 1) * sides, sides, i)))
+    }
+
+    vertices.append(ring(sides, radius, 6.0 * F64(at) / F64(radii.size - 1)))
+  }
+
+  faces.push(List.filled_by(sides, i => sides - 1 - i))
+  faces.push(List.filled_by(sides, i => vertices.size - sides + i))
+  (vertices.map(vertex => vec3(vertex.z, vertex.x, vertex.y)), faces)
+}
+
+pub fn rounded(vertices: [Point], decimals: Size) -> List<Point> {
+  vertices.map(vertex => vertex.map(x => x.round_to(decimals)))
+}
+
 fn ring(sides: Size, radius: F64, z: F64) -> List<Point> {
   List.filled_by(sides, i => {
     angle = tau * F64(i) / F64(sides)

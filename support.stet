@@ -1,0 +1,109 @@
+// Tells a face that lies on the outside of a convex solid from one that's down in a dent.
+//
+// A face of a convex solid has a supporting plane: one that holds its corners, and has every vertex
+// behind it. Rounding can tilt a narrow face a long way, so its own normal may not be that plane's.
+// But the plane is still there, and this searches for it.
+
+import vectors { Axis, Vec2, vec2, vec3 }
+import ./geometry { Point, Vector }
+import ./point_tree { PointTree }
+
+// If each vertex moves by some distance, none ends up more than twice that beyond a face's corners.
+// The normals that are tried here are up to sqrt(3) long, which makes it 3.47 times.
+const max_true_rise = 3.6
+
+// A rise of this many times that distance is let through. The room between the two limits is what
+// ends the search.
+pub const max_dent = 4.0
+
+// Each probe rules out at least 4/9 of the region, so this many leave less than an F64 resolves.
+const max_probes = 128
+
+// The normals whose part along one axis is `sign`, and whose other two parts are from -1 to 1. The
+// six such windows cover every direction.
+data Window { axis: Axis, sign: F64 }
+
+// Returns a vertex that's more than `limit` beyond the face's lowest corner, if there is one.
+pub fn find_above(
+  tree: PointTree,
+  vertices: [Point],
+  face: [Int],
+  normal: Vector,
+  limit: F64,
+) -> Int? {
+  tree.find_beyond(lowest_corner(vertices, face, normal), normal, limit)
+}
+
+// Returns a normal along which no vertex is more than `max_dent * blur` beyond any corner of the
+// face. There is one if moving each vertex by up to `blur` could make the solid convex.
+pub fn find_normal(
+  tree: PointTree,
+  vertices: [Point],
+  face: [Int],
+  blur: F64,
+  guess: Vector,
+) -> Vector? {
+  if find_above(tree, vertices, face, guess, max_dent * blur) is none { return guess }
+  for turn in 0..6 {
+    axis = (guess.dominant_axis() + turn) % 3
+    sign = if (guess.component(axis) >= 0.0) == (turn < 3) { 1.0 } else { -1.0 }
+    if search(tree, vertices, face, blur, Window { axis, sign }) is some(normal) {
+      return geometry.unit(normal)
+    }
+  }
+
+  none
+}
+
+// Tries the normal in the middle of those that are left. A vertex that's too high along that one is
+// also too high along about half of the others.
+fn search(tree: PointTree, vertices: [Point], face: [Int], blur: F64, window: Window) -> Vector? {
+  var region: List<Vec2<F64>> = [vec2(-1.0, -1.0), vec2(1.0, -1.0), vec2(1.0, 1.0), vec2(-1.0, 1.0)]
+  for _ in 0..max_probes {
+    normal = window.normal_at(try centroid(region))
+    corner = lowest_corner(vertices, face, normal)
+    above = tree.find_beyond(corner, normal, max_dent * blur) else return normal
+    rise = vertices[above] - corner
+    region = trimmed(region, spot => window.normal_at(spot).dot(rise) - max_true_rise * blur)
+  }
+
+  none
+}
+
+fn Window.normal_at(self, spot: Vec2<F64>) -> Vector {
+  match @axis {
+    0 => vec3(@sign, spot.x, spot.y)
+    1 => vec3(spot.y, @sign, spot.x)
+    else => vec3(spot.x, spot.y, @sign)
+  }
+}
+
+fn lowest_corner(vertices: [Point], face: [Int], normal: Vector) -> Point {
+  first = vertices[face[0]]
+  vertices[face.min_by(corner => normal.dot(vertices[corner] - first)) else face[0]]
+}
+
+// Returns none if the convex region has no area.
+fn centroid(region: [Vec2<F64>]) -> Vec2<F64>? {
+  var moment = vec2(0.0, 0.0), area = 0.0
+  for i in 2..region.size {
+    (a, b) = (region[i - 1] - region[0], region[i] - region[0])
+    moment += (a + b) * a.cross(b).abs()
+    area += a.cross(b).abs()
+  }
+
+  if area > 0.0 { region[0] + moment / (3.0 * area) } else { none }
+}
+
+// Returns the part of a convex region where a linear function isn't positive.
+fn trimmed(region: [Vec2<F64>], excess: fn(Vec2<F64>) -> F64) -> List<Vec2<F64>> {
+  var kept = List<Vec2<F64>>()
+  for i, from in region {
+    to = region[(i + 1) % region.size]
+    (here, there) = (excess(from), excess(to))
+    if here <= 0.0 { kept.push(from) }
+    if (here <= 0.0) != (there <= 0.0) { kept.push(from + (to - from) * (here / (here - there))) }
+  }
+
+  kept
+}
