@@ -26,6 +26,7 @@
   stored counterclockwise, as seen from outside.
 - Faces have to share vertices by position, and every vertex has to be in a face. Equal points aren't
   merged.
+- A surface that goes round its solid more than once is refused, since its volume would count double.
 - A solid is refused if its volume is lost in rounding, as a plate's is when it's 1e14 times as wide
   as it's thick, or if its volume overflows or is under about 1e-292.
 - A solid is accepted if moving each vertex by up to the `precision` could make it convex. It's

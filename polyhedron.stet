@@ -5,6 +5,7 @@ import vectors { vec3 }
 import ./geometry { Extent, Face, Point }
 import ./point_tree { PointTree }
 import ./support { max_dent }
+import ./winding
 
 // If the corners of a flat face each move by some distance, they stay within this many times that
 // distance of its new plane.
@@ -32,6 +33,7 @@ pub type BadSolid =
   | bad_precision
   | warped_face(Int)
   | not_convex(Int, Int)  // A face, and a vertex that's outside it.
+  | wound_twice
 
 BadSolid is Shown {
   fn text(self) -> Text {
@@ -48,6 +50,7 @@ BadSolid is Shown {
       :warped_face(face) => "face {face} isn't flat, to within the precision that was given"
       :not_convex(face, vertex) =>
         "vertex {vertex} is outside face {face}, by more than the precision that was given"
+      :wound_twice => "the faces go round the solid more than once"
     }
   }
 }
@@ -81,6 +84,7 @@ pub fn Polyhedron.new(
   extent = Extent.of(vertices)
   if not is_measurable(volume, extent) { fail BadSolid.no_volume }
   check_convex(vertices, faces, precision, extent)
+  if winding.count(vertices, faces, volume) > 1 { fail BadSolid.wound_twice }
   Polyhedron { vertices, faces, volume, precision }
 }
 

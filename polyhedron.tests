@@ -55,6 +55,29 @@ test "a solid that's listed twice is refused" {
   expect Polyhedron.new(cube.vertices + cube.vertices, faces) fails :not_one_surface
 }
 
+test "a prism whose outline goes round more than once is refused" {
+  (square, turns) = ([(0.0, 0.0), (1.0, 0.0), (1.0, 1.0), (0.0, 1.0)], each(2, 3))
+  sides = 4 * turns
+  vertices = List.filled_by(2 * sides, i => vec3(square[i % 4].0, square[i % 4].1, F64(i / sides)))
+  faces = samples.prism(sides).faces
+  expect Polyhedron.new(vertices, faces, precision: each(0.0, 0.001)) fails :wound_twice
+}
+
+test "two copies of a solid are refused, though sharing two vertices meets Euler's formula" (
+  seed: u32,
+) {
+  var rng = random.new(seed)
+  solid = samples.turned(samples.globe(2 + rng.below(4), 3 + rng.below(6)), edit rng)
+
+  // The poles are the last two vertices.
+  (count, rest) = (solid.vertices.size, solid.vertices.size - 2)
+  twin = solid.faces.map(face => face.map(at => if at < rest { at + count } else { at }))
+  expect Polyhedron.new(
+    solid.vertices + solid.vertices[..rest],
+    solid.faces + twin,
+  ) fails :wound_twice
+}
+
 test "a volume has to be one that an F64 can measure" {
   origin = Point.zero()
   expect Polyhedron.new([], []) fails :no_volume
