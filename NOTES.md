@@ -34,6 +34,8 @@
   fine the mesh is. Between those, it may be either.
 - Fractions of 0 and 1 put the plane on the lowest and the highest vertex. The cut face is then the
   flat side that the plane touches, and is empty if it touches only a vertex or an edge.
+- If the plane grazes a dent that the `precision` let through, and so meets the solid in several
+  places, the cut face is the convex outline around them all.
 - A vertex that's within rounding of the plane counts as on it, and belongs to both pieces.
 - A direction is unclear if the fraction changes, per cell, by less than 5% of the contrast in the
   3 x 3 x 3 block around the cell. The contrast is the lesser of the block's greatest fraction and

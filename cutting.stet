@@ -35,7 +35,12 @@ pub fn cut(solid: Polyhedron, direction: Vector, fraction: F64) -> Cut fails Bad
 
   // The smaller piece may be missing, so the larger one gives the cut face.
   is_mostly_below = fraction >= 0.5
-  face = if is_mostly_below { cap_corners(lower) } else { cap_corners(upper).reversed() }
+  face = if is_mostly_below {
+    cap_corners(lower, plane.normal)
+  } else {
+    cap_corners(upper, -plane.normal).reversed()
+  }
+
   below = polyhedron.piece_of(solid, lower.vertices, lower.faces + lower.caps)
   above = polyhedron.piece_of(solid, upper.vertices, upper.faces + upper.caps)
   if below is not none and above is not none { return Cut { plane, below, above, face } }
@@ -53,10 +58,9 @@ fn depths_under(plane: Plane, vertices: [Point]) -> List<F64> {
   })
 }
 
-// A plane that grazes a face with rounding errors in it can make several caps. Then the largest
-// stands for the cut face.
-fn cap_corners(piece: Clipped) -> List<Point> {
-  cap = piece.caps.max_by(face => geometry.length(geometry.area_vector(piece.vertices, face)))
-    else return []
-  cap.map(corner => piece.vertices[corner])
+// A plane that grazes a dent, even one that's only a rounding error, can make several caps. The
+// solid stands for a convex one, whose cut face would span them all.
+fn cap_corners(piece: Clipped, outward: Vector) -> List<Point> {
+  corners = piece.caps.flat_map(cap => cap.map(corner => piece.vertices[corner]))
+  if piece.caps.size > 1 { geometry.convex_outline(corners, outward) } else { corners }
 }

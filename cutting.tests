@@ -1,3 +1,4 @@
+import math
 import random
 import vectors { vec3 }
 import ./model
@@ -116,4 +117,17 @@ test "a solid with rounded coordinates is cut within its wider tolerance" (seed:
 test "the tolerance allows for a piece whose volume underflows" {
   speck = Polyhedron.box(Point.zero(), vec3(1e-97, 1e-97, 1e-97))
   _ = checked_cut(speck, vec3(0.0, 0.0, 1.0), 11.0 / 12.0)
+}
+
+test "the cut face spans both pools, where a dent that's within the precision parts them" {
+  (vertices, faces) = samples.round_tank(16, [1.0, 0.999, 1.0])
+  tank = Polyhedron.new(vertices, faces, precision: 0.001)
+  (up, fraction) = (each(vec3(0.0, 0.0, 1.0), vec3(0.0, -1.0, 0.0)), each(1e-7, 1.0 - 1e-7))
+  made = checked_cut(tank, up, fraction)
+  expect made.face.map(corner => corner.x).min() == 0.0
+  expect made.face.map(corner => corner.x).max() == 6.0
+
+  // The ridge at each end slopes away at half of a side's angle.
+  width = 2.0 * (1.0 - made.plane.height.abs()) / (math.pi / 16.0).tan()
+  expect (area_of(made.face) - up * (6.0 * width)).length() < 1e-13
 }

@@ -56,6 +56,31 @@ pub fn triangle_area_vector(vertices: [Point], a: Int, b: Int, c: Int) -> Vector
   (vertices[b] - vertices[a]).cross(vertices[c] - vertices[b]) / 2.0
 }
 
+// Returns the corners of the least convex polygon around some points of a plane. Seen from the tip
+// of the plane's normal, they run counterclockwise. There are none if the points are all in a line.
+pub fn convex_outline(points: [Point], normal: Vector) -> List<Point> {
+  axis = normal.dominant_axis()
+  in_order =
+    points.sorted_by(point => (point.component((axis + 1) % 3), point.component((axis + 2) % 3)))
+  outline = half_outline(in_order, normal) + half_outline(in_order.reversed(), normal)
+  if outline.size < 3 { [] } else { outline }
+}
+
+// Goes from the first point to the last, turning only left. The last is left for the other half.
+fn half_outline(points: [Point], normal: Vector) -> List<Point> {
+  var path = List<Point>()
+  for point in points {
+    while path is [.., before, last] and (last - before).cross(point - last).dot(normal) <= 0.0 {
+      path.truncate(path.size - 1)
+    }
+
+    path.push(point)
+  }
+
+  _ = path.pop()
+  path
+}
+
 // Returns the volume inside a closed surface. It's negative if the faces run clockwise.
 pub fn enclosed_volume(vertices: [Point], faces: [Face]) -> F64 {
   var sum = math.ExactSum.new()

@@ -1,0 +1,24 @@
+import random
+import vectors { vec3 }
+import ./samples
+
+test "a convex outline turns left at each corner, and leaves out no point" (seed: u32) {
+  var rng = random.new(seed)
+
+  // Whole coordinates make points that repeat or are in a line, and leave nothing to round.
+  normal = vec3(F64(rng.between(-2, 2)), F64(rng.between(-2, 2)), each(1.0, -1.0))
+  points = List.filled_by(rng.below(12), _ => {
+    (x, y) = (F64(rng.below(4)), F64(rng.below(4)))
+    vec3(x, y, -(normal.x * x + normal.y * y) / normal.z)
+  })
+
+  outline = convex_outline(points, normal)
+  is_in_a_line =
+    points.all(a => points.all(b => samples.area_of([points[0], a, b]).length() == 0.0))
+  expect outline.is_empty() == is_in_a_line
+  for i, from in outline {
+    (to, next) = (outline[(i + 1) % outline.size], outline[(i + 2) % outline.size])
+    expect points.has(from) and samples.area_of([from, to, next]).dot(normal) > 0.0
+    expect points.all(point => samples.area_of([from, to, point]).dot(normal) >= 0.0)
+  }
+}
