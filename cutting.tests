@@ -4,13 +4,18 @@ import vectors { vec3 }
 import ./model
 import ./samples { area_of }
 
-fn volume_of(piece: Polyhedron?) -> F64 { piece?.volume else 0.0 }
+fn volume_of(piece: Polyhedron?) -> F64 { piece.map(solid => model.volume(solid)) else 0.0 }
 
 // Cuts a solid, and checks all that a caller is promised.
 fn checked_cut(solid: Polyhedron, direction: Vector, fraction: F64) -> Cut {
   made = cut(solid, direction, fraction)
-  expect (volume_of(made.below) / solid.volume).is_near(fraction, solid.tolerance())
-  expect (volume_of(made.above) / solid.volume).is_near(1.0 - fraction, solid.tolerance())
+  expect model.fraction_below(solid, made.plane).is_near(fraction, model.rounding_limit(solid))
+
+  limit = min(model.rounding_limit(solid) + model.warp_limit(solid), solid.tolerance())
+  for (piece, share) in [(made.below, fraction), (made.above, 1.0 - fraction)] {
+    expect (volume_of(piece) / model.volume(solid)).is_near(share, limit)
+    expect ((piece?.volume else 0.0) / solid.volume).is_near(share, limit)
+  }
 
   slack = 1e-14 * Extent.of(solid.vertices).reach
   expect made.face.all(corner => corner.dot(made.plane.normal).is_near(made.plane.height, slack))
@@ -104,9 +109,30 @@ test "pieces are closed, convex and the right size, and can be cut again" (seed:
 test "a solid with rounded coordinates is cut within its wider tolerance" (seed: u32) {
   var rng = random.new(seed)
   exact = samples.turned(samples.any_shape(edit rng), edit rng)
-  rounded = exact.vertices.map(vertex => vertex.map(x => x.round_to(6)))
-  solid = Polyhedron.new(rounded, exact.faces, precision: 1e-6)
+  solid = Polyhedron.new(samples.rounded(exact.vertices, 6), exact.faces, precision: 1e-6)
   expect solid.tolerance() < 2e-4
+  _ = checked_cut(
+    solid,
+    samples.awkward_direction(solid, edit rng),
+    samples.awkward_fraction(edit rng),
+  )
+}
+
+test "a precision costs a round tank no accuracy, if its faces are flat" (seed: u32) {
+  var rng = random.new(seed)
+  (vertices, faces) = samples.round_tank(each(16, 128), [1.0, 1.0])
+  tank = Polyhedron.new(samples.rounded(vertices, 3), faces, precision: 0.001)
+  fraction = 0.001 + 0.998 * rng.float()
+  made = checked_cut(tank, samples.awkward_direction(tank, edit rng), fraction)
+  expect (volume_of(made.below) / model.volume(tank)).is_near(fraction, 1e-14)
+  expect (volume_of(made.above) / model.volume(tank)).is_near(1.0 - fraction, 1e-14)
+}
+
+test "a coarsely rounded solid loses no more than its faces are warped" (seed: u32) {
+  var rng = random.new(seed)
+  exact = samples.turned(samples.any_shape(edit rng), edit rng)
+  faces = if rng.chance(0.5) { samples.triangles(exact.faces) } else { exact.faces }
+  solid = Polyhedron.new(samples.rounded(exact.vertices, 2), faces, precision: 0.01)
   _ = checked_cut(
     solid,
     samples.awkward_direction(solid, edit rng),

@@ -41,14 +41,14 @@ test "the volume below the plane is within tolerance" (seed: u32) {
   var rng = random.new(seed)
   solid = samples.any_solid(edit rng)
   gauge = Gauge.new(solid, samples.awkward_direction(solid, edit rng))
+  limit = model.rounding_limit(solid)
+  expect limit <= solid.tolerance() <= 6.0 * limit
   for _ in 0..10 {
     fraction = samples.awkward_fraction(edit rng)
-    expect model.fraction_below(solid, gauge.plane_at(fraction))
-      .is_near(fraction, solid.tolerance())
+    expect model.fraction_below(solid, gauge.plane_at(fraction)).is_near(fraction, limit)
   }
 }
 
-// The tolerance comes from the package, so this test has a limit of its own.
 test "a compact solid near the origin is cut to 14 decimals" (seed: u32) {
   var rng = random.new(seed)
   solid = samples.turned(samples.any_shape(edit rng), edit rng)

@@ -20,6 +20,43 @@ pub fn fraction_below(solid: Polyhedron, plane: Plane) -> F64 {
   below / whole
 }
 
+pub fn volume(solid: Polyhedron) -> F64 {
+  var sum = 0.0
+  for face in solid.faces {
+    for i in 2..face.size {
+      sum += tetrahedron_volume([0, face[0], face[i - 1], face[i]].map(at => solid.vertices[at]))
+    }
+  }
+
+  sum
+}
+
+// Returns how far rounding may take a plane from its fraction. The tests use this in place of the
+// solid's own tolerance, which is looser, and which a slip could widen along with the error. It
+// allows nothing for a precision.
+pub fn rounding_limit(solid: Polyhedron) -> F64 {
+  var low = solid.vertices[0], high = solid.vertices[0]
+  for vertex in solid.vertices { (low, high) = (low.min(vertex), high.max(vertex)) }
+  reach = low.abs().max(high.abs()).length()
+  (2e-14 * reach * (high - low).length_squared() + 2e-292) / volume(solid)
+}
+
+// A warped face has no one surface, and a piece may split it into other triangles than the whole
+// did. This returns the fraction that's at stake: the sum of each face's area times its warp.
+pub fn warp_limit(solid: Polyhedron) -> F64 {
+  var sum = 0.0
+  for face in solid.faces {
+    if face.size == 3 { continue }
+    corners = face.map(at => solid.vertices[at] - solid.vertices[face[0]])
+    var area = Vec3<F64>.zero()
+    for i in 2..face.size { area += corners[i - 1].cross(corners[i]) / 2.0 }
+    heights = corners.map(corner => corner.dot(area))
+    sum += (heights.max() else 0.0) - (heights.min() else 0.0)
+  }
+
+  sum / volume(solid)
+}
+
 fn tetrahedron_volume(corners: [Vec3<F64>]) -> F64 {
   (corners[1] - corners[0]).dot((corners[2] - corners[0]).cross(corners[3] - corners[0])) / 6.0
 }

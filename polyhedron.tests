@@ -19,6 +19,14 @@ test "a solid that's far from the origin keeps its volume" {
   expect Polyhedron.box(vec3(1e9, 1e9, 1e9), vec3(1e9 + 1.0, 1e9 + 2.0, 1e9 + 3.0)).volume == 6.0
 }
 
+test "a unit cube's tolerance is about 5e-13, and 48 times its precision more" {
+  cube = samples.cube()
+  precision = each(0.0, 1e-9, 0.001)
+  expect Polyhedron.new(cube.vertices, cube.faces, precision)
+    .tolerance()
+    .is_near(5.2e-13 + 48.0 * precision, 1e-15)
+}
+
 test "a vertex has to be finite" {
   cube = samples.cube()
   var vertices = copy cube.vertices

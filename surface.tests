@@ -67,7 +67,7 @@ test "each mixed cell gets one facet, which cuts off its fraction" (seed: u32) {
     expect facet.index == x + cells.counts[0] * (y + cells.counts[1] * z)
     box = samples.cell_box(facet.cell, cells.spacing, cells.origin)
     expect model.fraction_below(box, facet.plane)
-      .is_near(cells.fractions[facet.index], box.tolerance())
+      .is_near(cells.fractions[facet.index], model.rounding_limit(box))
 
     // The corners are on the plane and in the cell, and run the right way.
     slack = 1e-14 * Extent.of(box.vertices).reach
