@@ -37,6 +37,8 @@
 - If the plane grazes a dent that the `precision` let through, and so meets the solid in several
   places, the cut face is the convex outline around them all.
 - A vertex that's within rounding of the plane counts as on it, and belongs to both pieces.
+- A grid is refused if it reaches more than 1e14 cells from the origin, since its cells' sides would
+  be lost in rounding.
 - A direction is unclear if the fraction changes, per cell, by less than 5% of the contrast in the
   3 x 3 x 3 block around the cell. The contrast is the lesser of the block's greatest fraction and
   its greatest empty share.

@@ -28,7 +28,8 @@ BadGrid is Shown {
       :wrong_count =>
         "the counts have to multiply to the number of fractions, and can't be negative"
       :bad_fraction(at) => "fraction {at} isn't from 0 to 1, to within the noise that was given"
-      :bad_spacing => "a cell's sides have to be positive, and not so small that they underflow"
+      :bad_spacing =>
+        "a cell's sides have to be positive, and not so small that they're lost in rounding"
       :not_finite => "the grid's coordinates don't fit in an F64"
       :bad_noise => "the noise has to be at least 0, and under 0.5"
     }
@@ -54,9 +55,12 @@ pub fn Grid.new(
     fail BadGrid.bad_spacing
   }
 
-  // No height along any direction can be more than this.
-  reach = (origin.abs() + to_vector(counts) * spacing).dot(vec3(1.0, 1.0, 1.0))
-  if not reach.is_finite() { fail BadGrid.not_finite }
+  // No height along any direction can be more than the sum of these parts.
+  reach = origin.abs() + to_vector(counts) * spacing
+  if not reach.dot(vec3(1.0, 1.0, 1.0)).is_finite() { fail BadGrid.not_finite }
+
+  // No plane could cut a fraction from a cell whose sides are lost in rounding.
+  if (reach / spacing).max_abs_component() > 1e14 { fail BadGrid.bad_spacing }
   if not (0.0 <= noise < 0.5) { fail BadGrid.bad_noise }
 
   for at in 0..fractions.size {

@@ -39,3 +39,10 @@ test "cells need a real size and a real place" {
   expect Grid.new([2, 1, 1], [0.5, 0.5], spacing: vec3(1e308, 1.0, 1.0)) fails :not_finite
   expect Grid.new([1, 1, 1], [0.5], origin: vec3(0.0, F64.nan(), 0.0)) fails :not_finite
 }
+
+test "a grid is refused if it's so far off that rounding would flatten its cells" {
+  column: List<F64> = [1.0, 0.25, 0.0]
+  far = vec3(0.0, 0.0, each(1e17, -1e17))
+  expect Grid.new([1, 1, 3], column, origin: far) fails :bad_spacing
+  expect Grid.new([1, 1, 3], column, spacing: vec3(1.0, 1.0, 1e4), origin: far) succeeds
+}
