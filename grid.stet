@@ -85,12 +85,26 @@ pub fn cell_at(grid: Grid, index: Size) -> Cell {
 }
 
 pub spec fn is_at(grid: Grid, cell: Cell, index: Int) -> Bool {
-  (every axis in 0..3 { 0 <= cell[axis] < grid.counts[axis] })
-    and index == cell[0] + grid.counts[0] * (cell[1] + grid.counts[1] * cell[2])
+  is_inside(grid, cell) and index == cell[0] + grid.counts[0] * (cell[1] + grid.counts[1] * cell[2])
+}
+
+pub spec fn is_inside(grid: Grid, cell: Cell) -> Bool {
+  every axis in 0..3 { 0 <= cell[axis] < grid.counts[axis] }
+}
+
+pub spec fn fraction_at(grid: Grid, x: Int, y: Int, z: Int) -> F64 {
+  claim 0.0 <= result <= 1.0
+
+  grid.fractions.get(x + grid.counts[0] * (y + grid.counts[1] * z)) else 0.0
 }
 
 // Returns none for a cell that's outside the grid.
 pub fn fraction_in(grid: Grid, cell: Cell) -> F64? {
+  claim (result is not none) == is_inside(grid, cell)
+  claim if result is some(fraction) {
+    identical(fraction, fraction_at(grid, cell[0], cell[1], cell[2]))
+  }
+
   for axis in 0..3 {
     if not (0 <= cell[axis] < grid.counts[axis]) { return none }
   }

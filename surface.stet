@@ -23,6 +23,15 @@ pub fn reconstruct(cells: Grid) -> List<Facet> {
   claim every facet in result { grid.is_at(cells, facet.cell, facet.index) }
   claim every facet in result { 3 <= facet.corners.size <= 6 }
 
+  // A facet is flagged just when no direction was found, and none is where the neighbors balance.
+  claim every facet in result {
+    facet.is_unclear == (direction.estimate(cells, facet.cell) is none)
+  }
+
+  claim every facet in result {
+    if direction.is_mirrored(cells, facet.cell) { facet.is_unclear }
+  }
+
   var facets = List<Facet>()
   for index, fraction in cells.fractions {
     invariant facets.map(facet => facet.index) == mixed_before(cells, index)
@@ -43,6 +52,8 @@ fn facet_of(cells: Grid, index: Size) -> Facet {
   require index < cells.fractions.size
   claim result.index == index and grid.is_at(cells, result.cell, index)
   claim 3 <= result.corners.size <= 6
+  claim result.is_unclear == (direction.estimate(cells, result.cell) is none)
+  claim if direction.is_mirrored(cells, result.cell) { result.is_unclear }
 
   cell = grid.cell_at(cells, index)
   estimate = direction.estimate(cells, cell)
