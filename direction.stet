@@ -25,6 +25,7 @@ type Column = level(F64) | off_grid | no_level
 pub fn estimate(cells: Grid, cell: Cell) -> Vector? {
   // If nothing tells one side of the cell from the other, any direction would be a guess.
   claim if is_mixed(cells, cell) and is_mirrored(cells, cell) { result is none }
+  claim if result is some(found) { geometry.has_unit_parts(found) }
 
   downhill = relative_downhill(cells, cell)
   if downhill.length() < least_clear_gradient { return none }
@@ -113,7 +114,13 @@ fn contrast_in(block: [F64; 27]) -> F64 {
   claim if holds_fractions(block) and 0.0 < block[13] < 1.0 { result > 0.0 }
 
   var least = block[0], most = block[0]
-  for fraction in block { (least, most) = (min(least, fraction), max(most, fraction)) }
+
+  // No fraction is a NaN, so this needn't pay for `min` and `max` to look for one.
+  for fraction in block {
+    least = if fraction < least { fraction } else { least }
+    most = if fraction > most { fraction } else { most }
+  }
+
   min(most, 1.0 - least)
 }
 

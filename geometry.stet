@@ -2,6 +2,7 @@
 
 import math
 import vectors { Vec3 }
+import ./float_order
 
 pub type Point = Vec3<F64>
 pub type Vector = Vec3<F64>
@@ -15,10 +16,15 @@ pub data Plane { normal: Vector, height: F64 }
 // Returns a vector's direction, or none if it's zero or isn't finite.
 pub fn unit(vector: Vector) -> Vector? {
   claim (result is not none) == is_direction(vector)
+  claim if result is some(found) { has_unit_parts(found) }
 
   largest = vector.max_abs_component()
   if not vector.is_finite() or largest == 0.0 { return none }
   scaled = vector / largest
+  proof float_order.of_ratio_to_one(vector.x, largest)
+  proof float_order.of_ratio_to_one(vector.y, largest)
+  proof float_order.of_ratio_to_one(vector.z, largest)
+  proof shortening_keeps_unit_parts(scaled)
   scaled / scaled.length()
 }
 
@@ -27,6 +33,19 @@ pub spec fn is_direction(vector: Vector) -> Bool {
     and vector.y.is_finite()
     and vector.z.is_finite()
     and (vector.x != 0.0 or vector.y != 0.0 or vector.z != 0.0)
+}
+
+pub spec fn has_unit_parts(vector: Vector) -> Bool {
+  -1.0 <= vector.x <= 1.0 and -1.0 <= vector.y <= 1.0 and -1.0 <= vector.z <= 1.0
+}
+
+proof fn shortening_keeps_unit_parts(scaled: Vector) {
+  require has_unit_parts(scaled)
+  require scaled.x.abs() == 1.0 or scaled.y.abs() == 1.0 or scaled.z.abs() == 1.0
+  claim has_unit_parts(scaled / scaled.length())
+
+  prove 1.0 <= scaled.length_squared() <= 3.0
+  prove 1.0 <= scaled.length() <= 2.0
 }
 
 // Unlike Vec3.length, this doesn't square the parts, which could overflow or round to zero.

@@ -1,7 +1,9 @@
 // Rules about several calls of the public functions. This file is only here for its proofs.
 
+import ./direction { estimate }
 import ./gauge
-import ./waterline { Gauge, Polyhedron, Vector }
+import ./surface
+import ./waterline { Gauge, Grid, Polyhedron, Vector }
 
 pub fn greater_fraction_never_lowers_a_cut(
   solid: Polyhedron,
@@ -16,4 +18,30 @@ pub fn greater_fraction_never_lowers_a_cut(
   proof gauge.greater_fraction_never_lowers_the_plane(measured, less, more)
   waterline.cut(solid, direction, less).plane.height
     <= waterline.cut(solid, direction, more).plane.height
+}
+
+// The two grids might be two steps of a simulation. The facets are one cell's, whose fraction grew
+// while its direction stayed the same, or stayed unclear.
+pub fn greater_fraction_never_lowers_a_facet(
+  less: Grid,
+  more: Grid,
+  i: Size,
+  j: Size,
+) -> ProofOnly<Bool> {
+  claim result
+
+  low = waterline.reconstruct(less).get(i) else return proof_only(true)
+  high = waterline.reconstruct(more).get(j) else return proof_only(true)
+  (before, after) = (estimate(less, low.cell), estimate(more, high.cell))
+  spec has_only_grown = identical(less.spacing, more.spacing)
+    and identical(less.origin, more.origin)
+    and low.cell == high.cell
+    and identical(before, after)
+    and less.fractions[low.index] <= more.fractions[high.index]
+
+  proof if has_only_grown {
+    surface.greater_fraction_never_lowers_a_facet(less, more, low, high)
+  }
+
+  proof_only(not has_only_grown or not (high.plane.height < low.plane.height))
 }

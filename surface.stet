@@ -2,9 +2,13 @@
 
 import vectors { vec3 }
 import ./direction
-import ./geometry { Plane, Point }
+import ./float_order
+import ./geometry { Plane, Point, Vector }
 import ./grid { Cell, Grid }
 import ./unit_cube
+
+// The direction of a cell that has no clear one.
+const level = vec3(0.0, 0.0, 1.0)
 
 // A flat piece of the boundary, which has its cell's fraction below it.
 pub data Facet {
@@ -32,6 +36,8 @@ pub fn reconstruct(cells: Grid) -> List<Facet> {
     if direction.is_mirrored(cells, facet.cell) { facet.is_unclear }
   }
 
+  claim every facet in result { is_placed(cells, facet) }
+
   var facets = List<Facet>()
   for index, fraction in cells.fractions {
     invariant facets.map(facet => facet.index) == mixed_before(cells, index)
@@ -54,21 +60,73 @@ fn facet_of(cells: Grid, index: Size) -> Facet {
   claim 3 <= result.corners.size <= 6
   claim result.is_unclear == (direction.estimate(cells, result.cell) is none)
   claim if direction.is_mirrored(cells, result.cell) { result.is_unclear }
+  claim is_placed(cells, result)
 
   cell = grid.cell_at(cells, index)
   estimate = direction.estimate(cells, cell)
-  up = estimate else vec3(0.0, 0.0, 1.0)
+  up = estimate else level
   unit_cube.Section { offset, corners } = unit_cube.section(up, cells.fractions[index])
 
   // Stretching the unit cube into a cell keeps its fractions, and shrinks a normal where it grows.
   stretched = up / cells.spacing
   normal = geometry.unit(stretched) else panic("a grid's spacing is finite and doesn't underflow")
-  center = grid.point_in(cells, cell, vec3(0.5, 0.5, 0.5))
   Facet {
     cell,
     index,
-    plane: Plane { normal, height: normal.dot(center) + offset / normal.dot(stretched) },
+    plane: Plane { normal, height: height_in(cells, cell, normal, stretched, offset) },
     corners: corners.map(corner => grid.point_in(cells, cell, corner)),
     is_unclear: estimate is none,
   }
+}
+
+// `offset` is the plane's height over the center of the unit cube. The floor on the divisor only
+// spares the proof from showing that it's positive.
+fn height_in(cells: Grid, cell: Cell, normal: Vector, stretched: Vector, offset: F64) -> F64 {
+  center = grid.point_in(cells, cell, vec3(0.5, 0.5, 0.5))
+  normal.dot(center) + offset / max(normal.dot(stretched), 5e-324)
+}
+
+// A facet's plane depends on its neighbors only through the direction that they give.
+pub spec fn is_placed(cells: Grid, facet: Facet) -> Bool {
+  up = direction.estimate(cells, facet.cell) else level
+  cells.fractions.get(facet.index) is some(fraction)
+    and 0.0 < fraction < 1.0
+    and geometry.has_unit_parts(up)
+    and identical(geometry.unit(up / cells.spacing), some(facet.plane.normal))
+    and identical(
+      facet.plane.height,
+      height_in(
+        cells,
+        facet.cell,
+        facet.plane.normal,
+        up / cells.spacing,
+        unit_cube.offset_at(up, fraction),
+      ),
+    )
+}
+
+// This compares one cell's facet in two grids, such as two steps of a simulation.
+pub proof fn greater_fraction_never_lowers_a_facet(
+  less: Grid,
+  more: Grid,
+  low: Facet,
+  high: Facet,
+) {
+  require is_placed(less, low), is_placed(more, high), low.cell == high.cell
+  require identical(less.spacing, more.spacing), identical(less.origin, more.origin)
+  require identical(direction.estimate(less, low.cell), direction.estimate(more, high.cell))
+  require less.fractions[low.index] <= more.fractions[high.index]
+  claim identical(low.plane.normal, high.plane.normal)
+    and not (high.plane.height < low.plane.height)
+
+  up = direction.estimate(less, low.cell) else level
+  prove identical(low.plane.normal, high.plane.normal)
+  (under, over) = (less.fractions[low.index], more.fractions[high.index])
+  unit_cube.greater_fraction_never_lowers_the_plane(up, under, over)
+  float_order.of_quotient(
+    low.plane.normal.dot(grid.point_in(less, low.cell, vec3(0.5, 0.5, 0.5))),
+    unit_cube.offset_at(up, under),
+    unit_cube.offset_at(up, over),
+    max(low.plane.normal.dot(up / less.spacing), 5e-324),
+  )
 }

@@ -82,6 +82,23 @@ test "each mixed cell gets one facet, which cuts off its fraction" (seed: u32) {
   }
 }
 
+test "filling an inner cell by a hair raises its facet, or leaves it" (seed: u32) {
+  var rng = random.new(seed)
+  up = samples.any_direction(edit rng)
+  cells = samples.filled_to([3, 3, 3], samples.plane_through(vec3(1.5, 1.5, 1.5), up))
+  var fractions = copy cells.fractions, planes = List<Plane>()
+  fractions[13] = 0.4 + 0.2 * rng.float()
+  for _ in 0..8 {
+    fractions[13] = fractions[13].nextafter(1.0)
+    facet = reconstruct(Grid.new([3, 3, 3], fractions)).first_where(found => found.index == 13)
+      else panic("the cell is mixed")
+    planes.push(facet.plane)
+  }
+
+  expect planes.all(plane => plane.normal == planes[0].normal)
+  expect planes.map(plane => plane.height).is_sorted()
+}
+
 test "a flat surface is rebuilt exactly, away from the walls" (seed: u32) {
   var rng = random.new(seed)
   spacing = vec3(0.5 + rng.float(), 0.5 + rng.float(), 0.5 + rng.float())

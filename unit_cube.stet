@@ -5,6 +5,8 @@
 // negative part, and the plane is at some depth over the origin, no higher than the center.
 
 import vectors { vec3 }
+import ./curve { Curve, within }
+import ./float_order
 import ./geometry { Point, Vector }
 
 pub data Section {
@@ -16,12 +18,11 @@ pub data Section {
 pub fn section(up: Vector, fraction: F64) -> Section {
   require 0.0 < fraction < 1.0
   claim 3 <= result.corners.size <= 6
+  claim identical(result.offset, offset_at(up, fraction))
 
   slopes = up.abs()
   is_mostly_full = fraction > 0.5
-  center = (slopes.x + slopes.y + slopes.z) / 2.0
-  share = coarsened(if is_mostly_full { 1.0 - fraction } else { fraction })
-  depth = if share == 0.5 { center } else { min(depth_that_holds(slopes, share), center) }
+  depth = depth_that_holds(slopes, if is_mostly_full { 1.0 - fraction } else { fraction })
 
   var corners = outline([slopes.x, slopes.y, slopes.z], depth)
   mirrored = [
@@ -37,42 +38,66 @@ pub fn section(up: Vector, fraction: F64) -> Section {
 
   // Each mirror turns the outline over, and so does seeing it from the other piece.
   if (mirrored.count(is_mirrored => is_mirrored) % 2 == 1) != is_mostly_full { corners.reverse() }
-  Section { offset: if is_mostly_full { center - depth } else { depth - center }, corners }
+  under_center = center_depth(slopes) - depth
+  Section { offset: if is_mostly_full { under_center } else { -under_center }, corners }
 }
 
-// The formulas are off by a few units in the last place, which could put the planes of neighboring
-// F64s in the wrong order. So this rounds a share up to a multiple of 256 such units, which adds at
-// most 2e-14. Its floor keeps the formulas from underflowing.
-fn coarsened(share: F64) -> F64 { F64.from_bits((max(share, 1e-30).bits() + 255) / 256 * 256) }
+fn center_depth(slopes: Vector) -> F64 { (slopes.x + slopes.y + slopes.z) / 2.0 }
 
 // Returns the depth that has this share of the cube below it. The share is at most a half.
 fn depth_that_holds(slopes: Vector, share: F64) -> F64 {
+  if share == 0.5 { return center_depth(slopes) }
   (lesser, greater) = (min(slopes.x, slopes.y), max(slopes.x, slopes.y))
   (a, b, c) = (min(lesser, slopes.z), max(lesser, min(greater, slopes.z)), max(greater, slopes.z))
 
+  // The floor keeps the formulas from underflowing.
+  within(sorted_depth(a, b, c, max(share, 1e-30)), 0.0, center_depth(slopes))
+}
+
+// Each formula here keeps shares in order, and is held to its own range of depths, so that rounding
+// can't make a step down where one takes over from another.
+fn sorted_depth(a: F64, b: F64, c: F64, share: F64) -> F64 {
   // The plane crosses the four steepest edges.
-  if a + b <= 2.0 * c * share and a + b <= c { return c * share + (a + b) / 2.0 }
+  if a + b <= 2.0 * c * share and a + b <= c { return max(c * share + (a + b) / 2.0, a + b) }
+  shallow_depth(a, b, c, 6.0 * b * c * share)
+}
 
-  // It cuts off one corner.
-  target = 6.0 * b * c * share
-  if target < a * a { return (a * target).cbrt() }
+// The target is 6 b c times the share.
+fn shallow_depth(a: F64, b: F64, c: F64, target: F64) -> F64 {
+  claim if 0.0 <= a <= b <= 1.0 { 0.0 <= result <= a + b }
 
-  // It cuts off the flattest edge.
-  depth = a / 2.0 + (target / 3.0 - a * a / 12.0).sqrt()
-  if depth <= b or a == 0.0 { return depth }
+  if target < a * a { return corner_depth(a, target) }
 
-  // It has passed one or two more vertices, whose cubic terms that formula left out. They're small
-  // enough for four of Newton's steps to converge.
-  var past_b = min(depth - b, a)
-  for _ in 0..4 {
-    (level, past_c) = (b + past_b, max(past_b - (c - b), 0.0))
-    (b_term, c_term) = (past_b * (past_b / a), past_c * (past_c / a))
-    excess = 3.0 * level * (level - a) + a * a - b_term * past_b - c_term * past_c - target
-    rate = 3.0 * (2.0 * level - a - b_term - c_term)
-    past_b = (past_b - excess / rate).clamp(0.0, a)
-  }
+  depth = edge_depth(a, target)
+  if depth <= b or a == 0.0 { within(depth, a, b) } else { cubic_depth(a, b, c, target) }
+}
 
-  b + past_b
+// The plane cuts off one corner.
+fn corner_depth(a: F64, target: F64) -> F64 {
+  claim if 0.0 <= a <= 1.0 { 0.0 <= result <= a }
+
+  root = curve.cube_root(target / (a * a))
+  proof if 0.0 <= a <= 1.0 { float_order.of_product(a, root, root) }
+  a * root
+}
+
+// It cuts off the flattest edge.
+fn edge_depth(a: F64, target: F64) -> F64 { a / 2.0 + (target / 3.0 - a * a / 12.0).sqrt() }
+
+// It has passed one or two more vertices, whose cubic terms the formula for an edge leaves out.
+fn cubic_depth(a: F64, b: F64, c: F64, target: F64) -> F64 {
+  claim if 0.0 <= a <= b <= 1.0 { b <= result <= a + b }
+
+  t = past_second_vertex(a, b, c).solve((target - target_at_second_vertex(a, b)) / a)
+  proof if 0.0 <= a <= 1.0 { float_order.of_product(a, t, t) }
+  b + a * t
+}
+
+fn target_at_second_vertex(a: F64, b: F64) -> F64 { 3.0 * b * (b - a) + a * a }
+
+// At the depth b + a t, the target has grown from its value at b by a times this curve.
+fn past_second_vertex(a: F64, b: F64, c: F64) -> Curve {
+  Curve { linear: 3.0 * (2.0 * b - a), square: 3.0 * a, cube: -a, knee: (c - b) / a }
 }
 
 // Three separate paths climb the edges from the origin to the far corner, and the plane crosses
@@ -110,4 +135,83 @@ fn rotated(axis: Int, first: F64, next: F64, last: F64) -> Point {
     1 => vec3(last, first, next)
     else => vec3(next, last, first)
   }
+}
+
+pub spec fn offset_at(up: Vector, fraction: F64) -> F64 {
+  if fraction > 0.5 {
+    center_depth(up.abs()) - depth_that_holds(up.abs(), 1.0 - fraction)
+  } else {
+    -(center_depth(up.abs()) - depth_that_holds(up.abs(), fraction))
+  }
+}
+
+pub proof fn greater_fraction_never_lowers_the_plane(up: Vector, less: F64, more: F64) {
+  require geometry.has_unit_parts(up), 0.0 < less <= more < 1.0
+  claim offset_at(up, less) <= offset_at(up, more)
+
+  if more <= 0.5 {
+    depth_keeps_order(up.abs(), less, more)
+  } else if less > 0.5 {
+    depth_keeps_order(up.abs(), 1.0 - more, 1.0 - less)
+  } else {
+    depth_keeps_order(up.abs(), less, less)
+    depth_keeps_order(up.abs(), 1.0 - more, 1.0 - more)
+  }
+}
+
+proof fn depth_keeps_order(slopes: Vector, less: F64, more: F64) {
+  require 0.0 <= slopes.x <= 1.0, 0.0 <= slopes.y <= 1.0, 0.0 <= slopes.z <= 1.0
+  require 0.0 <= less <= more <= 0.5
+  claim 0.0 <= depth_that_holds(slopes, less) <= depth_that_holds(slopes, more)
+  claim depth_that_holds(slopes, more) <= center_depth(slopes) <= 1.5
+
+  (lesser, greater) = (min(slopes.x, slopes.y), max(slopes.x, slopes.y))
+  (a, b, c) = (min(lesser, slopes.z), max(lesser, min(greater, slopes.z)), max(greater, slopes.z))
+  prove 0.0 <= center_depth(slopes) <= 1.5
+  sorted_depth_keeps_order(a, b, c, max(less, 1e-30), max(more, 1e-30))
+}
+
+proof fn sorted_depth_keeps_order(a: F64, b: F64, c: F64, less: F64, more: F64) {
+  require 0.0 <= a <= b <= c <= 1.0, 0.0 < less <= more <= 0.5
+  claim sorted_depth(a, b, c, less) <= sorted_depth(a, b, c, more)
+
+  prove 2.0 * c * less <= 2.0 * c * more
+  prove c * less + (a + b) / 2.0 <= c * more + (a + b) / 2.0
+  prove 0.0 <= 6.0 * b * c <= 6.0
+
+  shallow_depth_keeps_order(a, b, c, 6.0 * b * c * less, 6.0 * b * c * more)
+}
+
+proof fn shallow_depth_keeps_order(a: F64, b: F64, c: F64, less: F64, more: F64) {
+  require 0.0 <= a <= b <= c <= 1.0, 0.0 <= less <= more <= 3.0
+  claim shallow_depth(a, b, c, less) <= shallow_depth(a, b, c, more)
+
+  if more < a * a { corner_depth_keeps_order(a, less, more) }
+  if less >= a * a { edge_depth_keeps_order(a, less, more) }
+  if a > 0.0 { cubic_depth_keeps_order(a, b, c, less, more) }
+}
+
+proof fn corner_depth_keeps_order(a: F64, less: F64, more: F64) {
+  require 0.0 <= a <= 1.0, 0.0 <= less <= more < a * a
+  claim corner_depth(a, less) <= corner_depth(a, more)
+
+  curve.cube_root_keeps_order(less / (a * a), more / (a * a), 40)
+  float_order.of_product(a, curve.cube_root(less / (a * a)), curve.cube_root(more / (a * a)))
+}
+
+proof fn edge_depth_keeps_order(a: F64, less: F64, more: F64) {
+  require 0.0 <= a <= 1.0, a * a <= less <= more <= 3.0
+  claim edge_depth(a, less) <= edge_depth(a, more)
+
+  float_order.of_root(a / 2.0, less / 3.0 - a * a / 12.0, more / 3.0 - a * a / 12.0)
+}
+
+proof fn cubic_depth_keeps_order(a: F64, b: F64, c: F64, less: F64, more: F64) {
+  require 0.0 < a <= b <= 1.0, less <= more
+  claim cubic_depth(a, b, c, less) <= cubic_depth(a, b, c, more)
+
+  (cubic, start) = (past_second_vertex(a, b, c), target_at_second_vertex(a, b))
+  prove start.is_finite()
+  curve.solving_keeps_order(cubic, (less - start) / a, (more - start) / a)
+  float_order.of_product(a, cubic.solve((less - start) / a), cubic.solve((more - start) / a))
 }

@@ -41,7 +41,7 @@ test "the plane holds the fraction, and the corners are on it and on the cube's 
   (up, fraction) = (any_up(edit rng), any_mixed_fraction(edit rng))
   found = section(up, fraction)
   plane = Plane { normal: up, height: up.dot(middle) + found.offset }
-  expect model.fraction_below(samples.cube(), plane).is_near(fraction, 2e-14)
+  expect model.fraction_below(samples.cube(), plane).is_near(fraction, 1e-14)
 
   expect 3 <= found.corners.size <= 6
   for corner in found.corners {
@@ -49,6 +49,14 @@ test "the plane holds the fraction, and the corners are on it and on the cube's 
     expect corner.dot(up).is_near(plane.height, 1e-15)
     expect parts.all(part => 0.0 <= part <= 1.0) and parts.count(part => 0.0 < part < 1.0) <= 1
   }
+}
+
+test "a tiny corner has the right size for its own scale" (seed: u32) {
+  var rng = random.new(seed)
+  up = geometry.unit(vec3(0.1 + rng.float(), 0.1 + rng.float(), 1.0)) else panic("it isn't zero")
+  fraction = samples.power_of_ten(edit rng, -30, -4)
+  [x, y, z] = section(up, fraction).corners else panic("it's a triangle")
+  expect (x.x * y.y * z.z / 6.0 / fraction).is_near(1.0, 1e-14)
 }
 
 test "the outline is the one that the general cut finds" (seed: u32) {
