@@ -3,6 +3,7 @@
 import math
 import vectors { vec3 }
 import ./geometry { Extent, Face, Point }
+import ./mesh
 import ./point_tree { PointTree }
 import ./support { max_dent }
 import ./winding
@@ -65,6 +66,14 @@ pub fn Polyhedron.new(
   take faces: List<Face>,
   precision: F64 = 0.0,
 ) -> Polyhedron fails BadSolid {
+  claim if succeeds { mesh.is_closed(result.vertices.size, result.faces) }
+
+  // An open surface is always refused, and a closed one never for being open.
+  claim if not mesh.is_closed(old vertices.size, old faces) { fails }
+  claim if fails :bad_face(_) or fails :unmatched_edge(_, _) {
+    not mesh.is_closed(old vertices.size, old faces)
+  }
+
   if not (precision >= 0.0 and precision.is_finite()) { fail BadSolid.bad_precision }
   if vertices.find_where(vertex => not vertex.is_finite()) is some(at) {
     fail BadSolid.not_finite(at)
@@ -77,6 +86,7 @@ pub fn Polyhedron.new(
   signed_volume = geometry.enclosed_volume(vertices, faces)
   if signed_volume < 0.0 {
     for edit face in faces { face.reverse() }
+    proof mesh.turning_over_keeps_it_closed(vertices.size, old faces, faces)
   }
 
   volume = signed_volume.abs()
@@ -137,10 +147,28 @@ pub fn piece_of(
 fn is_measurable(volume: F64, extent: Extent) -> Bool { volume > extent.volume_rounding() }
 
 fn check_corners(vertex_count: Size, faces: [Face]) {
+  claim (fails :bad_face(_)) == not mesh.are_polygons(vertex_count, faces)
+  claim never fails :unmatched_edge(_, _)
+
   var last_face = List<Int?>.filled(vertex_count, none)
   for at, face in faces {
+    invariant every done in 0..at { mesh.is_polygon(vertex_count, faces[done]) }
+    invariant every seen in last_face { seen is not some(last) or last < at }
+
     if face.size < 3 { fail BadSolid.bad_face(at) }
-    for corner in face {
+    for i, corner in face {
+      invariant every seen in last_face { seen is not some(last) or last <= at }
+      invariant every j in 0..i { 0 <= face[j] < vertex_count and last_face[face[j]] == at }
+      invariant every vertex in 0..vertex_count {
+        if last_face[vertex] == at {
+          any j in 0..i { face[j] == vertex }
+        }
+      }
+
+      invariant every j in 0..i {
+        every k in 0..i { j == k or face[j] != face[k] }
+      }
+
       if not (0 <= corner < vertex_count) or last_face[corner] == at { fail BadSolid.bad_face(at) }
       last_face[corner] = at
     }
@@ -150,13 +178,43 @@ fn check_corners(vertex_count: Size, faces: [Face]) {
 }
 
 fn check_closed(vertex_count: Size, faces: [Face]) {
+  claim if mesh.are_polygons(vertex_count, faces) {
+    (fails :unmatched_edge(_, _)) == not mesh.has_paired_edges(faces)
+  }
+
+  claim never fails :bad_face(_)
+
   var edges = Set<(Int, Int)>()
-  for face in faces {
+  for at, face in faces {
+    invariant every a: Int {
+      every b: Int { mesh.uses_of(faces[..at], a, b) == Int(edges.has((a, b))) }
+    }
+
     for i, from in face {
+      invariant every a: Int {
+        every b: Int {
+          mesh.uses_of(faces[..at], a, b) + Int(mesh.has_edge_before(face, i, a, b))
+            == Int(edges.has((a, b)))
+        }
+      }
+
       to = face[(i + 1) % face.size]
-      if edges.has((from, to)) { fail BadSolid.unmatched_edge(from, to) }
+      prove to == face[mesh.next(i, face.size)]
+      if edges.has((from, to)) {
+        prove if mesh.are_polygons(vertex_count, faces) {
+          mesh.uses_of(faces[..at + 1], from, to) == 2
+        }
+
+        prove if mesh.are_polygons(vertex_count, faces) { mesh.uses_of(faces, from, to) >= 2 }
+        fail BadSolid.unmatched_edge(from, to)
+      }
+
       edges.add((from, to))
     }
+  }
+
+  prove every a: Int {
+    every b: Int { mesh.uses_of(faces, a, b) == Int(edges.has((a, b))) }
   }
 
   for (from, to) in edges {

@@ -1,0 +1,79 @@
+// What it means for faces to form a closed surface. None of it depends on coordinates.
+
+import ./geometry { Face }
+
+// Every edge is in exactly two faces, which run along it in opposite ways.
+pub spec fn is_closed(vertex_count: Int, faces: [Face]) -> Bool {
+  are_polygons(vertex_count, faces) and has_paired_edges(faces)
+}
+
+pub spec fn are_polygons(vertex_count: Int, faces: [Face]) -> Bool {
+  every face in faces { is_polygon(vertex_count, face) }
+}
+
+// A polygon lists three or more of the vertices, once each.
+pub spec fn is_polygon(vertex_count: Int, face: [Int]) -> Bool {
+  face.size >= 3
+    and (every i in 0..face.size { 0 <= face[i] < vertex_count })
+    and every i in 0..face.size {
+      every j in 0..face.size { i == j or face[i] != face[j] }
+    }
+}
+
+pub spec fn has_paired_edges(faces: [Face]) -> Bool {
+  every from: Int {
+    every to: Int {
+      uses_of(faces, from, to) == uses_of(faces, to, from) and uses_of(faces, from, to) <= 1
+    }
+  }
+}
+
+// Counts the faces that go straight from one vertex to another.
+pub spec fn uses_of(faces: [Face], from: Int, to: Int) -> Int {
+  faces.count(face => has_edge(face, from, to))
+}
+
+pub spec fn has_edge(face: [Int], from: Int, to: Int) -> Bool {
+  has_edge_before(face, face.size, from, to)
+}
+
+// Says whether one of the face's first few corners starts that edge.
+pub spec fn has_edge_before(face: [Int], end: Int, from: Int, to: Int) -> Bool {
+  any i in 0..face.size {
+    i < end and face[i] == from and face[next(i, face.size)] == to
+  }
+}
+
+// Returns the position after this one, in a ring of `size` items.
+pub spec fn next(at: Int, size: Int) -> Int {
+  if at + 1 < size { at + 1 } else { 0 }
+}
+
+pub proof fn turning_over_keeps_it_closed(vertex_count: Int, faces: [Face], turned: [Face]) {
+  require is_closed(vertex_count, faces), turned.size == faces.size
+  require every i in 0..faces.size { turned[i] == faces[i].reversed() }
+  claim is_closed(vertex_count, turned)
+
+  prove every from: Int {
+    every to: Int { uses_of(turned, from, to) == uses_of(faces, to, from) }
+  } by {
+    prove every i in 0..faces.size {
+      has_edge(turned[i], from, to) == has_edge(faces[i], to, from)
+    } by {
+      turning_over_reverses_an_edge(faces[i], turned[i], to, from)
+      turning_over_reverses_an_edge(turned[i], faces[i], from, to)
+    }
+  }
+}
+
+proof fn turning_over_reverses_an_edge(face: [Int], turned: [Int], from: Int, to: Int) {
+  require turned.size == face.size, every i in 0..face.size { turned[i] == face[face.size - 1 - i] }
+  claim if has_edge(face, from, to) { has_edge(turned, to, from) }
+
+  prove every i in 0..face.size {
+    if face[i] == from and face[next(i, face.size)] == to { has_edge(turned, to, from) }
+  } by {
+    j = face.size - 1 - next(i, face.size)
+    prove turned[j] == to and turned[next(j, face.size)] == from
+  }
+}
