@@ -45,8 +45,12 @@ pub spec fn has_edge_before(face: [Int], end: Int, from: Int, to: Int) -> Bool {
 }
 
 // Returns the position after this one, in a ring of `size` items.
-pub spec fn next(at: Int, size: Int) -> Int {
-  if at + 1 < size { at + 1 } else { 0 }
+pub fn next(at: Int, size: Size) -> Int {
+  if at < size - 1 { at + 1 } else { 0 }
+}
+
+pub fn previous(at: Int, size: Size) -> Int {
+  if at > 0 { at - 1 } else { size - 1 }
 }
 
 pub proof fn turning_over_keeps_it_closed(vertex_count: Int, faces: [Face], turned: [Face]) {
