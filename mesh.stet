@@ -81,3 +81,17 @@ proof fn turning_over_reverses_an_edge(face: [Int], turned: [Int], from: Int, to
     prove turned[j] == to and turned[next(j, face.size)] == from
   }
 }
+
+// No two faces have the same edge, and some face has it the other way.
+pub proof fn edge_is_paired(faces: [Face], f: Int, from: Int, to: Int) {
+  require has_paired_edges(faces), 0 <= f < faces.size, has_edge(faces[f], from, to)
+  claim uses_of(faces, from, to) == 1
+  claim every g in 0..faces.size {
+    if has_edge(faces[g], from, to) { g == f }
+  }
+
+  claim any g in 0..faces.size { has_edge(faces[g], to, from) }
+
+  prove uses_of(faces, from, to) == 1
+  prove uses_of(faces, to, from) == 1
+}
