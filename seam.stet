@@ -1,8 +1,11 @@
 // Follows the links round each ring, and makes the corners and the faces that close a clipped
 // surface.
 
+part proofs/seam
+
 import ./geometry { Face }
-import ./links { Crossing, Links }
+import ./links { Crossing, Links, form_rings }
+import ./mesh
 
 pub data Seam {
   // The corner that each crossing became. They're numbered from 0.
@@ -15,32 +18,66 @@ pub data Seam {
 }
 
 pub fn Seam.new(links: Links, depths: [F64]) -> Seam {
+  claim if form_rings(links) {
+    result.is_sewn(links) and every edge, _ in links { result.corners.has(edge) }
+  }
+
   var seam = Seam {}
 
   // Starting a ring where a new corner does keeps that corner's crossings together.
   for edge, following in links {
+    invariant if form_rings(links) { seam.is_sewn(links) }
+
     if not is_same_corner(edge, following, depths) { seam.add_ring(links, following, depths) }
   }
 
   // Any ring that's left has only one corner.
-  for edge, _ in links { seam.add_ring(links, edge, depths) }
+  for edge, _ in links {
+    invariant if form_rings(links) { seam.is_sewn(links) }
+    invariant every done, _ in links { _rest.has(done) or seam.corners.has(done) }
+
+    seam.add_ring(links, edge, depths)
+  }
+
   seam
 }
 
 // Adds the ring that `first` is in, unless it's there already.
 fn Seam.add_ring(edit self, links: Links, first: Crossing, depths: [F64]) {
+  claim if form_rings(links) and (old self).is_sewn(links) { @is_sewn(links) }
+  claim @corners.has(first) and every edge, _ in old @corners { @corners.has(edge) }
+
   if @corners.has(first) { return }
   start = @ends.size
-  @add_corners(ring_from(links, first), depths)
+  ring = ring_from(links, first)
+  @add_corners(ring, depths)
 
   // With fewer corners, the plane only touches a vertex or an edge, where the faces already meet.
   if @ends.size - start >= 3 {
     @caps.push(List.filled_by(@ends.size - start, i => start + i))
   }
+
+  proof if form_rings(links) and (old self).is_sewn(links) {
+    ring_is_new(old self, links, ring, 0)
+    ring_is_sewn(old self, self, links, ring)
+  }
 }
 
 fn Seam.add_corners(edit self, ring: [Crossing], depths: [F64]) {
+  claim identical(@caps, old @caps)
+  claim every edge: Crossing {
+    @corners.has(edge) == ((old @corners).has(edge) or ring.has(edge))
+  }
+
+  claim if is_distinct(ring) { has_added(old self, self, ring, ring.size) }
+
   for i, edge in ring {
+    invariant every other: Crossing {
+      @corners.has(other) == ((old @corners).has(other) or ring[..i].has(other))
+    }
+
+    invariant if is_distinct(ring) { has_added(old self, self, ring, i) }
+
     if i > 0 and is_same_corner(ring[i - 1], edge, depths) {
       @ends[@ends.size - 1] = edge
     } else {
@@ -52,8 +89,15 @@ fn Seam.add_corners(edit self, ring: [Crossing], depths: [F64]) {
 }
 
 fn ring_from(links: Links, first: Crossing) -> List<Crossing> {
+  claim result.size > 0 and result[0] == first
+  claim if form_rings(links) { is_ring(links, result) }
+
   var ring: List<Crossing> = [first], edge = links[first]
   while edge != first {
+    invariant ring.size > 0 and ring[0] == first and links.get(ring[ring.size - 1]) == edge
+    invariant every i in 1..ring.size { links.get(ring[i - 1]) == ring[i] }
+    invariant if form_rings(links) { is_distinct(ring) }
+
     ring.push(edge)
     edge = links[edge]
   }
@@ -63,4 +107,31 @@ fn ring_from(links: Links, first: Crossing) -> List<Crossing> {
 
 fn is_same_corner(a: Crossing, b: Crossing, depths: [F64]) -> Bool {
   a.dropped == b.dropped and (a.kept == b.kept or depths[a.dropped] == 0.0)
+}
+
+// Each corner is a run of crossings that go to one dropped vertex, and only its last leads to
+// another corner. The caps have an edge from each corner to the next, in a ring of three or more.
+pub spec fn Seam.is_sewn(self, links: Links) -> Bool {
+  @has_runs(links) and mesh.are_polygons(@ends.size, @caps) and every from: Int {
+    every to: Int {
+      mesh.uses_of(@caps, from, to) == Int(@leads(links, from, to) and not @leads(links, to, from))
+    }
+  }
+}
+
+pub spec fn Seam.has_runs(self, links: Links) -> Bool {
+  (every corner in 0..@ends.size { @corners.get(@ends[corner]) == corner })
+    and every edge, corner in @corners {
+      0 <= corner < @ends.size
+        and @ends[corner].dropped == edge.dropped
+        and links.get(edge) is some(following)
+        and @corners.has(following)
+        and (@corners.get(following) == corner or @ends[corner] == edge)
+    }
+}
+
+pub spec fn Seam.leads(self, links: Links, from: Int, to: Int) -> Bool {
+  0 <= from < @ends.size
+    and links.get(@ends[from]) is some(following)
+    and @corners.get(following) == to
 }
