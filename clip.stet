@@ -4,8 +4,11 @@
 // and never on coordinates. So it's closed even if rounding gives the sides a pattern that no real
 // plane could.
 
+part proofs/clip
+
 import ./geometry { Face, Point }
 import ./links { Crossing, Links, is_kept }
+import ./mesh { has_edge, next, previous }
 import ./seam { Seam }
 
 pub data Clipped {
@@ -28,21 +31,31 @@ data Plan {
 // Keeps the side where the depths, one for each vertex, are positive. Zero is on the plane.
 pub fn clip(vertices: [Point], faces: [Face], depths: [F64]) -> Clipped {
   require depths.size == vertices.size
+  proved require mesh.is_closed(vertices.size, faces)
+  claim mesh.is_closed(result.vertices.size, result.faces + result.caps)
 
   plan = Plan.new(faces, depths)
+  clipped = plan.clipped_faces(faces, depths)
+  proof piece_is_closed(plan, faces, depths, clipped)
   Clipped {
     vertices: plan.seam.ends.map(edge => point_on(edge, vertices, depths))
       + plan.kept.map(at => vertices[at]),
-    faces: plan.clipped_faces(faces, depths),
+    faces: clipped,
     caps: plan.seam.caps,
   }
 }
 
 fn Plan.new(faces: [Face], depths: [F64]) -> Plan {
+  proved require mesh.is_closed(depths.size, faces)
+  claim result.is_sound(depths) and links.are_right(result.links, faces, depths)
+  claim result.seam.is_sewn(result.links)
+
   found = links.find(faces, depths)
   seam = Seam.new(found, depths)
   var kept = List<Int>(), numbers = List<Int?>.filled(depths.size, none)
   for vertex in 0..depths.size {
+    invariant is_numbered(kept, numbers, seam.ends.size, depths, vertex)
+
     if not is_kept(depths, vertex) { continue }
     numbers[vertex] = seam.ends.size + kept.size
     kept.push(vertex)
@@ -52,8 +65,14 @@ fn Plan.new(faces: [Face], depths: [F64]) -> Plan {
 }
 
 fn Plan.clipped_faces(self, faces: [Face], depths: [F64]) -> List<Face> {
+  proved require @is_sound(depths), mesh.are_polygons(depths.size, faces)
+  proved require every face in faces { links.is_linked(@links, face, depths) }
+  claim @are_remains(faces, result)
+
   var clipped = List<Face>()
-  for face in faces {
+  for at, face in faces {
+    invariant @are_remains(faces[..at], clipped)
+
     remains = @remains_of(face, depths)
     if not remains.is_empty() { clipped.push(remains) }
   }
@@ -62,8 +81,21 @@ fn Plan.clipped_faces(self, faces: [Face], depths: [F64]) -> List<Face> {
 }
 
 fn Plan.remains_of(self, face: [Int], depths: [F64]) -> Face {
+  proved require @fits(face, depths)
+  claim result.is_empty() or mesh.is_polygon(@size(), result)
+  claim every from: Int {
+    every to: Int { has_edge(result, from, to) == @comes_from(face, from, to) }
+  }
+
   var remains = Face()
   for at, vertex in face {
+    invariant @has_drawn(face, depths, at, remains)
+
+    spec before = remains
+    proof if not is_kept(depths, vertex) {
+      step_keeps_drawing(self, face, depths, at, before, before)
+    }
+
     number = @numbers[vertex] else continue
     if links.comes_back(face, depths, at) {
       // A face that only touches the plane leaves and comes back at one corner.
@@ -74,8 +106,10 @@ fn Plan.remains_of(self, face: [Int], depths: [F64]) -> Face {
     }
 
     remains.push(number)
+    proof step_keeps_drawing(self, face, depths, at, before, remains)
   }
 
+  proof drawing_is_whole(self, face, depths, remains)
   remains
 }
 

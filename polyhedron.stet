@@ -22,6 +22,7 @@ pub type Polyhedron {
   // How far a vertex may be from its true place, beyond the rounding of an F64.
   pub readonly precision: F64,
 } where not vertices.is_empty() and volume > 0.0
+  claim mesh.is_closed(@vertices.size, @faces)
 
 pub type BadSolid =
   | not_finite(Int)  // The vertex.
@@ -66,8 +67,6 @@ pub fn Polyhedron.new(
   take faces: List<Face>,
   precision: F64 = 0.0,
 ) -> Polyhedron fails BadSolid {
-  claim if succeeds { mesh.is_closed(result.vertices.size, result.faces) }
-
   // An open surface is always refused, and a closed one never for being open.
   claim if not mesh.is_closed(old vertices.size, old faces) { fails }
   claim if fails :bad_face(_) or fails :unmatched_edge(_, _) {
@@ -133,6 +132,8 @@ pub fn piece_of(
   take vertices: List<Point>,
   take faces: List<Face>,
 ) -> Polyhedron? {
+  proved require mesh.is_closed(vertices.size, faces)
+
   if vertices.is_empty() { return none }
   volume = geometry.enclosed_volume(vertices, faces)
   if not is_measurable(volume, Extent.of(vertices)) { return none }

@@ -1,7 +1,9 @@
-// Rules about several calls of the public functions. This file is only here for its proofs.
+// Rules about the public functions that don't belong to any one call.
+// This file is only here for its proofs.
 
 import ./direction { estimate }
 import ./gauge
+import ./mesh
 import ./surface
 import ./waterline { Gauge, Grid, Polyhedron, Vector }
 
@@ -44,4 +46,21 @@ pub fn greater_fraction_never_lowers_a_facet(
   }
 
   proof_only(not has_only_grown or not (high.plane.height < low.plane.height))
+}
+
+// This is the spec's own wording. It holds for every solid, and so for both pieces of every cut.
+pub proof fn every_edge_is_shared_by_exactly_two_faces(solid: Polyhedron, f: Size, i: Size) {
+  require f < solid.faces.size, i < solid.faces[f].size
+
+  spec face = solid.faces[f]
+  spec (a, b) = (face[i], face[(i + 1) % face.size])
+  claim solid.faces.count(other => mesh.has_edge(other, a, b) or mesh.has_edge(other, b, a)) == 2
+
+  prove b == face[mesh.next(i, face.size)]
+  mesh.edge_is_paired(solid.faces, f, a, b)
+  prove every other in solid.faces {
+    not (mesh.has_edge(other, a, b) and mesh.has_edge(other, b, a))
+  }
+
+  prove mesh.uses_of(solid.faces, b, a) == 1
 }
