@@ -90,6 +90,8 @@ fn half_outline(points: [Point], normal: Vector) -> List<Point> {
   var path = List<Point>()
   for point in points {
     while path is [.., before, last] and (last - before).cross(point - last).dot(normal) <= 0.0 {
+      decreases path.size
+
       path.truncate(path.size - 1)
     }
 

@@ -17,9 +17,8 @@ pub type Links = Map<Crossing, Crossing>
 
 // A vertex is kept if its depth is positive.
 pub fn find(faces: [Face], depths: [F64]) -> Links {
-  claim if mesh.is_closed(depths.size, faces) {
-    are_right(result, faces, depths) and form_rings(result)
-  }
+  proved require mesh.is_closed(depths.size, faces)
+  claim are_right(result, faces, depths) and form_rings(result)
 
   var links = Links()
   for f, face in faces {
@@ -37,7 +36,7 @@ pub fn find(faces: [Face], depths: [F64]) -> Links {
     }
   }
 
-  proof if mesh.is_closed(depths.size, faces) {
+  proof {
     found_links_are_right(links, faces, depths)
     found_links_form_rings(links, faces, depths)
   }

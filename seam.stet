@@ -18,22 +18,21 @@ pub data Seam {
 }
 
 pub fn Seam.new(links: Links, depths: [F64]) -> Seam {
-  claim if form_rings(links) {
-    result.is_sewn(links) and every edge, _ in links { result.corners.has(edge) }
-  }
+  proved require form_rings(links)
+  claim result.is_sewn(links) and every edge, _ in links { result.corners.has(edge) }
 
   var seam = Seam {}
 
   // Starting a ring where a new corner does keeps that corner's crossings together.
   for edge, following in links {
-    invariant if form_rings(links) { seam.is_sewn(links) }
+    invariant seam.is_sewn(links)
 
     if not is_same_corner(edge, following, depths) { seam.add_ring(links, following, depths) }
   }
 
   // Any ring that's left has only one corner.
   for edge, _ in links {
-    invariant if form_rings(links) { seam.is_sewn(links) }
+    invariant seam.is_sewn(links)
     invariant every done, _ in links { _rest.has(done) or seam.corners.has(done) }
 
     seam.add_ring(links, edge, depths)
@@ -44,7 +43,8 @@ pub fn Seam.new(links: Links, depths: [F64]) -> Seam {
 
 // Adds the ring that `first` is in, unless it's there already.
 fn Seam.add_ring(edit self, links: Links, first: Crossing, depths: [F64]) {
-  claim if form_rings(links) and (old self).is_sewn(links) { @is_sewn(links) }
+  proved require form_rings(links), @is_sewn(links)
+  claim @is_sewn(links)
   claim @corners.has(first) and every edge, _ in old @corners { @corners.has(edge) }
 
   if @corners.has(first) { return }
@@ -57,26 +57,27 @@ fn Seam.add_ring(edit self, links: Links, first: Crossing, depths: [F64]) {
     @caps.push(List.filled_by(@ends.size - start, i => start + i))
   }
 
-  proof if form_rings(links) and (old self).is_sewn(links) {
+  proof {
     ring_is_new(old self, links, ring, 0)
     ring_is_sewn(old self, self, links, ring)
   }
 }
 
 fn Seam.add_corners(edit self, ring: [Crossing], depths: [F64]) {
+  proved require is_distinct(ring)
   claim identical(@caps, old @caps)
   claim every edge: Crossing {
     @corners.has(edge) == ((old @corners).has(edge) or ring.has(edge))
   }
 
-  claim if is_distinct(ring) { has_added(old self, self, ring, ring.size) }
+  claim has_added(old self, self, ring, ring.size)
 
   for i, edge in ring {
     invariant every other: Crossing {
       @corners.has(other) == ((old @corners).has(other) or ring[..i].has(other))
     }
 
-    invariant if is_distinct(ring) { has_added(old self, self, ring, i) }
+    invariant has_added(old self, self, ring, i)
 
     if i > 0 and is_same_corner(ring[i - 1], edge, depths) {
       @ends[@ends.size - 1] = edge
@@ -89,17 +90,20 @@ fn Seam.add_corners(edit self, ring: [Crossing], depths: [F64]) {
 }
 
 fn ring_from(links: Links, first: Crossing) -> List<Crossing> {
-  claim result.size > 0 and result[0] == first
-  claim if form_rings(links) { is_ring(links, result) }
+  proved require form_rings(links)
+  claim terminates
+  claim result.size > 0 and result[0] == first and is_ring(links, result)
 
   var ring: List<Crossing> = [first], edge = links[first]
   while edge != first {
     invariant ring.size > 0 and ring[0] == first and links.get(ring[ring.size - 1]) == edge
     invariant every i in 1..ring.size { links.get(ring[i - 1]) == ring[i] }
-    invariant if form_rings(links) { is_distinct(ring) }
+    invariant is_distinct(ring) and ring.size <= links.size
+    decreases links.size - ring.size
 
     ring.push(edge)
     edge = links[edge]
+    proof pigeonhole(ring, item => item, links.keys())
   }
 
   ring
