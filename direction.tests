@@ -32,6 +32,15 @@ test "a little noise doesn't make a direction clear" (seed: u32) {
   ) is none
 }
 
+test "a direction is clear if the fraction changes by over 5% of the contrast for each cell" {
+  // The greatest fraction is 0.4, so the contrast is too, and 5% of it is 0.02.
+  (axis, (step, is_clear)) = (each(0..3), each((0.0199, false), (0.0201, true)))
+  drops = block_of(offset => 0.4 - step * F64(offset[axis] + 1))
+  bubbles = block_of(offset => 0.6 + step * F64(offset[axis] + 1))
+  expect (estimate(drops, center) is not none) == is_clear
+  expect (estimate(bubbles, center) is not none) == is_clear
+}
+
 test "a faint film on the floor faces up" {
   expect estimate(block_of(offset => if offset[2] == -1 { 1e-9 } else { 0.0 }), [1, 1, 0])
     == vec3(0.0, 0.0, 1.0)

@@ -8,6 +8,7 @@ data Wrong { what: Text }
 
 fn main() {
   cut_a_fine_ball(300, 400)
+  check_a_rounded_ball(300, 400)
   rebuild_a_large_sea(256)
 }
 
@@ -30,6 +31,24 @@ fn cut_a_fine_ball(bands: Size, sides: Size) {
   for piece in [below, above] {
     _ = Polyhedron.new(piece.vertices, piece.faces, piece.precision)
   }
+}
+
+// Its faces are only about ten times as wide as the precision, so their own normals are poor.
+fn check_a_rounded_ball(bands: Size, sides: Size) {
+  (exact, faces) = ball(bands, sides)
+  rounded = exact.map(vertex => vertex.map(x => x.round_to(3)))
+  _ = timed("check {rounded.size} rounded vertices", () => Polyhedron.new(rounded, faces, 0.001))
+
+  // This presses a smooth dimple into its side, which is 0.01 deep and 0.45 across.
+  dimpled = rounded.map(
+    vertex => vec3(
+      min(vertex.x, 0.965 + 0.2 * (vertex.y * vertex.y + vertex.z * vertex.z)),
+      vertex.y,
+      vertex.z,
+    )
+  )
+  _ = Polyhedron.new(dimpled, faces, 0.001) catch :not_convex(_, _) { return }
+  fail Wrong { what: "a dimple was accepted" }
 }
 
 fn rebuild_a_large_sea(count: Size) {
