@@ -54,6 +54,7 @@ fn Plan.new(faces: [Face], depths: [F64]) -> Plan {
   seam = Seam.new(found, depths)
   var kept = List<Int>(), numbers = List<Int?>.filled(depths.size, none)
   for vertex in 0..depths.size {
+    // `kept` and `numbers` undo each other.
     invariant is_numbered(kept, numbers, seam.ends.size, depths, vertex)
 
     if not is_kept(depths, vertex) { continue }
@@ -71,6 +72,7 @@ fn Plan.clipped_faces(self, faces: [Face], depths: [F64]) -> List<Face> {
 
   var clipped = List<Face>()
   for at, face in faces {
+    // As many new faces have an edge as old ones had its source.
     invariant @are_remains(faces[..at], clipped)
 
     remains = @remains_of(face, depths)

@@ -150,8 +150,6 @@ fn block_around(cells: Grid, cell: Cell) -> [F64; 27] {
 
   var block = [0.0; 27]
   for k, z in neighbors(cell[2], cells.counts[2]) {
-    invariant if grid.is_inside(cells, cell) { is_copied(cells, cell, block, 9 * k) }
-
     for j, y in neighbors(cell[1], cells.counts[1]) {
       invariant if grid.is_inside(cells, cell) { is_copied(cells, cell, block, 9 * k + 3 * j) }
 

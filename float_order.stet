@@ -20,8 +20,6 @@ pub proof fn of_product(factor: F64, less: F64, more: F64) {
 pub proof fn of_root(start: F64, less: F64, more: F64) {
   require start.is_finite(), 0.0 <= less <= more
   claim start + less.sqrt() <= start + more.sqrt()
-
-  prove less.sqrt() <= more.sqrt()
 }
 
 pub proof fn of_quotient(start: F64, less: F64, more: F64, divisor: F64) {
@@ -40,5 +38,4 @@ pub proof fn of_ratio_to_one(part: F64, largest: F64) {
   claim if part.abs() == largest { (part / largest).abs() == 1.0 }
 
   prove if part >= largest { part / largest >= 1.0 }
-  prove if part <= -largest { part / largest <= -1.0 }
 }

@@ -45,7 +45,6 @@ proof fn shortening_keeps_unit_parts(scaled: Vector) {
   claim has_unit_parts(scaled / scaled.length())
 
   prove 1.0 <= scaled.length_squared() <= 3.0
-  prove 1.0 <= scaled.length() <= 2.0
 }
 
 // Unlike Vec3.length, this doesn't square the parts, which could overflow or round to zero.

@@ -22,9 +22,6 @@ pub fn find(faces: [Face], depths: [F64]) -> Links {
 
   var links = Links()
   for f, face in faces {
-    invariant come_from_faces(links, faces, depths)
-    invariant every g in 0..f { has_keys(links, faces[g], depths, faces[g].size) }
-
     for at in 0..face.size {
       invariant come_from_faces(links, faces, depths)
       invariant every g in 0..f { has_keys(links, faces[g], depths, faces[g].size) }

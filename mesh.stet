@@ -63,22 +63,7 @@ pub proof fn turning_over_keeps_it_closed(vertex_count: Int, faces: [Face], turn
   } by {
     prove every i in 0..faces.size {
       has_edge(turned[i], from, to) == has_edge(faces[i], to, from)
-    } by {
-      turning_over_reverses_an_edge(faces[i], turned[i], to, from)
-      turning_over_reverses_an_edge(turned[i], faces[i], from, to)
     }
-  }
-}
-
-proof fn turning_over_reverses_an_edge(face: [Int], turned: [Int], from: Int, to: Int) {
-  require turned.size == face.size, every i in 0..face.size { turned[i] == face[face.size - 1 - i] }
-  claim if has_edge(face, from, to) { has_edge(turned, to, from) }
-
-  prove every i in 0..face.size {
-    if face[i] == from and face[next(i, face.size)] == to { has_edge(turned, to, from) }
-  } by {
-    j = face.size - 1 - next(i, face.size)
-    prove turned[j] == to and turned[next(j, face.size)] == from
   }
 }
 

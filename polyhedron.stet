@@ -153,13 +153,9 @@ fn check_corners(vertex_count: Size, faces: [Face]) {
 
   var last_face = List<Int?>.filled(vertex_count, none)
   for at, face in faces {
-    invariant every done in 0..at { mesh.is_polygon(vertex_count, faces[done]) }
-    invariant every seen in last_face { seen is not some(last) or last < at }
-
     if face.size < 3 { fail BadSolid.bad_face(at) }
     for i, corner in face {
       invariant every seen in last_face { seen is not some(last) or last <= at }
-      invariant every j in 0..i { 0 <= face[j] < vertex_count and last_face[face[j]] == at }
       invariant every vertex in 0..vertex_count {
         if last_face[vertex] == at {
           any j in 0..i { face[j] == vertex }
@@ -200,13 +196,11 @@ fn check_closed(vertex_count: Size, faces: [Face]) {
       }
 
       to = face[(i + 1) % face.size]
-      prove to == face[mesh.next(i, face.size)]
       if edges.has((from, to)) {
         prove if mesh.are_polygons(vertex_count, faces) {
           mesh.uses_of(faces[..at + 1], from, to) == 2
         }
 
-        prove if mesh.are_polygons(vertex_count, faces) { mesh.uses_of(faces, from, to) >= 2 }
         fail BadSolid.unmatched_edge(from, to)
       }
 

@@ -56,11 +56,7 @@ pub proof fn every_edge_is_shared_by_exactly_two_faces(solid: Polyhedron, f: Siz
   spec (a, b) = (face[i], face[(i + 1) % face.size])
   claim solid.faces.count(other => mesh.has_edge(other, a, b) or mesh.has_edge(other, b, a)) == 2
 
-  prove b == face[mesh.next(i, face.size)]
   mesh.edge_is_paired(solid.faces, f, a, b)
-  prove every other in solid.faces {
-    not (mesh.has_edge(other, a, b) and mesh.has_edge(other, b, a))
-  }
 
   prove mesh.uses_of(solid.faces, b, a) == 1
 }

@@ -33,7 +33,6 @@ pub fn Seam.new(links: Links, depths: [F64]) -> Seam {
   // Any ring that's left has only one corner.
   for edge, _ in links {
     invariant seam.is_sewn(links)
-    invariant every done, _ in links { _rest.has(done) or seam.corners.has(done) }
 
     seam.add_ring(links, edge, depths)
   }
@@ -57,6 +56,7 @@ fn Seam.add_ring(edit self, links: Links, first: Crossing, depths: [F64]) {
     @caps.push(List.filled_by(@ends.size - start, i => start + i))
   }
 
+  // None of the ring had corners before, so the old corners and caps are undisturbed.
   proof {
     ring_is_new(old self, links, ring, 0)
     ring_is_sewn(old self, self, links, ring)

@@ -120,7 +120,6 @@ pub proof fn greater_fraction_never_lowers_a_facet(
     and not (high.plane.height < low.plane.height)
 
   up = direction.estimate(less, low.cell) else level
-  prove identical(low.plane.normal, high.plane.normal)
   (under, over) = (less.fractions[low.index], more.fractions[high.index])
   unit_cube.greater_fraction_never_lowers_the_plane(up, under, over)
   float_order.of_quotient(

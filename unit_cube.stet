@@ -77,7 +77,6 @@ fn corner_depth(a: F64, target: F64) -> F64 {
   claim if 0.0 <= a <= 1.0 { 0.0 <= result <= a }
 
   root = curve.cube_root(target / (a * a))
-  proof if 0.0 <= a <= 1.0 { float_order.of_product(a, root, root) }
   a * root
 }
 
@@ -177,7 +176,6 @@ proof fn sorted_depth_keeps_order(a: F64, b: F64, c: F64, less: F64, more: F64) 
 
   prove 2.0 * c * less <= 2.0 * c * more
   prove c * less + (a + b) / 2.0 <= c * more + (a + b) / 2.0
-  prove 0.0 <= 6.0 * b * c <= 6.0
 
   shallow_depth_keeps_order(a, b, c, 6.0 * b * c * less, 6.0 * b * c * more)
 }

@@ -87,7 +87,6 @@ proof fn piece_is_closed(plan: Plan, faces: [Face], depths: [F64], clipped: [Fac
   require plan.seam.is_sewn(plan.links), links.are_right(plan.links, faces, depths)
   claim mesh.is_closed(plan.size(), clipped + plan.seam.caps)
 
-  prove mesh.are_polygons(plan.size(), clipped + plan.seam.caps)
   prove every from: Int {
     every to: Int {
       mesh.uses_of(clipped + plan.seam.caps, from, to)
@@ -192,8 +191,6 @@ proof fn step_keeps_drawing(
   start = plan.pen(face, depths, 0)
   step = plan.step(face, depths, at)
   if is_kept(depths, face[at]) {
-    prove links.has_kept(face, depths)
-    prove links.kept_before(face, depths, at + 1) == at
     step_is_new(plan, face, depths, at, before)
     prove every from: Int {
       every to: Int {
@@ -204,8 +201,6 @@ proof fn step_keeps_drawing(
       paths_join(start, before, step, from, to)
       step_draws(plan, face, depths, at, from, to)
     }
-  } else if links.has_kept(face, depths) {
-    prove links.kept_before(face, depths, at + 1) == links.kept_before(face, depths, at)
   }
 }
 
@@ -213,30 +208,11 @@ proof fn paths_join(start: Int, first: [Int], second: [Int], from: Int, to: Int)
   claim path_has(start, first + second, from, to)
     == (path_has(start, first, from, to)
       or path_has(before_item(start, first, first.size), second, from, to))
-
-  both = first + second
-  prove every i in 0..first.size {
-    both[i] == first[i] and before_item(start, both, i) == before_item(start, first, i)
-  }
-
-  prove every i in 0..second.size {
-    both[first.size + i] == second[i]
-      and before_item(start, both, first.size + i)
-        == before_item(before_item(start, first, first.size), second, i)
-  }
 }
 
 proof fn step_draws(plan: Plan, face: [Int], depths: [F64], at: Int, from: Int, to: Int) {
   claim path_has(plan.pen(face, depths, at), plan.step(face, depths, at), from, to)
     == plan.draws(face, depths, at, from, to)
-
-  step = plan.step(face, depths, at)
-  pen = plan.pen(face, depths, at)
-  prove step.size <= 3
-  prove path_has(pen, step, from, to)
-    == ((step.size > 0 and pen == from and step[0] == to)
-      or (step.size > 1 and step[0] == from and step[1] == to)
-      or (step.size > 2 and step[1] == from and step[2] == to))
 }
 
 proof fn step_is_new(plan: Plan, face: [Int], depths: [F64], at: Int, before: [Int]) {
@@ -245,13 +221,11 @@ proof fn step_is_new(plan: Plan, face: [Int], depths: [F64], at: Int, before: [I
     every vertex in plan.step(face, depths, at) { before[i] != vertex }
   } by {
     from = before_item(plan.pen(face, depths, 0), before, i)
-    prove path_has(plan.pen(face, depths, 0), before, from, before[i])
     prove every earlier in 0..at {
       if plan.draws(face, depths, earlier, from, before[i]) {
         not plan.step(face, depths, at).has(before[i])
       }
     } by {
-      prove plan.step(face, depths, earlier).has(before[i])
       if plan.step(face, depths, at).has(before[i]) {
         steps_are_apart(plan, face, depths, earlier, at, before[i])
       }
@@ -267,10 +241,6 @@ proof fn step_stays_in_its_gap(plan: Plan, face: [Int], depths: [F64], at: Int, 
     face[i] == plan.origin(vertex)
       and (i == at or links.is_between(links.kept_before(face, depths, at), i, at))
   }
-
-  prove 0 <= at < face.size and is_kept(depths, face[at])
-
-  step_is_sound(plan, face, depths, at)
 }
 
 proof fn step_is_sound(plan: Plan, face: [Int], depths: [F64], at: Int) {
@@ -296,8 +266,6 @@ proof fn step_is_sound(plan: Plan, face: [Int], depths: [F64], at: Int) {
   } else {
     gap == last
   }
-
-  prove links.has_kept(face, depths)
 }
 
 proof fn steps_are_apart(plan: Plan, face: [Int], depths: [F64], a: Int, b: Int, vertex: Int) {
@@ -307,27 +275,6 @@ proof fn steps_are_apart(plan: Plan, face: [Int], depths: [F64], a: Int, b: Int,
 
   step_stays_in_its_gap(plan, face, depths, a, vertex)
   step_stays_in_its_gap(plan, face, depths, b, vertex)
-  prove links.has_kept(face, depths)
-  prove links.is_gap(face, depths, links.kept_before(face, depths, a), a)
-  prove links.is_gap(face, depths, links.kept_before(face, depths, b), b)
-}
-
-proof fn drawn_edge_has_a_source(
-  plan: Plan,
-  face: [Int],
-  depths: [F64],
-  at: Int,
-  from: Int,
-  to: Int,
-) {
-  require plan.fits(face, depths), plan.draws(face, depths, at, from, to)
-  claim plan.comes_from(face, from, to)
-
-  step_is_sound(plan, face, depths, at)
-  gap = links.kept_before(face, depths, at)
-  prove next(previous(at, face.size), face.size) == at
-  prove has_edge(face, face[previous(at, face.size)], face[at])
-  prove has_edge(face, face[gap], face[next(gap, face.size)])
 }
 
 proof fn source_is_drawn(plan: Plan, face: [Int], depths: [F64], i: Int, from: Int, to: Int) {
@@ -361,18 +308,12 @@ proof fn drawing_is_whole(plan: Plan, face: [Int], depths: [F64], path: [Int]) {
   claim path.size == 0 or mesh.is_polygon(plan.size(), path)
 
   start = plan.pen(face, depths, 0)
-  if links.has_kept(face, depths) {
-    prove links.kept_before(face, depths, 0) == links.kept_before(face, depths, face.size)
-  }
 
   prove every from: Int {
     every to: Int { has_edge(path, from, to) == plan.comes_from(face, from, to) }
   } by {
-    path_closes(start, path, from, to)
     prove every at in 0..face.size {
       if plan.draws(face, depths, at, from, to) { plan.comes_from(face, from, to) }
-    } by {
-      drawn_edge_has_a_source(plan, face, depths, at, from, to)
     }
 
     prove every i in 0..face.size {
@@ -385,17 +326,6 @@ proof fn drawing_is_whole(plan: Plan, face: [Int], depths: [F64], path: [Int]) {
   }
 
   if path.size > 0 { remains_are_a_polygon(plan, face, depths, path) }
-}
-
-proof fn path_closes(start: Int, path: [Int], from: Int, to: Int) {
-  require path.size == 0 or path[path.size - 1] == start
-  claim has_edge(path, from, to) == path_has(start, path, from, to)
-
-  prove every i in 0..path.size { before_item(start, path, next(i, path.size)) == path[i] }
-  prove every i in 0..path.size {
-    before_item(start, path, i) == path[previous(i, path.size)]
-      and next(previous(i, path.size), path.size) == i
-  }
 }
 
 // With under three vertices, the old face would have had to run both ways along an edge.
@@ -420,7 +350,5 @@ proof fn remains_are_a_polygon(plan: Plan, face: [Int], depths: [F64], path: [In
   if path.size < 3 {
     (first, last) = (path[0], path[path.size - 1])
     prove has_edge(path, first, last) and has_edge(path, last, first)
-    prove has_edge(face, plan.origin(first), plan.origin(last))
-    prove has_edge(face, plan.origin(last), plan.origin(first))
   }
 }

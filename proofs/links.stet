@@ -34,9 +34,6 @@ proof fn link_has_two_edges(
   claim mesh.has_edge(face, edge.dropped, edge.kept)
   claim mesh.has_edge(face, following.kept, following.dropped)
   claim is_kept(depths, following.kept) and not is_kept(depths, following.dropped)
-
-  prove next(previous(at, face.size), face.size) == at
-  prove has_kept(face, depths)
 }
 
 // Two links that share either end are the same link.
@@ -56,18 +53,8 @@ proof fn links_are_apart(
   require is_link(faces[f], depths, i, a, after_a), is_link(faces[g], depths, j, b, after_b)
   claim (a == b) == (after_a == after_b)
 
-  link_has_two_edges(faces[f], depths, i, a, after_a)
-  link_has_two_edges(faces[g], depths, j, b, after_b)
   mesh.edge_is_paired(faces, f, a.dropped, a.kept)
   mesh.edge_is_paired(faces, f, after_a.kept, after_a.dropped)
-  prove mesh.is_polygon(depths.size, faces[f])
-  prove has_kept(faces[f], depths)
-  if a == b { prove f == g and i == j }
-  if after_a == after_b {
-    prove f == g
-    prove kept_before(faces[f], depths, i) == kept_before(faces[f], depths, j)
-    prove i == j
-  }
 }
 
 proof fn found_link_is_apart(
@@ -105,7 +92,6 @@ proof fn found_links_are_right(links: Links, faces: [Face], depths: [F64]) {
         }
       }
     } by {
-      link_has_two_edges(faces[f], depths, at, edge, following)
       mesh.edge_is_paired(faces, f, edge.dropped, edge.kept)
     }
   }
@@ -139,16 +125,6 @@ proof fn way_out_is_a_way_back(links: Links, faces: [Face], depths: [F64], f: In
   claim links.has(edge)
 
   mesh.edge_is_paired(faces, f, edge.kept, edge.dropped)
-  prove every g in 0..faces.size {
-    every i in 0..faces[g].size {
-      if faces[g][i] == edge.dropped and faces[g][next(i, faces[g].size)] == edge.kept {
-        links.has(edge)
-      }
-    }
-  } by {
-    at = next(i, faces[g].size)
-    prove comes_back(faces[g], depths, at) and way_back(faces[g], at) == edge
-  }
 }
 
 proof fn found_links_form_rings(links: Links, faces: [Face], depths: [F64]) {

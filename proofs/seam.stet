@@ -122,17 +122,4 @@ proof fn ring_is_sewn(before: Seam, after: Seam, links: Links, ring: [Crossing])
   ring_has_runs(before, after, links, ring)
   if end - start >= 3 { cap_goes_round(after.caps[before.caps.size], start) }
   prove mesh.are_polygons(end, after.caps)
-  prove every from: Int {
-    every to: Int {
-      mesh.uses_of(after.caps, from, to)
-        == mesh.uses_of(before.caps, from, to)
-          + Int(end - start >= 3 and goes_round(start, end, from, to))
-    }
-  }
-
-  prove every from: Int {
-    every to: Int {
-      if before.leads(links, from, to) { from < start and to < start }
-    }
-  }
 }
