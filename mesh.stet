@@ -40,7 +40,7 @@ pub spec fn has_edge(face: [Int], from: Int, to: Int) -> Bool {
 // Says whether one of the face's first few corners starts that edge.
 pub spec fn has_edge_before(face: [Int], end: Int, from: Int, to: Int) -> Bool {
   any i in 0..face.size {
-    i < end and face[i] == from and face[next(i, face.size)] == to
+    i < end and face[i] == from and face[if i + 1 < face.size { i + 1 } else { 0 }] == to
   }
 }
 
