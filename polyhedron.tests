@@ -149,6 +149,13 @@ test "a lid that's folded over itself is refused, though it lies flat" {
   ) fails :not_convex(7, _)
 }
 
+test "a face with no area is accepted along an edge" {
+  // The lid has a corner in the middle of one side, and a sliver joins that to the wall.
+  cube = samples.cube()
+  faces = [cube.faces[0]] + cube.faces[2..] + [[4, 5, 8], [4, 8, 5, 7, 6]]
+  expect Polyhedron.new(cube.vertices + [vec3(0.5, 0.0, 1.0)], faces).volume == 1.0
+}
+
 test "a warped face is refused, unless the precision covers it" {
   cube = samples.cube()
   var vertices = copy cube.vertices
