@@ -9,6 +9,9 @@
   own.
 - **Which side is filled?** The direction points out of the filled part, as "up" does in a tank.
   That is the reading under which a greater fraction never lowers the plane.
+- **Does "a greater fraction never lowers the plane" cover facets?** A cell's own fraction can change
+  the direction that's estimated for it, and planes that face different ways have no order. So for a
+  facet we keep the rule while its direction stays the same.
 
 ## Rules that must always hold
 1. The piece below the plane holds the fraction that I asked for, within tolerance, and the piece
@@ -29,9 +32,10 @@
 - A surface that goes round its solid more than once is refused, since its volume would count double.
 - A solid is refused if its volume is lost in rounding, as a plate's is when it's 1e14 times as wide
   as it's thick, or if its volume overflows or is under about 1e-292.
-- A solid is accepted if moving each vertex by up to the `precision` could make it convex. It's
-  refused if a face is sunk more than four times the precision below the solid's convex hull, however
-  fine the mesh is. Between those, it may be either.
+- A dent or a warp is let through if moving each vertex by up to the `precision` could undo it. It's
+  refused if a face is sunk more than four times the precision into the solid's convex hull, however
+  fine the mesh is. Between those, it may be either. So a plate that's no thicker than four times
+  its precision may have a notch in its rim, and its tolerance is then over 1.
 - Fractions of 0 and 1 put the plane on the lowest and the highest vertex. The cut face is then the
   flat side that the plane touches, and is empty if it touches only a vertex or an edge.
 - If the plane grazes a dent that the `precision` let through, and so meets the solid in several

@@ -33,36 +33,55 @@ demo/main.stet is a longer example, with a tank that isn't a box. Run it with
 
 | Call | What it does |
 |-|-|
-| `Polyhedron.new(vertices, faces, precision)` | Makes a solid, or fails with a `BadSolid` that says where it's open, warped or dented. A face lists its corners by position in `vertices`. If the coordinates were rounded, give a `precision`, such as 0.001 for three decimals. |
+| `Polyhedron.new(vertices, faces, precision)` | Makes a solid, or fails with a `BadSolid` that says that it's open, warped, dented or wound twice. A face lists its corners by position in `vertices`. If the coordinates were rounded, give a `precision`, such as 0.001 for three decimals. |
 | `Polyhedron.box(a, b)` | Makes a box from two opposite corners. |
-| `solid.tolerance()` | Says how far a cut may be from the fraction that you asked for. It's about 5e-13 for a unit cube, and grows if the solid is thin, is far from the origin or has a `precision`. |
+| `solid.tolerance()` | Says how far a cut may be from the fraction that you asked for. It's about 5e-13 for a unit cube, and grows if the solid is thin, is far from the origin or has a `precision`. That last part allows for faces as warped as the precision permits, and flat ones lose nothing to it. |
 | `cut(solid, direction, fraction)` | Returns the `plane`, the pieces `below` and `above` it, and the corners of the cut `face`. A piece can be cut again. It's none if it's empty, or too thin to tell from empty. |
 | `Gauge.new(solid, direction)`, `gauge.plane_at(fraction)` | Finds just the plane: the points p for which `normal.dot(p) == height`. |
 | `Grid.new(counts, fractions, spacing, origin, noise)` | Makes a grid of box-shaped cells, with x changing fastest in `fractions`. The last three are optional. A fraction within `noise` of 0 or 1 counts as empty or full, so give one if your simulation leaves values such as -1e-17. |
 | `reconstruct(grid)` | Returns a `Facet` for each mixed cell, with its `cell`, `plane` and `corners`. If `is_unclear` is set, the neighbors gave no direction, and the facet is simply level. |
 
-On one core, a solid of 120,000 vertices takes about 0.3 s to check and 25 ms to cut. A grid takes
+On one core, a solid of 120,000 vertices takes about 0.5 s to check and 35 ms to cut. A grid takes
 about 0.4 µs for each mixed cell.
 
 ## What's proved
 These hold for the real floating-point code, in every call that doesn't panic.
-- For one solid and one direction, a greater fraction never lowers the plane of a gauge or a cut.
+- **Every solid is closed, and so both pieces of every cut are.** Each face lists three or more of
+  the vertices, once each, and each edge is in exactly two faces, which run opposite ways along it.
+  An open surface is always refused, and a closed one is never refused as open. This is about how
+  the faces join. Where their corners lie is only tested.
+- **A greater fraction never lowers the plane** of a gauge or a cut, for one solid and one direction.
+- **Nor does it lower a facet's plane,** in one cell of two grids that have the same spacing and
+  origin, if the direction that's estimated for that cell is the same or is unclear in both. That the
+  plane's height is finite is only tested.
+- **Each mixed cell gets exactly one facet,** which names that cell and has three to six corners.
+  Empty and full cells get none.
+- **A facet is flagged exactly when no direction was found,** and otherwise its normal comes from the
+  one that was. It's always flagged if the 3 x 3 x 3 block around its cell is its own mirror image
+  along all three axes, as for a droplet, a bubble or an even mist. Which other cells count as clear
+  is only tested.
 - A gauge or a cut is refused exactly when the direction is zero or isn't finite, or the fraction
   isn't from 0 to 1.
-- If a cut has no piece on one side, the other piece is the whole solid.
-- Each mixed cell of a grid gets exactly one facet, which names that cell and has three to six
-  corners. Empty and full cells get none.
+- If a cut has no piece on one side, the other piece is the whole solid. That a piece is only missing
+  when it's too thin to measure is only tested.
 - A grid only holds fractions from 0 to 1. With no `noise`, they're the ones that it was given.
 
+## What's checked when a solid or a grid is made
+These checks run on every call of `Polyhedron.new` or `Grid.new`, and are tested but not proved. A
+piece of a cut isn't checked again, though the tests do that.
+- **A solid is convex, with flat faces, and its surface goes round it once.** The tests have dents
+  just over four times the precision, on coarse and fine meshes, and convex solids whose every vertex
+  is off by the whole precision.
+- **A solid's volume and a cell's sides are finite, and aren't lost in rounding.**
+
 ## What's only tested
-- **Volumes match the request.** Planes and facets are compared with a separate model that splits
-  tetrahedra, and both pieces are measured. The inputs include plates, needles, nearly level faces
-  and fractions next to 0 and 1.
-- **Both pieces are closed, with every edge in exactly two faces.** That's tried on random cuts, and
-  for four small solids on every way to put their vertices under, on or over the plane.
-- **Unclear cells are flagged,** such as a droplet, a bubble, a thin sheet and a mist.
-- **Directions are right.** A flat surface is rebuilt exactly, away from the grid's walls, and a ball
-  more closely the more cells it spans.
-- **A greater fraction never lowers a facet** that keeps its direction. Facets use faster formulas,
-  which the proof above doesn't cover.
-- **Bad solids and grids are refused.** Each is checked when it's made, and those checks are tested.
+- **Volumes match the request.** Planes, pieces and facets are measured by a separate model that
+  splits tetrahedra. It sets its own limits, from rounding and from how warped the faces really are,
+  and they're tighter than `tolerance()`. The inputs include plates, needles, rounded coordinates,
+  nearly level faces and fractions next to 0 and 1.
+- **Corners are in the right places.** Those of a cut face or a facet are on its plane and run the
+  right way, and each piece is convex and stays on its own side.
+- **Directions are right.** A flat surface is clear in every cell and is rebuilt exactly, away from
+  the grid's walls, and a ball more closely the more cells it spans. A little noise doesn't make a
+  direction clear.
+- **No call panics.**
