@@ -75,3 +75,13 @@ test "the next greater F64 never lowers the plane" (seed: u32) {
     }
   }
 }
+
+test "a warped solid is gauged rightly when its faces are listed clockwise" {
+  cube = samples.cube()
+  var vertices = copy cube.vertices
+  vertices[7].z += 0.001
+  solid = Polyhedron.new(vertices, cube.faces.map(face => face.reversed()), precision: 0.001)
+  plane = Gauge.new(solid, upward).plane_at(0.9)
+  expect model.fraction_below(solid, plane).is_near(0.9, 1e-14)
+  expect solid.volume.is_near(model.volume(solid), 1e-14)
+}
