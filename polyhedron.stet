@@ -24,6 +24,9 @@ pub type Polyhedron {
 } where not vertices.is_empty() and volume > 0.0
   claim mesh.is_closed(@vertices.size, @faces)
 
+  // A gauge divides what these very faces hold by this, so it can't come from another listing.
+  claim identical(@volume, geometry.enclosed_volume(@vertices, @faces))
+
 pub type BadSolid =
   | not_finite(Int)  // The vertex.
   | bad_face(Int)    // The face.
