@@ -85,13 +85,15 @@ pub fn Polyhedron.new(
   check_corners(vertices.size, faces)
   check_closed(vertices.size, faces)
 
-  signed_volume = geometry.enclosed_volume(vertices, faces)
-  if signed_volume < 0.0 {
+  var volume = geometry.enclosed_volume(vertices, faces)
+  if volume < 0.0 {
     for edit face in faces { face.reverse() }
     proof mesh.turning_over_keeps_it_closed(vertices.size, old faces, faces)
+
+    // A warped face now splits into other triangles, so it's not just the sign that has changed.
+    volume = geometry.enclosed_volume(vertices, faces)
   }
 
-  volume = signed_volume.abs()
   if not volume.is_finite() { fail BadSolid.too_large }
   extent = Extent.of(vertices)
   if not is_measurable(volume, extent) { fail BadSolid.no_volume }
