@@ -157,3 +157,14 @@ test "the cut face spans both pools, where a dent that's within the precision pa
   width = 2.0 * (1.0 - made.plane.height.abs()) / (math.pi / 16.0).tan()
   expect (area_of(made.face) - up * (6.0 * width)).length() < 1e-13
 }
+
+test "the cut face spans both pools of a leaning tank, however its sides are split up" {
+  (upright, faces) = samples.round_tank(16, [1.0, 1.0, 0.999, 1.0, 1.0])
+  vertices = upright.map(vertex => vec3(vertex.y, vertex.x, vertex.z + 0.2 * vertex.x))
+  roll = F64(each(0..16)) * math.pi / 8.0
+  up = vec3(roll.cos(), -0.2 * roll.sin(), roll.sin())
+  whole = checked_cut(Polyhedron.new(vertices, faces, precision: 0.001), up, 1e-7)
+  split =
+    checked_cut(Polyhedron.new(vertices, samples.triangles(faces), precision: 0.001), up, 1e-7)
+  expect area_of(split.face).length().is_near(area_of(whole.face).length(), 1e-12)
+}
