@@ -22,3 +22,21 @@ test "a convex outline turns left at each corner, and leaves out no point" (seed
     expect points.all(point => samples.area_of([from, to, point]).dot(normal) >= 0.0)
   }
 }
+
+test "rounding that moves the points a little changes their outline's area only a little" (
+  seed: u32,
+) {
+  var rng = random.new(seed)
+  normal = samples.awkward_direction(samples.cube(), edit rng)
+  across = vec3(0.0, normal.z, -normal.y).normalize() else vec3(0.0, 1.0, 0.0)
+  first = if rng.chance(0.5) { across } else { normal.cross(samples.any_direction(edit rng)) }
+  second = normal.cross(first)
+
+  // They fill a rectangle of 3 by 3 steps, so each of its sides has four that are nearly in a line.
+  points = List.filled_by(
+    16,
+    i => first * F64(i % 4) + second * F64(i / 4) + samples.any_direction(edit rng) * 1e-15,
+  )
+  expect (samples.area_of(convex_outline(points, normal)) - first.cross(second) * 9.0).length()
+    < 1e-12
+}
