@@ -1,7 +1,7 @@
 // Points, and the polygons that are made of them.
 
 import math
-import vectors { Vec3 }
+import vectors { Axis, Vec2, Vec3, vec2 }
 import ./float_order
 
 pub type Point = Vec3<F64>
@@ -78,17 +78,21 @@ pub fn triangle_area_vector(vertices: [Point], a: Int, b: Int, c: Int) -> Vector
 // of the plane's normal, they run counterclockwise. There are none if the points are all in a line.
 pub fn convex_outline(points: [Point], normal: Vector) -> List<Point> {
   axis = normal.dominant_axis()
-  in_order =
-    points.sorted_by(point => (point.component((axis + 1) % 3), point.component((axis + 2) % 3)))
-  outline = half_outline(in_order, normal) + half_outline(in_order.reversed(), normal)
-  if outline.size < 3 { [] } else { outline }
+  in_order = points.sorted_by(point => (shadow(point, axis).x, shadow(point, axis).y))
+  outline = half_outline(in_order, axis) + half_outline(in_order.reversed(), axis)
+  if outline.size < 3 { return [] }
+  if normal.component(axis) > 0.0 { outline } else { outline.reversed() }
 }
 
 // Goes from the first point to the last, turning only left. The last is left for the other half.
-fn half_outline(points: [Point], normal: Vector) -> List<Point> {
+//
+// The turns are those of the same shadows that were sorted. If the two could disagree by a rounding
+// error, a corner at the end of a straight side might pass for one in its middle.
+fn half_outline(points: [Point], axis: Axis) -> List<Point> {
   var path = List<Point>()
   for point in points {
-    while path is [.., before, last] and (last - before).cross(point - last).dot(normal) <= 0.0 {
+    while path is [.., before, last]
+        and shadow(last - before, axis).cross(shadow(point - last, axis)) <= 0.0 {
       decreases path.size
 
       path.truncate(path.size - 1)
@@ -99,6 +103,11 @@ fn half_outline(points: [Point], normal: Vector) -> List<Point> {
 
   _ = path.pop()
   path
+}
+
+// Returns what's seen of a vector from the tip of an axis.
+fn shadow(vector: Vector, axis: Axis) -> Vec2<F64> {
+  vec2(vector.component((axis + 1) % 3), vector.component((axis + 2) % 3))
 }
 
 // Returns the volume inside a closed surface. It's negative if the faces run clockwise.
