@@ -168,3 +168,23 @@ test "the cut face spans both pools of a leaning tank, however its sides are spl
     checked_cut(Polyhedron.new(vertices, samples.triangles(faces), precision: 0.001), up, 1e-7)
   expect area_of(split.face).length().is_near(area_of(whole.face).length(), 1e-12)
 }
+
+test "a plane that only touches a ridge has no cut face, though the ridge has a vertex partway" {
+  (vertices, faces) = samples.round_tank(16, [1.0, 1.0, 1.0])
+  expect checked_cut(Polyhedron.new(vertices, faces), vec3(0.0, 0.0, 1.0), each(0.0, 1.0)).face
+    == []
+}
+
+test "an empty tank's cut face spans its flat floor, though the middle of that is dented" {
+  (vertices, faces) = samples.round_tank(6, [1.0, 0.999, 1.0])
+  made = checked_cut(Polyhedron.new(vertices, faces, precision: 0.001), vec3(0.0, 0.0, 1.0), 0.0)
+  expect area_of(made.face).z.is_near(6.0, 1e-14)
+}
+
+test "the cut face spans a pool and a far vertex that the plane just touches" {
+  (vertices, faces) = samples.round_tank(4, [1.0, 0.998, 0.999])
+  tank = Polyhedron.new(vertices, faces, precision: 0.001)
+  up = vec3(0.0, 0.0, 1.0)
+  made = checked_cut(tank, up, model.fraction_below(tank, Plane { normal: up, height: -0.999 }))
+  expect made.face.map(corner => corner.x).max() == 6.0
+}
