@@ -1,5 +1,5 @@
 import math
-import random
+import random { Rng }
 import vectors { vec3 }
 import ./model
 import ./samples { area_of }
@@ -187,4 +187,48 @@ test "the cut face spans a pool and a far vertex that the plane just touches" {
   up = vec3(0.0, 0.0, 1.0)
   made = checked_cut(tank, up, model.fraction_below(tank, Plane { normal: up, height: -0.999 }))
   expect made.face.map(corner => corner.x).max() == 6.0
+}
+
+// Returns a round tank that's 1 long, and the radii of its rings. Some of them may be a little
+// sunk.
+fn any_dented_tank(sides: Size, edit rng: Rng) -> (Polyhedron, List<F64>) {
+  radii = List.filled_by(2 + rng.below(5), _ => [1.0, 1.0, 0.999, 0.998][rng.below(4)])
+  (long, faces) = samples.round_tank(sides, radii)
+  vertices = long.map(vertex => vertex / vec3(6.0, 1.0, 1.0))
+  mesh = if rng.chance(0.5) { samples.triangles(faces) } else { faces }
+  (Polyhedron.new(vertices, mesh, precision: 0.002), radii)
+}
+
+test "an empty or full tank's cut face spans what the plane touches, unless that's a line" (
+  seed: u32,
+) {
+  var rng = random.new(seed)
+  half = 2 + rng.below(5)
+  (upright, radii) = any_dented_tank(2 * half, edit rng)
+  tank = if rng.chance(0.5) { samples.turned(upright, edit rng) } else { upright }
+  fraction = F64(rng.below(2))
+
+  // The plane touches the widest rings.
+  to_ridge = tank.vertices[0] - tank.vertices[half]
+  expect checked_cut(tank, to_ridge, fraction).face == []
+
+  widest = radii.max() else panic("there are rings")
+  rings = List.filled_by(radii.size, i => i).filter(i => radii[i] == widest)
+  length = F64(rings[rings.size - 1] - rings[0]) / F64(radii.size - 1)
+  width = 2.0 * widest * (math.pi / F64(2 * half)).sin()
+  made = checked_cut(tank, to_ridge + (tank.vertices[1] - tank.vertices[half + 1]), fraction)
+  expect made.face.is_empty() == (length == 0.0)
+  expect (area_of(made.face) - made.plane.normal * (length * width)).length() < 1e-13
+}
+
+test "the cut face reaches over every vertex that's wet, however barely" (seed: u32) {
+  var rng = random.new(seed)
+  (tank, radii) = any_dented_tank(4 + 4 * rng.below(3), edit rng)
+  level = Plane { normal: vec3(0.0, 0.0, 1.0), height: -radii[rng.below(radii.size)] }
+  made = checked_cut(tank, level.normal, model.fraction_below(tank, level))
+  if made.below is none { return }
+  for vertex in tank.vertices.filter(vertex => vertex.z <= made.plane.height) {
+    expect made.face.any(corner => corner.x <= vertex.x)
+    expect made.face.any(corner => corner.x >= vertex.x)
+  }
 }

@@ -130,7 +130,7 @@ pub fn power_of_ten(edit rng: Rng, low: Int, high: Int) -> F64 {
 fn reflected(point: Point, normal: Vector) -> Point { point - normal * (2.0 * point.dot(normal)) }
 
 fn moved(solid: Polyhedron, to: fn(Point) -> Point) -> Polyhedron {
-  Polyhedron.new(solid.vertices.map(vertex => to(vertex)), solid.faces)
+  Polyhedron.new(solid.vertices.map(vertex => to(vertex)), solid.faces, solid.precision)
 }
 
 // Returns a direction that's often along an edge or square to a face, or very nearly so.
