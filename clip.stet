@@ -17,6 +17,9 @@ pub data Clipped {
 
   // The new faces, which lie in the plane. There's one, unless the plane only grazes the surface.
   caps: List<Face> = [],
+
+  // How many of the first vertices are on the plane. One where it only touches may be in no cap.
+  rim_size: Size = 0,
 }
 
 // Everything that decides the piece's faces. Its vertices are the seam's corners, and then those
@@ -42,6 +45,7 @@ pub fn clip(vertices: [Point], faces: [Face], depths: [F64]) -> Clipped {
       + plan.kept.map(at => vertices[at]),
     faces: clipped,
     caps: plan.seam.caps,
+    rim_size: plan.seam.ends.size,
   }
 }
 

@@ -29,13 +29,16 @@ pub fn cut(solid: Polyhedron, direction: Vector, fraction: F64) -> Cut fails Bad
   claim if succeeds and result.above is none { identical(result.below, some(solid)) }
 
   plane = Gauge.new(solid, direction).plane_at(fraction)
-  depths = depths_under(plane, solid.vertices)
+  rounding = Extent.of(solid.vertices).length_rounding()
+  depths = depths_under(plane, solid.vertices, rounding)
   lower = clip.clip(solid.vertices, solid.faces, depths)
   upper = clip.clip(solid.vertices, solid.faces, depths.map(depth => -depth))
 
   // The smaller piece may be missing, so the larger one gives the cut face.
   is_mostly_below = fraction >= 0.5
-  face = if is_mostly_below {
+  face = if depths.all(depth => depth >= 0.0) or depths.all(depth => depth <= 0.0) {
+    touched_side(solid.vertices, depths, plane.normal, rounding)
+  } else if is_mostly_below {
     cap_corners(lower, plane.normal)
   } else {
     cap_corners(upper, -plane.normal).reversed()
@@ -50,17 +53,31 @@ pub fn cut(solid: Polyhedron, direction: Vector, fraction: F64) -> Cut fails Bad
 
 // A vertex that's within rounding of the plane is put on it, or the pieces would have edges of no
 // length beside it.
-fn depths_under(plane: Plane, vertices: [Point]) -> List<F64> {
-  rounding = Extent.of(vertices).length_rounding()
+fn depths_under(plane: Plane, vertices: [Point], rounding: F64) -> List<F64> {
   vertices.map(vertex => {
     depth = plane.height - vertex.dot(plane.normal)
     if depth.abs() <= rounding { 0.0 } else { depth }
   })
 }
 
-// A plane that grazes a dent, even one that's only a rounding error, can make several caps. The
-// solid stands for a convex one, whose cut face would span them all.
+// Returns the outline of what a plane touches without going in. It has no corners if that's a point
+// or a line, to within rounding.
+fn touched_side(vertices: [Point], depths: [F64], up: Vector, rounding: F64) -> List<Point> {
+  var touched = List<Point>()
+  for at, vertex in vertices {
+    if depths[at] == 0.0 { touched.push(vertex) }
+  }
+
+  corners = geometry.convex_outline(touched, up)
+  side = List.filled_by(corners.size, at => at)
+  area = geometry.area_vector(corners, side).dot(up)
+  if area > rounding * geometry.perimeter(corners, side) { corners } else { [] }
+}
+
+// A plane that grazes a dent, even one that's only a rounding error, can meet the solid in several
+// places. The solid stands for a convex one, whose cut face would span them all.
 fn cap_corners(piece: Clipped, outward: Vector) -> List<Point> {
-  corners = piece.caps.flat_map(cap => cap.map(corner => piece.vertices[corner]))
-  if piece.caps.size > 1 { geometry.convex_outline(corners, outward) } else { corners }
+  rim = piece.vertices[..piece.rim_size]
+  if piece.caps is [cap] and cap.size == rim.size { return cap.map(corner => rim[corner]) }
+  geometry.convex_outline(rim, outward)
 }
