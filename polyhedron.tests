@@ -193,3 +193,10 @@ test "a fine mesh is accepted when every vertex is off by the whole precision" (
   mesh = if rng.chance(0.5) { samples.triangles(solid.faces) } else { solid.faces }
   expect Polyhedron.new(shaken, mesh, precision) succeeds
 }
+
+test "a narrow V-shaped face isn't called warped for one corner's rounding" {
+  solid = samples.cube_with_strips([0.01])
+  var vertices = copy solid.vertices
+  vertices[8].z += 0.0005
+  expect Polyhedron.new(vertices, solid.faces, precision: 0.001) succeeds
+}

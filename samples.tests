@@ -60,6 +60,20 @@ pub fn round_tank(sides: Size, radii: [F64]) -> (List<Point>, List<Face>) {
   (vertices.map(vertex => vec3(vertex.z, vertex.x, vertex.y)), faces)
 }
 
+// Returns a unit cube whose lid is split into V-shaped strips and what they leave. Every strip runs from
+// vertex 4 to vertex 7, and their tips are these shares of the way from vertex 5 to vertex 6.
+pub fn cube_with_strips(tips: [F64]) -> Polyhedron {
+  plain = cube()
+  var faces = [plain.faces[0]] + plain.faces[2..], last = 5
+  for i in 0..tips.size {
+    faces.push([4, last, 7, 8 + i])
+    last = 8 + i
+  }
+
+  faces.push([4, last, 7, 6])
+  Polyhedron.new(plain.vertices + tips.map(tip => vec3(1.0 - tip, tip, 1.0)), faces)
+}
+
 pub fn rounded(vertices: [Point], decimals: Size) -> List<Point> {
   vertices.map(vertex => vertex.map(x => x.round_to(decimals)))
 }
