@@ -232,3 +232,44 @@ test "the cut face reaches over every vertex that's wet, however barely" (seed: 
     expect made.face.any(corner => corner.x >= vertex.x)
   }
 }
+
+test "a solid whose faces aren't convex is accepted at its precision, and cut within tolerance" (
+  seed: u32,
+) {
+  var rng = random.new(seed)
+  tips = List.filled_by(1 + rng.below(6), _ => samples.power_of_ten(edit rng, -6, 0))
+  exact = samples.turned(samples.cube_with_strips(tips.sorted_by(tip => tip)), edit rng)
+  precision = if rng.chance(0.3) { 0.0 } else { samples.power_of_ten(edit rng, -15, -2) }
+  offset = samples.any_direction(edit rng) * samples.power_of_ten(edit rng, 0, 6)
+  shaken =
+    exact.vertices.map(vertex => vertex + samples.any_direction(edit rng) * precision + offset)
+  solid = Polyhedron.new(shaken, exact.faces, precision)
+  check_shares(
+    solid,
+    samples.awkward_direction(solid, edit rng),
+    samples.awkward_fraction(edit rng),
+  )
+}
+
+test "the tolerance allows for a thousand narrow faces whose warps all add up" {
+  flat = samples.cube_with_strips(List.filled_by(1000, i => F64(i + 1) / 4000.0))
+  var vertices = copy flat.vertices, faces = copy flat.faces
+
+  // The tips go up and down in turn, and every other strip is split along its other diagonal.
+  for i in 0..1000 {
+    vertices[8 + i].z += if i % 2 == 0 { 1e-6 } else { -1e-6 }
+    if i % 2 == 0 { faces[5 + i] = faces[5 + i][1..] + [4] }
+  }
+
+  check_shares(
+    Polyhedron.new(vertices, faces, precision: 1e-6),
+    vec3(1.0, 0.3, 0.0),
+    each(0.2, 0.8),
+  )
+}
+
+fn check_shares(solid: Polyhedron, direction: Vector, fraction: F64) {
+  made = cut(solid, direction, fraction)
+  expect ((made.below?.volume else 0.0) / solid.volume).is_near(fraction, solid.tolerance())
+  expect ((made.above?.volume else 0.0) / solid.volume).is_near(1.0 - fraction, solid.tolerance())
+}
