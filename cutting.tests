@@ -253,19 +253,16 @@ test "a solid whose faces aren't convex is accepted at its precision, and cut wi
 
 test "the tolerance allows for a thousand narrow faces whose warps all add up" {
   flat = samples.cube_with_strips(List.filled_by(1000, i => F64(i + 1) / 4000.0))
+  (warp, precision) = each((1e-6, 1e-6), (2e-14, 0.0))
   var vertices = copy flat.vertices, faces = copy flat.faces
 
   // The tips go up and down in turn, and every other strip is split along its other diagonal.
   for i in 0..1000 {
-    vertices[8 + i].z += if i % 2 == 0 { 1e-6 } else { -1e-6 }
+    vertices[8 + i].z += if i % 2 == 0 { warp } else { -warp }
     if i % 2 == 0 { faces[5 + i] = faces[5 + i][1..] + [4] }
   }
 
-  check_shares(
-    Polyhedron.new(vertices, faces, precision: 1e-6),
-    vec3(1.0, 0.3, 0.0),
-    each(0.2, 0.8),
-  )
+  check_shares(Polyhedron.new(vertices, faces, precision), vec3(1.0, 0.3, 0.0), each(0.2, 0.8))
 }
 
 fn check_shares(solid: Polyhedron, direction: Vector, fraction: F64) {

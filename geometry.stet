@@ -70,6 +70,27 @@ pub fn area_vector(vertices: [Point], face: [Int]) -> Vector {
   sum
 }
 
+// Returns the area over which a warp in a face can change a volume. For a convex face that's its
+// own area. A narrow V has little of its own, but its triangles reach across the gap between its
+// arms.
+pub fn swept_area(vertices: [Point], face: [Int]) -> F64 {
+  // They may not from the tip of the V, but then they do from the corner that's farthest from it.
+  first = vertices[face[0]]
+  farthest = face.max_by(corner => (vertices[corner] - first).length_squared())
+    else panic("a face has corners")
+  max(fan_area(vertices, face, face[0]), fan_area(vertices, face, farthest))
+}
+
+// Adds up the triangles from one corner to each edge, whichever way they face.
+fn fan_area(vertices: [Point], face: [Int], hub: Int) -> F64 {
+  var sum = 0.0
+  for i, from in face {
+    sum += length(triangle_area_vector(vertices, hub, from, face[(i + 1) % face.size]))
+  }
+
+  sum
+}
+
 pub fn triangle_area_vector(vertices: [Point], a: Int, b: Int, c: Int) -> Vector {
   (vertices[b] - vertices[a]).cross(vertices[c] - vertices[b]) / 2.0
 }

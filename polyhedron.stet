@@ -8,8 +8,8 @@ import ./point_tree { PointTree }
 import ./support { max_dent }
 import ./winding
 
-// If the corners of a flat face each move by some distance, they stay within this many times that
-// distance of its new plane.
+// If the corners of a flat, convex face each move by some distance, they stay within this many
+// times that distance of its new plane.
 const max_warp = 8.0
 
 pub type Polyhedron {
@@ -126,8 +126,12 @@ pub fn Polyhedron.box(a: Point, b: Point) -> Polyhedron fails BadSolid {
 // Returns how far a cut may be from the fraction that was asked for. It's about 5e-13 for a unit
 // cube, and grows if the solid is thin, is far from the origin or has a `precision`.
 pub fn Polyhedron.tolerance(self) -> F64 {
-  area = math.sum_of(@faces, face => geometry.length(geometry.area_vector(@vertices, face)))
-  (10.0 * Extent.of(@vertices).volume_rounding() + max_warp * @precision * area) / @volume
+  area = math.sum_of(@faces, face => geometry.swept_area(@vertices, face))
+  extent = Extent.of(@vertices)
+
+  // The first is the greater, unless there are very many faces that aren't convex.
+  rounding = max(10.0 * extent.volume_rounding(), max_dent * search_blur(0.0, extent) * area)
+  (rounding + max_warp * @precision * area) / @volume
 }
 
 // Makes a solid from a closed surface that was clipped from another, or returns none if it has no
@@ -231,32 +235,40 @@ fn check_convex(vertices: [Point], faces: [Face], precision: F64, extent: Extent
   tree = PointTree.new(vertices)
   var last_support = vec3(0.0, 0.0, 1.0)
   for at, face in faces {
-    // A sliver of a face has no reliable normal, so the tests for a warp and for a tilt use its
-    // area vector as it is, and allow for how much the blur can change that.
-    anchor = vertices[face[0]]
-    area = geometry.area_vector(vertices, face)
-    perimeter = geometry.perimeter(vertices, face)
-    area_blur = blur * perimeter
-
-    rounding = F64.epsilon() * perimeter * perimeter * perimeter
-    warp_limit = max_warp * blur * (geometry.length(area) + area_blur) + rounding
-    if face.any(corner => area.dot(vertices[corner] - anchor).abs() > warp_limit) {
-      fail BadSolid.warped_face(at)
-    }
-
     // Most faces have every vertex behind their own plane, which settles it.
+    area = geometry.area_vector(vertices, face)
     normal = geometry.unit(area) else last_support
     above = support.find_above(tree, vertices, face, normal, max_dent * blur) else continue
 
     // This catches a face that's folded back over its neighbors, which does have a supporting
-    // plane.
-    if tree.find_beyond(anchor, area, 2.0 * area_blur * extent.size) is some(outside) {
-      fail BadSolid.not_convex(at, outside)
+    // plane. A sliver of a face has no reliable normal, so it uses the area vector as it is, and
+    // allows for how much the blur can change that.
+    area_blur = blur * geometry.perimeter(vertices, face)
+    if tree.find_beyond(vertices[face[0]], area, 2.0 * area_blur * extent.size) is some(outside) {
+      fail fault_of(vertices, face, blur, at, outside)
     }
 
-    // The search does some rounding of its own. A neighbor's plane often saves it the trouble.
-    search_blur = blur + 4.0 * extent.length_rounding()
-    last_support = support.find_normal(tree, vertices, face, search_blur, guess: last_support)
-      else fail BadSolid.not_convex(at, above)
+    // A neighbor's plane often saves the search its trouble.
+    last_support = support.find_normal(
+      tree,
+      vertices,
+      face,
+      search_blur(precision, extent),
+      guess: last_support,
+    ) else fail fault_of(vertices, face, blur, at, above)
   }
+}
+
+// The search for a supporting plane does some rounding of its own, on top of the vertices'.
+fn search_blur(precision: F64, extent: Extent) -> F64 { precision + 5.0 * extent.length_rounding() }
+
+// Names the likelier reason that a face was refused. This can't be what refuses it, since a narrow
+// face that isn't convex can seem warped when it has a supporting plane, and so is flat.
+fn fault_of(vertices: [Point], face: [Int], blur: F64, at: Int, outside: Int) -> BadSolid {
+  area = geometry.area_vector(vertices, face)
+  perimeter = geometry.perimeter(vertices, face)
+  rounding = F64.epsilon() * perimeter * perimeter * perimeter
+  limit = max_warp * blur * (geometry.length(area) + blur * perimeter) + rounding
+  is_warped = face.any(corner => area.dot(vertices[corner] - vertices[face[0]]).abs() > limit)
+  if is_warped { :warped_face(at) } else { :not_convex(at, outside) }
 }

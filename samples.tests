@@ -60,8 +60,8 @@ pub fn round_tank(sides: Size, radii: [F64]) -> (List<Point>, List<Face>) {
   (vertices.map(vertex => vec3(vertex.z, vertex.x, vertex.y)), faces)
 }
 
-// Returns a unit cube whose lid is split into V-shaped strips and what they leave. Every strip runs from
-// vertex 4 to vertex 7, and their tips are these shares of the way from vertex 5 to vertex 6.
+// Returns a unit cube whose lid is split into V-shaped strips and what they leave. Every strip runs
+// from vertex 4 to vertex 7, and their tips are these shares of the way from vertex 5 to vertex 6.
 pub fn cube_with_strips(tips: [F64]) -> Polyhedron {
   plain = cube()
   var faces = [plain.faces[0]] + plain.faces[2..], last = 5
