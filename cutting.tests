@@ -270,3 +270,12 @@ fn check_shares(solid: Polyhedron, direction: Vector, fraction: F64) {
   expect ((made.below?.volume else 0.0) / solid.volume).is_near(fraction, solid.tolerance())
   expect ((made.above?.volume else 0.0) / solid.volume).is_near(1.0 - fraction, solid.tolerance())
 }
+
+test "a huge solid is either refused or halved, and never loses a piece" {
+  // It's a plate that lies askew, so its volume is far less than the products that measure a piece.
+  (a, b, c) = (vec3(2.0, 3.0, 6.0), vec3(6.0, 2.0, -3.0), vec3(-0.003, 0.006, -0.002))
+  (cube, scale) = (samples.cube(), each(1e101, 3e102))
+  vertices = cube.vertices.map(at => (a * at.x + b * at.y + c * at.z) * scale)
+  solid = Polyhedron.new(vertices, cube.faces) catch :too_large { return }
+  check_shares(solid, vec3(1.0, 0.0, 0.0), 0.5)
+}
