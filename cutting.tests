@@ -279,3 +279,28 @@ test "a huge solid is either refused or halved, and never loses a piece" {
   solid = Polyhedron.new(vertices, cube.faces) catch :too_large { return }
   check_shares(solid, vec3(1.0, 0.0, 0.0), 0.5)
 }
+
+test "at either end of the sizes that an F64 holds, a solid that's accepted is cut rightly" (
+  seed: u32,
+) {
+  var rng = random.new(seed)
+  shape = samples.any_solid(edit rng)
+  size = if rng.chance(0.5) {
+    samples.power_of_ten(edit rng, 102, 104)
+  } else {
+    samples.power_of_ten(edit rng, -100, -90)
+  }
+
+  scale = size / Extent.of(shape.vertices).size
+  solid = Polyhedron.new(shape.vertices.map(vertex => vertex * scale), shape.faces) catch e {
+    expect if size > 1.0 { e is :too_large and size > 5e102 } else { e is :no_volume }
+    return
+  }
+
+  expect solid.tolerance().is_finite()
+  check_shares(
+    solid,
+    samples.awkward_direction(solid, edit rng),
+    samples.awkward_fraction(edit rng),
+  )
+}
