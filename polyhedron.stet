@@ -50,7 +50,7 @@ BadSolid is Shown {
         "the edge from vertex {from} to {to} needs exactly two faces, which run opposite ways"
       :not_one_surface => "the faces don't form one surface with no tunnel through it"
       :no_volume => "the solid's volume can't be told from a rounding error"
-      :too_large => "the solid's volume is too large for an F64"
+      :too_large => "the solid is too large to measure with an F64"
       :bad_precision => "the precision has to be finite, and can't be negative"
       :warped_face(face) => "face {face} isn't flat, to within the precision that was given"
       :not_convex(face, vertex) =>
@@ -85,6 +85,10 @@ pub fn Polyhedron.new(
   check_corners(vertices.size, faces)
   check_closed(vertices.size, faces)
 
+  // This bounds every product that measures the solid or any piece of it, so none can overflow.
+  extent = Extent.of(vertices)
+  if not extent.size.powi(3).is_finite() { fail BadSolid.too_large }
+
   var volume = geometry.enclosed_volume(vertices, faces)
   if volume < 0.0 {
     for edit face in faces { face.reverse() }
@@ -94,8 +98,6 @@ pub fn Polyhedron.new(
     volume = geometry.enclosed_volume(vertices, faces)
   }
 
-  if not volume.is_finite() { fail BadSolid.too_large }
-  extent = Extent.of(vertices)
   if not is_measurable(volume, extent) { fail BadSolid.no_volume }
   check_convex(vertices, faces, precision, extent)
   if winding.count(vertices, faces, volume) > 1 { fail BadSolid.wound_twice }
