@@ -46,3 +46,9 @@ test "a grid is refused if it's so far off that rounding would flatten its cells
   expect Grid.new([1, 1, 3], column, origin: far) fails :bad_spacing
   expect Grid.new([1, 1, 3], column, spacing: vec3(1.0, 1.0, 1e4), origin: far) succeeds
 }
+
+test "a grid is refused if its cells are so flat that no normal could show their tilt" {
+  slope: List<F64> = [1.0, 0.5, 0.5, 0.0]
+  expect Grid.new([2, 2, 1], slope, spacing: vec3(1e200, 1e-200, 1.0)) fails :bad_spacing
+  expect Grid.new([2, 2, 1], slope, spacing: vec3(1e150, 1e-150, 1.0)) succeeds
+}
