@@ -82,6 +82,26 @@ test "each mixed cell gets one facet, which cuts off its fraction" (seed: u32) {
   }
 }
 
+test "cells of any proportions get the right facets, unless their grid is refused" (seed: u32) {
+  var rng = random.new(seed)
+  plain = any_grid(edit rng)
+  sides = List.filled_by(3, _ => samples.power_of_ten(edit rng, -307, 307))
+  spacing = vec3(sides[0], sides[1], sides[2])
+  counts = [Int(plain.counts[0]), Int(plain.counts[1]), Int(plain.counts[2])]
+  cells = Grid.new(counts, plain.fractions, spacing) catch :bad_spacing {
+    expect sides.any(side => spacing.max_abs_component() / side > 1e307)
+    return
+  }
+
+  // Measured in cells, each is a unit cube.
+  for facet in reconstruct(cells) {
+    plane = Plane { normal: facet.plane.normal * spacing, height: facet.plane.height }
+    box = samples.cell_box(facet.cell, vec3(1.0, 1.0, 1.0), Point.zero())
+    expect model.fraction_below(box, plane)
+      .is_near(cells.fractions[facet.index], model.rounding_limit(box))
+  }
+}
+
 test "filling an inner cell by a hair raises its facet, or leaves it" (seed: u32) {
   var rng = random.new(seed)
   up = samples.any_direction(edit rng)
