@@ -51,9 +51,8 @@ pub fn Grid.new(
   claim if succeeds and noise == 0.0 { result.fractions == old fractions }
 
   if cell_count(counts) != fractions.size { fail BadGrid.wrong_count }
-  if not [spacing.x, spacing.y, spacing.z].all(side => side >= F64.smallest_normal()) {
-    fail BadGrid.bad_spacing
-  }
+  sides = [spacing.x, spacing.y, spacing.z]
+  if not sides.all(side => side >= F64.smallest_normal()) { fail BadGrid.bad_spacing }
 
   // No height along any direction can be more than the sum of these parts.
   reach = origin.abs() + to_vector(counts) * spacing
@@ -61,6 +60,12 @@ pub fn Grid.new(
 
   // No plane could cut a fraction from a cell whose sides are lost in rounding.
   if (reach / spacing).max_abs_component() > 1e14 { fail BadGrid.bad_spacing }
+
+  // A facet's normal has parts that differ as much as these sides do, and none may underflow.
+  if sides.any(side => side / spacing.max_abs_component() < F64.smallest_normal()) {
+    fail BadGrid.bad_spacing
+  }
+
   if not (0.0 <= noise < 0.5) { fail BadGrid.bad_noise }
 
   for at in 0..fractions.size {
