@@ -9,6 +9,7 @@ data Wrong { what: Text }
 fn main() {
   cut_a_fine_ball(300, 400)
   check_a_rounded_ball(300, 400)
+  check_a_tilted_tank(40_000)
   rebuild_a_large_sea(256)
 }
 
@@ -49,6 +50,38 @@ fn check_a_rounded_ball(bands: Size, sides: Size) {
   )
   _ = Polyhedron.new(dimpled, faces, 0.001) catch :not_convex(_, _) { return }
   fail Wrong { what: "a dimple was accepted" }
+}
+
+// Eight times the vertices take about 8 times as long. They'd take 64 times as long if each
+// triangle in a flat end had to try all of that end's vertices.
+fn check_a_tilted_tank(sides: Size) {
+  (small, large) = (time_to_check_a_tank(sides / 8), time_to_check_a_tank(sides))
+  Console.print("check a tilted tank of {2 * sides} vertices: {large}")
+  check(large < small * 28, "the time to check a tilted tank")
+}
+
+// Its ends are fans of triangles. This takes the best of a few runs, since the machine may be busy.
+fn time_to_check_a_tank(sides: Size) -> Duration {
+  (x, y, z) = (vec3(2.0, 3.0, 6.0), vec3(6.0, 2.0, -3.0), vec3(-3.0, 6.0, -2.0))
+  vertices = List.filled_by(2 * sides, i => {
+    angle = tau * F64(i % sides) / F64(sides)
+    x * angle.cos() + y * angle.sin() + z * F64(3 * (i / sides))
+  })
+
+  var faces =
+    List<Face>.filled_by(sides, i => [i, (i + 1) % sides, sides + (i + 1) % sides, sides + i])
+  for i in 2..sides {
+    faces.append([[0, i, i - 1], [sides, sides + i - 1, sides + i]])
+  }
+
+  var best = 1h
+  for _ in 0..4 {
+    start = Clock.monotonic()
+    _ = Polyhedron.new(copy vertices, copy faces)
+    best = min(best, Clock.monotonic() - start)
+  }
+
+  best
 }
 
 fn rebuild_a_large_sea(count: Size) {
