@@ -21,9 +21,7 @@ pub fn PointTree.new(points: [Point]) -> PointTree {
 
 // Returns the position of some point p for which `normal.dot(p - anchor) > limit`, if there is one.
 pub fn PointTree.find_beyond(self, anchor: Point, normal: Vector, limit: F64) -> Int? {
-  // Rounding keeps numbers in order, so no point in the box can get a greater result than this.
-  farthest = (normal * (@low - anchor)).max(normal * (@high - anchor))
-  if farthest.x + farthest.y + farthest.z <= limit { return none }
+  if @is_ruled_out(anchor, normal, limit) { return none }
 
   match @contents {
     :points(entries) =>
@@ -31,6 +29,12 @@ pub fn PointTree.find_beyond(self, anchor: Point, normal: Vector, limit: F64) ->
     :halves(halves) =>
       halves[0].find_beyond(anchor, normal, limit) else halves[1].find_beyond(anchor, normal, limit)
   }
+}
+
+fn PointTree.is_ruled_out(self, anchor: Point, normal: Vector, limit: F64) -> Bool {
+  // Rounding keeps numbers in order, so no point in the box can get a greater result than this.
+  farthest = (normal * (@low - anchor)).max(normal * (@high - anchor))
+  farthest.x + farthest.y + farthest.z <= limit
 }
 
 // allow(deep-input): each level halves the entries.
