@@ -52,7 +52,7 @@ test "few points are tried for a face, however many are level with it and howeve
   // The last face is an end, and the first is part of a side.
   for face in [tank.faces[0], tank.faces[tank.faces.size - 1]] {
     normal = geometry.unit(geometry.area_vector(tank.vertices, face)) else panic("it has an area")
-    expect tree.points_tried(tank.vertices[face[0]], normal, 1e-9) <= 200
+    expect tree.points_tried(tank.vertices[face[0]], normal, 1e-9) <= 8 * leaf_size
   }
 }
 
