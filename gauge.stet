@@ -35,6 +35,9 @@ BadRequest is Shown {
 pub fn Gauge.new(solid: Polyhedron, direction: Vector) -> Gauge fails BadRequest {
   claim fails == not geometry.is_direction(direction)
 
+  // Heights are measured along `up`, so "never lowers" would mean nothing if it pointed down.
+  claim if succeeds { geometry.keeps_signs(direction, result.up) }
+
   up = geometry.unit(direction) else fail BadRequest.bad_direction
   heights = solid.vertices.map(vertex => vertex.dot(up))
   Gauge { up, levels: distinct_in_order(heights), surface: profile.triangles(solid, up, heights) }

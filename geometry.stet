@@ -16,7 +16,7 @@ pub data Plane { normal: Vector, height: F64 }
 // Returns a vector's direction, or none if it's zero or isn't finite.
 pub fn unit(vector: Vector) -> Vector? {
   claim (result is not none) == is_direction(vector)
-  claim if result is some(found) { has_unit_parts(found) }
+  claim if result is some(found) { has_unit_parts(found) and keeps_signs(vector, found) }
 
   largest = vector.max_abs_component()
   if not vector.is_finite() or largest == 0.0 { return none }
@@ -37,6 +37,15 @@ pub spec fn is_direction(vector: Vector) -> Bool {
 
 pub spec fn has_unit_parts(vector: Vector) -> Bool {
   -1.0 <= vector.x <= 1.0 and -1.0 <= vector.y <= 1.0 and -1.0 <= vector.z <= 1.0
+}
+
+// No part points the other way, though one that's tiny may have become zero.
+pub spec fn keeps_signs(vector: Vector, found: Vector) -> Bool {
+  keeps_sign(vector.x, found.x) and keeps_sign(vector.y, found.y) and keeps_sign(vector.z, found.z)
+}
+
+spec fn keeps_sign(part: F64, found: F64) -> Bool {
+  (part < 0.0 or found >= 0.0) and (part > 0.0 or found <= 0.0)
 }
 
 proof fn shortening_keeps_unit_parts(scaled: Vector) {

@@ -25,6 +25,10 @@ pub type Cut = cutting.Cut
 // Cuts a solid so that `fraction` of its volume is below the plane. `direction` points from that
 // piece to the other, as "up" does in a tank, and may have any length.
 pub fn cut(solid: Polyhedron, direction: Vector, fraction: F64) -> Cut fails BadRequest {
+  // What's proved of the inner call holds for the one that users make.
+  claim succeeds == (geometry.is_direction(direction) and 0.0 <= fraction <= 1.0)
+  claim if succeeds { identical(result, cutting.cut(solid, direction, fraction)) }
+
   cutting.cut(solid, direction, fraction)
 }
 
@@ -34,4 +38,8 @@ pub type BadGrid = grid.BadGrid
 pub type Facet = surface.Facet
 
 // Returns one facet for each cell that's neither empty nor full, in the order of the fractions.
-pub fn reconstruct(cells: Grid) -> List<Facet> { surface.reconstruct(cells) }
+pub fn reconstruct(cells: Grid) -> List<Facet> {
+  claim identical(result, surface.reconstruct(cells))
+
+  surface.reconstruct(cells)
+}
