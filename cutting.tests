@@ -111,11 +111,12 @@ test "a solid with rounded coordinates is cut within its wider tolerance" (seed:
   exact = samples.turned(samples.any_shape(edit rng), edit rng)
   solid = Polyhedron.new(samples.rounded(exact.vertices, 6), exact.faces, precision: 1e-6)
   expect solid.tolerance() < 2e-4
-  _ = checked_cut(
-    solid,
-    samples.awkward_direction(solid, edit rng),
-    samples.awkward_fraction(edit rng),
-  )
+  (direction, fraction) =
+    (samples.awkward_direction(solid, edit rng), samples.awkward_fraction(edit rng))
+  made = checked_cut(solid, direction, fraction)
+
+  // The tolerance also covers the solid that the coordinates stand for.
+  expect model.fraction_below(exact, made.plane).is_near(fraction, solid.tolerance())
 }
 
 test "a precision costs a round tank no accuracy, if its faces are flat" (seed: u32) {
@@ -303,4 +304,12 @@ test "at either end of the sizes that an F64 holds, a solid that's accepted is c
     samples.awkward_direction(solid, edit rng),
     samples.awkward_fraction(edit rng),
   )
+}
+
+test "a piece that's two pools is closed, and can be cut again" {
+  (vertices, faces) = samples.round_tank(16, [1.0, 0.999, 1.0])
+  made = checked_cut(Polyhedron.new(vertices, faces, precision: 0.001), vec3(0.0, 0.0, 1.0), 1e-7)
+  pools = made.below else panic("it isn't empty")
+  expect Polyhedron.new(pools.vertices, pools.faces, pools.precision) fails :not_one_surface
+  _ = checked_cut(pools, vec3(1.0, 0.0, 0.0), each(0.25, 0.5))
 }
