@@ -35,14 +35,15 @@ demo/main.stet is a longer example, with a tank that isn't a box. Run it with
 |-|-|
 | `Polyhedron.new(vertices, faces, precision)` | Makes a solid, or fails with a `BadSolid` that says that it's open, warped, dented or wound twice. A face lists its corners by position in `vertices`. If the coordinates were rounded, give a `precision`, such as 0.001 for three decimals. |
 | `Polyhedron.box(a, b)` | Makes a box from two opposite corners. |
-| `solid.tolerance()` | Says how far a cut may be from the fraction that you asked for. It's about 5e-13 for a unit cube, and grows if the solid is thin, is far from the origin or has a `precision`. That last part allows for faces as warped as the precision permits, and flat ones lose nothing to it. |
+| `solid.tolerance()` | Says how far a cut may be from the fraction that you asked for. It's about 5e-13 for a unit cube, and grows if the solid is thin, is far from the origin or has a `precision`. That last part allows for faces as warped as the precision permits, and for the true solid that the rounded coordinates stand for. |
 | `cut(solid, direction, fraction)` | Returns the `plane`, the pieces `below` and `above` it, and the corners of the cut `face`. A piece can be cut again. It's none if it's empty, or too thin to tell from empty. |
 | `Gauge.new(solid, direction)`, `gauge.plane_at(fraction)` | Finds just the plane: the points p for which `normal.dot(p) == height`. |
 | `Grid.new(counts, fractions, spacing, origin, noise)` | Makes a grid of box-shaped cells, with x changing fastest in `fractions`. The last three are optional. A fraction within `noise` of 0 or 1 counts as empty or full, so give one if your simulation leaves values such as -1e-17. |
 | `reconstruct(grid)` | Returns a `Facet` for each mixed cell, with its `cell`, `plane` and `corners`. If `is_unclear` is set, the neighbors gave no direction, and the facet is simply level. |
 
-On one core, a solid of 120,000 vertices takes about 0.5 s to check and 35 ms to cut. A grid takes
-about 0.4 µs for each mixed cell.
+On one core, a ball of 120,000 vertices takes about 0.3 s to check and 35 ms to cut. Checking takes
+longer where flat or straight sides are finely meshed, and grows about as the size to the power of
+1.5: a tilted box of 80,000 vertices takes 3 or 4 s. A grid takes about 0.4 µs for each mixed cell.
 
 ## What's proved
 These hold for the real floating-point code, in every call that doesn't panic.
@@ -51,6 +52,7 @@ These hold for the real floating-point code, in every call that doesn't panic.
   An open surface is always refused, and a closed one is never refused as open. This is about how
   the faces join. Where their corners lie is only tested.
 - **A greater fraction never lowers the plane** of a gauge or a cut, for one solid and one direction.
+  No part of the plane's normal points against that direction. That it's parallel is only tested.
 - **Nor does it lower a facet's plane,** in one cell of two grids that have the same spacing and
   origin, if the direction that's estimated for that cell is the same or is unclear in both. That the
   plane's height is finite is only tested.
@@ -62,6 +64,8 @@ These hold for the real floating-point code, in every call that doesn't panic.
   is only tested.
 - A gauge or a cut is refused exactly when the direction is zero or isn't finite, or the fraction
   isn't from 0 to 1.
+- A solid's or a piece's `volume` is the one that's measured from the faces that it stores. That the
+  measure is right is only tested.
 - If a cut has no piece on one side, the other piece is the whole solid. That a piece is only missing
   when it's too thin to measure is only tested.
 - A grid only holds fractions from 0 to 1. With no `noise`, they're the ones that it was given.
@@ -71,16 +75,18 @@ These checks run on every call of `Polyhedron.new` or `Grid.new`, and are tested
 piece of a cut isn't checked again, though the tests do that.
 - **A solid is convex, with flat faces, and its surface goes round it once.** The tests have dents
   just over four times the precision, on coarse and fine meshes, and convex solids whose every vertex
-  is off by the whole precision.
+  is off by the whole precision, including ones with faces that aren't convex.
 - **A solid's volume and a cell's sides are finite, and aren't lost in rounding.**
 
 ## What's only tested
 - **Volumes match the request.** Planes, pieces and facets are measured by a separate model that
   splits tetrahedra. It sets its own limits, from rounding and from how warped the faces really are,
   and they're tighter than `tolerance()`. The inputs include plates, needles, rounded coordinates,
-  nearly level faces and fractions next to 0 and 1.
+  nearly level faces and fractions next to 0 and 1. Solids with rounded faces that aren't convex,
+  and those at the limits of size, are only held to `tolerance()`.
 - **Corners are in the right places.** Those of a cut face or a facet are on its plane and run the
-  right way, and each piece is convex and stays on its own side.
+  right way, and a cut face spans all that the plane touches. Each piece stays on its own side, and
+  those of an exact solid are convex.
 - **Directions are right.** A flat surface is clear in every cell and is rebuilt exactly, away from
   the grid's walls, and a ball more closely the more cells it spans. A little noise doesn't make a
   direction clear.

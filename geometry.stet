@@ -83,7 +83,7 @@ pub fn area_vector(vertices: [Point], face: [Int]) -> Vector {
 // own area. A narrow V has little of its own, but its triangles reach across the gap between its
 // arms.
 pub fn swept_area(vertices: [Point], face: [Int]) -> F64 {
-  // They may not from the tip of the V, but then they do from the corner that's farthest from it.
+  // Triangles from the tip of a V miss the gap, but those from the corner farthest away don't.
   first = vertices[face[0]]
   farthest = face.max_by(corner => (vertices[corner] - first).length_squared())
     else panic("a face has corners")
