@@ -1,41 +1,29 @@
 # Notes
 
 ## Open questions about the spec
-- **Does a flagged cell get a facet?** The spec asks for one facet per mixed cell, and for a flag on
-  cells with no clear direction. We do both: such a cell gets a level facet that holds the right
-  volume, and the facet carries the flag.
-- **How large is the tolerance?** The spec gives no number, and no one number suits every solid,
-  since rounding costs more in one that is thin or far from the origin. So each solid reports its
-  own. It's a worst case, and can be far over the real error: about 2% for a round tank of radius 1
-  with a precision of 0.001, and 10% for an exact needle that's 1e6 times as long as it's thick. A
-  grid reports none, and at its limit of 1e14 cells from the origin a facet can be off by a percent
-  or so. The alternative is a fixed tolerance, with a refusal of whatever can't meet it.
-- **Should a solid that's about as thin as its precision be refused?** We accept it. But a plate
-  that's no thicker than four times its precision can then have a notch of any depth in its rim, and
-  so can the part of a wedge that's that thin. The pieces are those of the notched solid, and the
-  cut face spans the notch. Refusing would also turn away sound plates.
-- **Should a rough field be flagged?** We flag a cell only if its neighbors nearly balance. So in a
-  grid of random fractions about 4% of the cells are flagged, and a droplet against a wall passes
-  for a film on it. The alternative is to flag any cell whose neighbors no plane fits, which would
-  also flag sharp corners and thin sheets.
-- **Which side is filled?** The direction points out of the filled part, as "up" does in a tank.
-  That is the reading under which a greater fraction never lowers the plane.
-- **Does "a greater fraction never lowers the plane" cover facets?** A cell's own fraction can
-  change the direction that's estimated for it, and planes that face different ways have no order.
-  So for a facet we keep the rule while its direction stays the same. In the column [0.3, f, 0.34],
-  the middle facet faces down at z = 1.61 when f is 0.39, and is flagged and faces up at 1.41 when
-  it's 0.41. Keeping the rule there would take a direction that ignores the cell's own fraction.
+- **Should a dipstick whose foot is very far from the solid be refused?** We accept it. But a reading
+  is measured from the foot and has only 16 digits. So once the foot is about 1,000 times as far away
+  as the solid is large, a fraction that's turned into a reading and back can miss the solid's
+  tolerance: by about 1e-10 for a unit cube and a foot that's 1e6 below it. The alternatives are to
+  refuse such a stick, or to give each stick a tolerance of its own.
 
 ## Rules that must always hold
 1. The piece below the plane holds the fraction that I asked for, within tolerance, and the piece
    above holds the rest.
 2. A greater fraction never lowers the plane, not even by a rounding error.
-3. Both pieces are closed: every edge is shared by exactly two faces.
+3. Both pieces are closed, whether the cut is at a fraction or at a plane: every edge is shared by
+   exactly two faces.
 4. Every mixed cell gets one facet, which cuts off that cell's fraction. Empty and full cells get
    none.
 5. A cell with no clear direction is flagged, so a guess never passes for an estimate.
 6. Input that makes no sense, such as an open or dented solid or a fraction of 1.2, is refused with
    a reason. It never gets an answer that looks right.
+7. A higher level or a greater reading never gives a smaller fraction, and a greater fraction never
+   gives a smaller reading, not even by a rounding error.
+8. The fraction for a level is the true one within tolerance, so a fraction that's turned into a
+   height or a reading and back returns within tolerance. It's exactly 0 at or under the lowest
+   vertex, and exactly 1 at or over the highest.
+9. Each row of a dipstick's table has exactly what its reading gives alone.
 
 ## Other rules that a user would notice
 - A solid's faces may all run counterclockwise or all clockwise, but not some of each. They're
@@ -67,3 +55,34 @@
   alone. A grid that's one cell thick is treated as two-dimensional.
 - Facets come in the order of the fractions. Those of neighboring cells needn't meet, since each
   holds its own cell's volume.
+- A plane that misses a solid leaves all of it on one side, with no cut face. One that only touches
+  it, to within rounding, acts as a fraction of 0 or 1 does, and gives exactly that fraction.
+- A plane that's over about 1e308 from the origin, as one with a tiny normal can be, misses like any
+  other. Scaled to a unit normal, it comes back with an infinite height.
+- A dipstick's top has to be higher than its foot by more than rounding, so a level stick is refused
+  however the gauge leans. So is one whose length or whose ends' heights overflow an F64.
+- A reading counts as the stick's length if it's within rounding of it, on either side. That's about
+  2e-15 times the ends' coordinates along the stick. A reading of 0 is always 0, and one under 0 is
+  always refused.
+- A fraction that's exactly the foot's or the top's gets a number, and not "dry" or "covered". So a
+  stick that's wholly over the solid reads 0 when it's full, and one that's wholly under it reads its
+  length when it's empty.
+- A table's limit of a million rows counts the rows at 0 and at the length.
+
+### Settled by the owner
+- **A flagged cell gets a facet.** It's level, holds the right volume and carries the flag.
+- **Each solid reports its own tolerance,** and none is refused for having a wide one. It's a worst
+  case, and can be far over the real error: about 2% for a round tank of radius 1 with a precision
+  of 0.001, and 10% for an exact needle that's 1e6 times as long as it's thick. A grid reports none,
+  and at its limit of 1e14 cells from the origin a facet can be off by a percent or so.
+- **A solid that's about as thin as its precision is accepted.** A plate that's no thicker than four
+  times its precision can then have a notch of any depth in its rim, and so can the part of a wedge
+  that's that thin. The pieces are those of the notched solid, and the cut face spans the notch.
+- **A cell is flagged only if its neighbors nearly balance,** and not for being in a rough field. So
+  in a grid of random fractions about 4% of the cells are flagged, and a droplet against a wall
+  passes for a film on it.
+- **The direction points out of the filled part,** as "up" does in a tank.
+- **A greater fraction never lowers a facet while its direction stays the same.** A cell's own
+  fraction can change that direction, and planes that face different ways have no order. In the
+  column [0.3, f, 0.34], the middle facet faces down at z = 1.61 when f is 0.39, and is flagged and
+  faces up at 1.41 when it's 0.41.
