@@ -1,10 +1,15 @@
-// Finds the plane that has a given fraction of a solid below it.
+// Finds the plane that has a given fraction of a solid below it, and the fraction below a height.
 //
-// Both searches here are bisections whose probes don't depend on the fraction. Two fractions follow
-// the same path until a probe comes between them, and then the greater one goes up. That's why a
-// greater fraction never lowers the plane, whatever rounding does to the volumes. Newton's method
-// or the cubic formula wouldn't keep that rule.
+// Both searches for a plane are bisections whose probes don't depend on the fraction. Two fractions
+// follow the same path until a probe comes between them, and then the greater one goes up. That's
+// why a greater fraction never lowers the plane, whatever rounding does to the volumes. Newton's
+// method or the cubic formula wouldn't keep that rule.
+//
+// A height goes through the same probes, and each probe's fraction is held between those of the
+// probes around it. Simply working out the cubic at that height would be as accurate, but rounding
+// could then give a higher level a smaller fraction.
 
+import ./curve { within }
 import ./geometry { Plane, Vector }
 import ./polyhedron { Polyhedron }
 import ./profile { Slice, Triangle }
@@ -12,7 +17,8 @@ import ./profile { Slice, Triangle }
 // This leaves less of a slice than an F64 can resolve at the slice's own scale.
 const halvings = 56
 
-// A solid that has been measured along one direction, and can then place any number of planes.
+// A solid that has been measured along one direction, and can then place any number of planes, or
+// tell the fraction below any number of heights.
 pub type Gauge {
   pub readonly up: Vector,  // Its length is 1.
   levels: List<F64>,        // The heights of the vertices, in order and without repeats.
@@ -27,6 +33,17 @@ BadRequest is Shown {
     match self {
       :bad_direction => "the direction has to be finite, and can't be zero"
       :bad_fraction => "the fraction has to be from 0 to 1"
+    }
+  }
+}
+
+pub type BadPlane = bad_normal | bad_height
+
+BadPlane is Shown {
+  fn text(self) -> Text {
+    match self {
+      :bad_normal => "the plane's normal has to be finite, and can't be zero"
+      :bad_height => "the height has to be finite"
     }
   }
 }
@@ -72,8 +89,7 @@ fn Gauge.search_levels(self, fraction: F64, first: Size, last: Size) -> F64 {
   }
 
   middle = (first + last) / 2
-  reached =
-    Slice.new(@surface, @levels[middle], @levels[middle + 1]).fraction_below(@levels[middle])
+  reached = @fraction_at_level(middle)
   if fraction < reached { return @search_levels(fraction, first, middle) }
   if fraction > reached { return @search_levels(fraction, middle, last) }
   @levels[middle]
@@ -93,6 +109,68 @@ fn search_slice(slice: Slice, fraction: F64, low: F64, high: F64, steps: Size) -
   }
 
   middle
+}
+
+// Returns the fraction of the solid's volume that's below a height along `up`.
+pub fn Gauge.fraction_at(self, height: F64) -> F64 fails BadPlane {
+  if not height.is_finite() { fail BadPlane.bad_height }
+  @fraction_between(height, 0, @levels.size - 1, 0.0, 1.0)
+}
+
+// `least` and `most` are the fractions at the first and the last level.
+fn Gauge.fraction_between(
+  self,
+  height: F64,
+  first: Size,
+  last: Size,
+  least: F64,
+  most: F64,
+) -> F64 {
+  require first <= last < @levels.size
+  decreases last - first
+
+  if last - first <= 1 {
+    (low, high) = (@levels[first], @levels[last])
+    slice = Slice.new(@surface, low, high)
+    return fraction_in_slice(slice, height, low, high, least, most, halvings)
+  }
+
+  middle = (first + last) / 2
+  reached = within(@fraction_at_level(middle), least, most)
+  if height < @levels[middle] {
+    return @fraction_between(height, first, middle, least, reached)
+  }
+
+  @fraction_between(height, middle, last, reached, most)
+}
+
+// allow(deep-input): `steps` starts at `halvings`, so this is never deep.
+fn fraction_in_slice(
+  slice: Slice,
+  height: F64,
+  low: F64,
+  high: F64,
+  least: F64,
+  most: F64,
+  steps: Size,
+) -> F64 {
+  decreases steps
+
+  if height <= low { return least }
+  if height >= high { return most }
+  if steps == 0 { return least }
+  middle = low + (high - low) / 2.0
+  reached = within(slice.fraction_below(middle), least, most)
+  if height < middle {
+    return fraction_in_slice(slice, height, low, middle, least, reached, steps - 1)
+  }
+
+  fraction_in_slice(slice, height, middle, high, reached, most, steps - 1)
+}
+
+// This visits every triangle, so it's where a search spends its time.
+fn Gauge.fraction_at_level(self, at: Size) -> F64 {
+  Slice.new(@surface, @levels[at], @levels[at + 1]).fraction_below(@levels[at])
 }
 
 fn distinct_in_order(heights: [F64]) -> List<F64> {

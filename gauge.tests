@@ -85,3 +85,63 @@ test "a warped solid is gauged rightly when its faces are listed clockwise" {
   expect model.fraction_below(solid, plane).is_near(0.9, 1e-14)
   expect solid.volume.is_near(model.volume(solid), 1e-14)
 }
+
+test "a height in a tilted tank gives the fraction below it" {
+  gauge = Gauge.new(samples.box_tank(), vec3(3.0, 0.0, 4.0))
+  (height, fraction) = each((0.4, 1.0 / 12.0), (0.8, 1.0 / 3.0), (1.0, 0.5), (1.4, 13.0 / 16.0))
+  expect gauge.fraction_at(height).is_near(fraction, 1e-15)
+}
+
+test "a height outside the tank gives exactly 0 or 1, unless it isn't finite" {
+  gauge = Gauge.new(samples.box_tank(), vec3(3.0, 0.0, 4.0))
+  expect [F64.min_value(), -5.0, 0.0].all(height => gauge.fraction_at(height) == 0.0)
+  expect [7.0, F64.max_value()].all(height => gauge.fraction_at(height) == 1.0)
+  expect gauge.fraction_at(each(F64.infinity(), -F64.infinity(), F64.nan())) fails :bad_height
+}
+
+test "the lowest vertex gives exactly 0, and the highest exactly 1" (seed: u32) {
+  var rng = random.new(seed)
+  solid = samples.any_solid(edit rng)
+  gauge = Gauge.new(solid, samples.awkward_direction(solid, edit rng))
+  heights = solid.vertices.map(vertex => vertex.dot(gauge.up)).sorted_by(height => height)
+  expect gauge.fraction_at(heights[0]) == 0.0
+  expect gauge.fraction_at(heights[heights.size - 1]) == 1.0
+}
+
+test "the fraction below a height is the true one, and undoes placing a plane" (seed: u32) {
+  var rng = random.new(seed)
+  solid = samples.any_solid(edit rng)
+  gauge = Gauge.new(solid, samples.awkward_direction(solid, edit rng))
+  limit = model.rounding_limit(solid)
+  for _ in 0..10 {
+    level = Plane { normal: gauge.up, height: samples.awkward_height(solid, gauge.up, edit rng) }
+    expect gauge.fraction_at(level.height).is_near(model.fraction_below(solid, level), limit)
+
+    fraction = samples.awkward_fraction(edit rng)
+    expect gauge.fraction_at(gauge.plane_at(fraction).height).is_near(fraction, limit)
+  }
+}
+
+test "a rounded solid's fraction is within tolerance of the one that it stands for" (seed: u32) {
+  var rng = random.new(seed)
+  exact = samples.turned(samples.any_shape(edit rng), edit rng)
+  solid = Polyhedron.new(samples.rounded(exact.vertices, 4), exact.faces, precision: 1e-4)
+  gauge = Gauge.new(solid, samples.awkward_direction(solid, edit rng))
+  level = Plane { normal: gauge.up, height: samples.awkward_height(solid, gauge.up, edit rng) }
+  fraction = gauge.fraction_at(level.height)
+  expect fraction.is_near(model.fraction_below(solid, level), model.rounding_limit(solid))
+  expect fraction.is_near(model.fraction_below(exact, level), solid.tolerance())
+}
+
+test "the next higher F64 never gives a smaller fraction" (seed: u32) {
+  var rng = random.new(seed)
+  solid = samples.any_solid(edit rng)
+  gauge = Gauge.new(solid, samples.awkward_direction(solid, edit rng))
+  var height = samples.awkward_height(solid, gauge.up, edit rng)
+  for _ in 0..15 { height = height.nextafter(-F64.infinity()) }
+  for _ in 0..30 {
+    next = height.nextafter(F64.infinity())
+    expect 0.0 <= gauge.fraction_at(height) <= gauge.fraction_at(next) <= 1.0
+    height = next
+  }
+}

@@ -10,6 +10,8 @@ import ./polyhedron { Polyhedron }
 
 pub fn cube() -> Polyhedron { Polyhedron.box(Point.zero(), vec3(1.0, 1.0, 1.0)) }
 
+pub fn box_tank() -> Polyhedron { Polyhedron.box(Point.zero(), vec3(2.0, 1.0, 1.0)) }
+
 pub fn tetrahedron() -> Polyhedron {
   Polyhedron.new(
     [Point.zero(), vec3(1.0, 0.0, 0.0), vec3(0.0, 1.0, 0.0), vec3(0.0, 0.0, 1.0)],
@@ -170,6 +172,13 @@ pub fn awkward_fraction(edit rng: Rng) -> F64 {
     2 => 1.0 - power_of_ten(edit rng, -17, 0)
     else => rng.float()
   }
+}
+
+// Returns a height that's often a vertex's, or very near it. It may miss the solid.
+pub fn awkward_height(solid: Polyhedron, up: Vector, edit rng: Rng) -> F64 {
+  from = solid.vertices[rng.below(solid.vertices.size)].dot(up)
+  to = solid.vertices[rng.below(solid.vertices.size)].dot(up)
+  from + (to - from) * awkward_fraction(edit rng) * if rng.chance(0.8) { 1.0 } else { -1.0 }
 }
 
 pub fn area_of(corners: [Point]) -> Vector {

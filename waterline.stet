@@ -20,6 +20,7 @@ pub type BadSolid = polyhedron.BadSolid
 
 pub type Gauge = gauge.Gauge
 pub type BadRequest = gauge.BadRequest
+pub type BadPlane = gauge.BadPlane
 pub type Cut = cutting.Cut
 
 // Cuts a solid so that `fraction` of its volume is below the plane. `direction` points from that
