@@ -1,12 +1,13 @@
-// Cuts a solid into two pieces at a given fraction of its volume.
+// Cuts a solid into two pieces at a given fraction of its volume or at a given plane.
 
 import ./clip { Clipped }
-import ./gauge { BadRequest, Gauge }
+import ./gauge { BadPlane, BadRequest, Gauge }
 import ./geometry { Extent, Plane, Point, Vector }
 import ./polyhedron { Polyhedron }
 
 pub data Cut {
   plane: Plane,
+  fraction: F64,  // How much of the solid is below the plane.
 
   // A piece is none if it's empty, or too thin to tell from empty. The other is then the whole
   // solid.
@@ -30,7 +31,29 @@ pub fn cut(solid: Polyhedron, direction: Vector, fraction: F64) -> Cut fails Bad
 
   plane = Gauge.new(solid, direction).plane_at(fraction)
   rounding = Extent.of(solid.vertices).length_rounding()
+  split(solid, plane, fraction, depths_under(plane, solid.vertices, rounding), rounding)
+}
+
+pub fn cut_at(solid: Polyhedron, given: Plane) -> Cut fails BadPlane {
+  measured = Gauge.new(solid, given.normal) catch _ { fail BadPlane.bad_normal }
+  if not given.height.is_finite() { fail BadPlane.bad_height }
+  plane = Plane { normal: measured.up, height: geometry.unit_height(given) }
+  rounding = Extent.of(solid.vertices).length_rounding()
   depths = depths_under(plane, solid.vertices, rounding)
+
+  // The depths decide whether the plane only touches, so that the fraction agrees with the pieces.
+  fraction = if depths.all(depth => depth <= 0.0) {
+    0.0
+  } else if depths.all(depth => depth >= 0.0) {
+    1.0
+  } else {
+    measured.fraction_at(plane.height)
+  }
+
+  split(solid, plane, fraction, depths, rounding)
+}
+
+fn split(solid: Polyhedron, plane: Plane, fraction: F64, depths: [F64], rounding: F64) -> Cut {
   lower = clip.clip(solid.vertices, solid.faces, depths)
   upper = clip.clip(solid.vertices, solid.faces, depths.map(depth => -depth))
 
@@ -46,9 +69,12 @@ pub fn cut(solid: Polyhedron, direction: Vector, fraction: F64) -> Cut fails Bad
 
   below = polyhedron.piece_of(solid, lower.vertices, lower.faces + lower.caps)
   above = polyhedron.piece_of(solid, upper.vertices, upper.faces + upper.caps)
-  if below is not none and above is not none { return Cut { plane, below, above, face } }
-  if is_mostly_below { return Cut { plane, below: solid, above: none, face } }
-  Cut { plane, below: none, above: solid, face }
+  if below is not none and above is not none { return Cut { plane, fraction, below, above, face } }
+  if is_mostly_below {
+    return Cut { plane, fraction, below: solid, above: none, face }
+  }
+
+  Cut { plane, fraction, below: none, above: solid, face }
 }
 
 // A vertex that's within rounding of the plane is put on it, or the pieces would have edges of no

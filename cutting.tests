@@ -9,6 +9,16 @@ fn volume_of(piece: Polyhedron?) -> F64 { piece.map(solid => model.volume(solid)
 // Cuts a solid, and checks all that a caller is promised.
 fn checked_cut(solid: Polyhedron, direction: Vector, fraction: F64) -> Cut {
   made = cut(solid, direction, fraction)
+  expect made.fraction == fraction
+  checked(solid, made)
+}
+
+fn checked_cut_at(solid: Polyhedron, normal: Vector, height: F64) -> Cut {
+  checked(solid, cut_at(solid, Plane { normal, height }))
+}
+
+fn checked(solid: Polyhedron, take made: Cut) -> Cut {
+  fraction = made.fraction
   expect model.fraction_below(solid, made.plane).is_near(fraction, model.rounding_limit(solid))
 
   limit = min(model.rounding_limit(solid) + model.warp_limit(solid), solid.tolerance())
@@ -312,4 +322,87 @@ test "a piece that's two pools is closed, and can be cut again" {
   pools = made.below else panic("it isn't empty")
   expect Polyhedron.new(pools.vertices, pools.faces, pools.precision) fails :not_one_surface
   _ = checked_cut(pools, vec3(1.0, 0.0, 0.0), each(0.25, 0.5))
+}
+
+test "a plane through three of a cube's corners cuts off a sixth, whatever its normal's length" {
+  scale = each(2.0, 5e-324, 1e-200, 1.7e308)
+  made = checked_cut_at(samples.cube(), vec3(scale, scale, scale), scale)
+  expect made.fraction.is_near(1.0 / 6.0, 1e-15)
+  expect volume_of(made.below).is_near(1.0 / 6.0, 1e-15)
+  expect volume_of(made.above).is_near(5.0 / 6.0, 1e-15)
+  expect made.face.size == 3
+  expect made.face.has(each(vec3(1.0, 0.0, 0.0), vec3(0.0, 1.0, 0.0), vec3(0.0, 0.0, 1.0)))
+  expect made.plane.normal.length().is_near(1.0, 1e-15)
+  expect made.plane.height.to_fixed(5) == "0.57735"
+}
+
+test "a plane that misses leaves the whole solid on one side, and keeps its height" {
+  (cube, up) = (samples.cube(), vec3(0.0, 0.0, 1.0))
+  over = checked_cut_at(cube, up, 3.0)
+  expect over.fraction == 1.0 and over.below?.vertices == cube.vertices and over.above is none
+  expect over.face == [] and over.plane == Plane { normal: up, height: 3.0 }
+
+  under = checked_cut_at(cube, up, -3.0)
+  expect under.fraction == 0.0 and under.below is none and under.above?.vertices == cube.vertices
+  expect under.face == [] and under.plane == Plane { normal: up, height: -3.0 }
+}
+
+test "a plane still misses if its height overflows when it's scaled" {
+  (height, fraction) = each((1e300, 1.0), (-1e300, 0.0))
+  made = checked_cut_at(samples.cube(), vec3(0.0, 0.0, 1e-300), height)
+  expect made.fraction == fraction and made.face == []
+  expect made.plane.height == F64.infinity().copysign(height)
+}
+
+test "a plane on a cube's lid has the lid for its cut face" {
+  made = checked_cut_at(samples.cube(), vec3(0.0, 0.0, 1.0), 1.0)
+  expect made.fraction == 1.0 and made.above is none
+  expect made.face.size == 4 and area_of(made.face) == vec3(0.0, 0.0, 1.0)
+}
+
+test "a plane that only touches acts as a fraction of 0 or 1 does" (seed: u32) {
+  var rng = random.new(seed)
+  solid = samples.any_solid(edit rng)
+  direction = samples.awkward_direction(solid, edit rng)
+  wanted = cut(solid, direction, F64(rng.below(2)))
+
+  // It still only touches if it's a rounding error inside or outside.
+  height = wanted.plane.height.nextafter(each(F64.infinity(), -F64.infinity()))
+  made = checked_cut_at(solid, direction, height * direction.length())
+  expect made.fraction == wanted.fraction
+  expect (made.below is none, made.above is none) == (wanted.below is none, wanted.above is none)
+}
+
+test "a plane on a side, an edge or a corner has the cut face that a fraction gives" (seed: u32) {
+  var rng = random.new(seed)
+  cube = samples.turned(samples.cube(), edit rng)
+  touching = cut(cube, cube.vertices[each(1, 3, 7)] - cube.vertices[0], F64(rng.below(2)))
+  expect checked_cut_at(cube, touching.plane.normal, touching.plane.height).face == touching.face
+}
+
+test "a plane that makes no sense is refused" {
+  normal = vec3(0.0, each(0.0, F64.nan(), F64.infinity()), 0.0)
+  expect cut_at(samples.cube(), Plane { normal, height: 1.0 }) fails :bad_normal
+
+  height = each(F64.nan(), F64.infinity(), -F64.infinity())
+  expect cut_at(samples.cube(), Plane { normal: vec3(0.0, 0.0, 1.0), height }) fails :bad_height
+}
+
+test "pieces at any plane are closed and convex, and have the fraction that's given" (seed: u32) {
+  var rng = random.new(seed)
+  var solid = samples.any_solid(edit rng)
+  for _ in 0..4 {
+    normal = samples.awkward_direction(solid, edit rng) * samples.power_of_ten(edit rng, -99, 99)
+    height = samples.awkward_height(solid, normal, edit rng)
+    made = checked_cut_at(solid, normal, height)
+    share = model.fraction_below(solid, Plane { normal, height })
+    expect made.fraction.is_near(share, model.rounding_limit(solid))
+
+    pieces = [made.below, made.above].filter_map(piece => piece)
+    for piece in pieces {
+      expect Polyhedron.new(piece.vertices, piece.faces, piece.precision) succeeds
+    }
+
+    solid = pieces[rng.below(pieces.size)]
+  }
 }

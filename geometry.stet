@@ -10,8 +10,16 @@ pub type Vector = Vec3<F64>
 // A face lists its corners as positions in a list of vertices.
 pub type Face = List<Int>
 
-// The points p for which `normal.dot(p) == height`. The normal's length is 1.
+// The points p for which `normal.dot(p) == height`. In a plane that this package returns, the
+// normal's length is 1.
 pub data Plane { normal: Vector, height: F64 }
+
+// Returns the height that goes with `unit(normal)`. It divides in the same two steps, since the
+// normal's own length may overflow, or be too small to have any digits.
+pub fn unit_height(plane: Plane) -> F64 {
+  largest = plane.normal.max_abs_component()
+  plane.height / largest / (plane.normal / largest).length()
+}
 
 // Returns a vector's direction, or none if it's zero or isn't finite.
 pub fn unit(vector: Vector) -> Vector? {

@@ -33,6 +33,12 @@ pub fn cut(solid: Polyhedron, direction: Vector, fraction: F64) -> Cut fails Bad
   cutting.cut(solid, direction, fraction)
 }
 
+// Cuts a solid at a plane, such as a facet's. Its normal points from the piece below to the piece
+// above, and may have any length.
+pub fn cut_at(solid: Polyhedron, plane: Plane) -> Cut fails BadPlane {
+  cutting.cut_at(solid, plane)
+}
+
 pub type Grid = grid.Grid
 pub type Cell = grid.Cell
 pub type BadGrid = grid.BadGrid

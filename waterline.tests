@@ -8,6 +8,21 @@ test "a tank is cut and a grid is rebuilt through the public names" {
     == [1.25]
 }
 
+test "a facet's plane cuts the fluid in a strip of its cell" {
+  strip = Polyhedron.box(vec3(0.75, 0.0, 0.0), vec3(1.0, 1.0, 1.0))
+  made = cut_at(strip, Plane { normal: vec3(1.0, 0.0, 1.0), height: 1.0 })
+  expect made.fraction.is_near(0.125, 1e-15)
+  expect made.below is some(fluid) and fluid.volume.is_near(1.0 / 32.0, 1e-15)
+}
+
+test "a cell that's cut at its own facet gives its fraction back" {
+  cells = Grid.new([2, 1, 2], [0.9, 0.6, 0.3, 0.1])
+  facet = reconstruct(cells)[each(0..4)]
+  low = vec3(F64(facet.cell[0]), 0.0, F64(facet.cell[2]))
+  made = cut_at(Polyhedron.box(low, low + vec3(1.0, 1.0, 1.0)), facet.plane)
+  expect made.fraction.is_near(cells.fractions[facet.index], 1e-14)
+}
+
 test "a refusal says where the trouble is, and names the setting that might mend it" {
   expect "{BadSolid.not_convex(3, 7)}"
     == "vertex 7 is outside face 3, by more than the precision that was given"
