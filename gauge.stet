@@ -20,8 +20,9 @@ const halvings = 56
 // A solid that has been measured along one direction, and can then place any number of planes, or
 // tell the fraction below any number of heights.
 pub type Gauge {
-  pub readonly up: Vector,  // Its length is 1.
-  levels: List<F64>,        // The heights of the vertices, in order and without repeats.
+  pub readonly up: Vector,   // Its length is 1.
+  pub readonly volume: F64,  // The whole solid's.
+  levels: List<F64>,         // The heights of the vertices, in order and without repeats.
   surface: List<Triangle>,
 } where not levels.is_empty()
   claim is_in_order(@levels)
@@ -57,7 +58,8 @@ pub fn Gauge.new(solid: Polyhedron, direction: Vector) -> Gauge fails BadRequest
 
   up = geometry.unit(direction) else fail BadRequest.bad_direction
   heights = solid.vertices.map(vertex => vertex.dot(up))
-  Gauge { up, levels: distinct_in_order(heights), surface: profile.triangles(solid, up, heights) }
+  surface = profile.triangles(solid, up, heights)
+  Gauge { up, volume: solid.volume, levels: distinct_in_order(heights), surface }
 }
 
 // Returns the plane that has this fraction of the solid's volume below it.

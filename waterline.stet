@@ -4,6 +4,7 @@
 pub module
 
 import ./cutting
+import ./dipstick
 import ./gauge
 import ./geometry
 import ./grid
@@ -38,6 +39,11 @@ pub fn cut(solid: Polyhedron, direction: Vector, fraction: F64) -> Cut fails Bad
 pub fn cut_at(solid: Polyhedron, plane: Plane) -> Cut fails BadPlane {
   cutting.cut_at(solid, plane)
 }
+
+pub type Dipstick = dipstick.Dipstick
+pub type Contents = dipstick.Contents
+pub type Reading = dipstick.Reading
+pub type BadDipstick = dipstick.BadDipstick
 
 pub type Grid = grid.Grid
 pub type Cell = grid.Cell

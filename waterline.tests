@@ -31,4 +31,5 @@ test "a refusal says where the trouble is, and names the setting that might mend
     == "fraction 12 isn't from 0 to 1, to within the noise that was given"
   expect "{BadRequest.bad_fraction}" == "the fraction has to be from 0 to 1"
   expect "{BadPlane.bad_height}" == "the height has to be finite"
+  expect "{BadDipstick.bad_reading}" == "the reading has to be from 0 to the dipstick's length"
 }

@@ -1,0 +1,113 @@
+// Turns the wet length of a straight stick into how full a solid is, and back.
+
+import ./curve { within }
+import ./gauge { BadRequest, Gauge }
+import ./geometry { Point, Vector }
+
+pub type Dipstick {
+  gauge: Gauge,
+  pub readonly length: F64,
+  rounding: F64,  // A reading that's this near the length counts as the length.
+  foot: End,
+  top: End,
+  slope: F64,  // The height that's gained along each unit of the stick.
+}
+
+// Where one end of a stick is, along the gauge's direction.
+data End { height: F64, fraction: F64 }
+
+// What a reading can mean. The least and the greatest are equal, unless it's at an end of the
+// stick.
+pub data Contents {
+  least_fraction: F64,
+  greatest_fraction: F64,
+  least_volume: F64,
+  greatest_volume: F64,
+}
+
+// `wet` has the length that's wet, from the foot.
+pub type Reading = dry | wet(F64) | covered
+
+pub type BadDipstick = bad_end | not_rising | ends_too_far | bad_reading
+
+BadDipstick is Shown {
+  fn text(self) -> Text {
+    match self {
+      :bad_end => "both ends of the dipstick have to be finite"
+      :not_rising =>
+        "the dipstick's top has to be higher than its foot, along the gauge's direction"
+      :ends_too_far => "the dipstick is too long or too far away to measure with an F64"
+      :bad_reading => "the reading has to be from 0 to the dipstick's length"
+    }
+  }
+}
+
+// The ends are in the solid's coordinates. The stick may lean, and may reach outside the solid.
+pub fn Dipstick.new(take gauge: Gauge, foot: Point, top: Point) -> Dipstick fails BadDipstick {
+  if not (foot.is_finite() and top.is_finite()) { fail BadDipstick.bad_end }
+  (span, low, high) = (top - foot, foot.dot(gauge.up), top.dot(gauge.up))
+  length = geometry.length(span)
+  if not (length.is_finite() and (high - low).is_finite()) { fail BadDipstick.ends_too_far }
+
+  // If the gauge leans, rounding alone can put one end of a level stick over the other.
+  slope = (high - low) / length
+  if not (slope > 0.0 and span.dot(gauge.up) > rounding_along(gauge.up, span)) {
+    fail BadDipstick.not_rising
+  }
+
+  Dipstick {
+    length,
+    rounding: rounding_along(span / length, foot.abs().max(top.abs())),
+    foot: End.new(gauge, low),
+    top: End.new(gauge, high),
+    slope,
+    gauge,
+  }
+}
+
+fn End.new(gauge: Gauge, height: F64) -> End {
+  End { height, fraction: gauge.fraction_at(height) catch _ { panic("the height is finite") } }
+}
+
+// Returns how far rounding may have changed a distance along a unit vector, if it was worked out
+// from coordinates of these sizes. A coordinate that's square to the vector costs nothing.
+fn rounding_along(direction: Vector, sizes: Vector) -> F64 {
+  (sizes.abs() * (8.0 * F64.epsilon())).dot(direction.abs())
+}
+
+// Returns what the solid may hold when this much of the stick is wet.
+pub fn Dipstick.contents_at(self, reading: F64) -> Contents fails BadDipstick {
+  if not (reading >= 0.0 and reading - @length <= @rounding) { fail BadDipstick.bad_reading }
+  if reading == 0.0 { return @contents(0.0, @foot.fraction) }
+  if not @is_short(reading) { return @contents(@top.fraction, 1.0) }
+  fraction = @gauge.fraction_at(@height_at(reading)) catch _ { panic("the height is finite") }
+  @contents(fraction, fraction)
+}
+
+// Returns what the stick shows when the solid holds this fraction.
+pub fn Dipstick.reading_at(self, fraction: F64) -> Reading fails BadRequest {
+  height = @gauge.plane_at(fraction).height
+  if fraction < @foot.fraction { return :dry }
+  if fraction > @top.fraction { return :covered }
+
+  // The plane can be past an end by a rounding error, or if the stick is wholly over or under the
+  // solid.
+  :wet(within((height - @foot.height) / @slope, 0.0, @length))
+}
+
+// Says whether a reading is under the length by more than rounding.
+fn Dipstick.is_short(self, reading: F64) -> Bool { @length - reading > @rounding }
+
+// Rounding mustn't take this over the top, or a reading could give more than the whole length does.
+fn Dipstick.height_at(self, reading: F64) -> F64 {
+  within(@foot.height + reading * @slope, @foot.height, @top.height)
+}
+
+fn Dipstick.contents(self, least: F64, greatest: F64) -> Contents {
+  Contents {
+    least_fraction: least,
+    greatest_fraction: greatest,
+    least_volume: least * @gauge.volume,
+    greatest_volume: greatest * @gauge.volume,
+  }
+}
