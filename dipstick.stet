@@ -4,6 +4,8 @@ import ./curve { within }
 import ./gauge { BadRequest, Gauge }
 import ./geometry { Point, Vector }
 
+const max_rows = 1_000_000
+
 pub type Dipstick {
   gauge: Gauge,
   pub readonly length: F64,
@@ -25,10 +27,12 @@ pub data Contents {
   greatest_volume: F64,
 }
 
+pub data Row { reading: F64, contents: Contents }
+
 // `wet` has the length that's wet, from the foot.
 pub type Reading = dry | wet(F64) | covered
 
-pub type BadDipstick = bad_end | not_rising | ends_too_far | bad_reading
+pub type BadDipstick = bad_end | not_rising | ends_too_far | bad_reading | bad_step | too_many_rows
 
 BadDipstick is Shown {
   fn text(self) -> Text {
@@ -38,6 +42,8 @@ BadDipstick is Shown {
         "the dipstick's top has to be higher than its foot, along the gauge's direction"
       :ends_too_far => "the dipstick is too long or too far away to measure with an F64"
       :bad_reading => "the reading has to be from 0 to the dipstick's length"
+      :bad_step => "the step has to be positive and finite"
+      :too_many_rows => "the step is so small that the table would need over a million rows"
     }
   }
 }
@@ -93,6 +99,21 @@ pub fn Dipstick.reading_at(self, fraction: F64) -> Reading fails BadRequest {
   // The plane can be past an end by a rounding error, or if the stick is wholly over or under the
   // solid.
   :wet(within((height - @foot.height) / @slope, 0.0, @length))
+}
+
+// Returns a row at 0, one at each multiple of the step that's under the length, and one at the
+// length.
+pub fn Dipstick.table(self, step: F64) -> List<Row> fails BadDipstick {
+  readings = [0.0] + @inner_readings(step) + [@length]
+  readings.map(reading => Row { reading, contents: @contents_at(reading) })
+}
+
+// Returns the readings of the rows that are between a table's first and its last.
+fn Dipstick.inner_readings(self, step: F64) -> List<F64> fails BadDipstick {
+  if not (step > 0.0 and step.is_finite()) { fail BadDipstick.bad_step }
+  count = max_rows.partition_point(i => @is_short(F64(i + 1) * step))
+  if count + 2 > max_rows { fail BadDipstick.too_many_rows }
+  List.filled_by(count, i => F64(i + 1) * step)
 }
 
 // Says whether a reading is under the length by more than rounding.

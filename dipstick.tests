@@ -120,6 +120,7 @@ test "a stick that's shorter than its own rounding still has two ends" {
   stick = in_the_cube(vec3(0.5, 0.5, 0.5), vec3(0.5, 0.5, F64(0.5).nextafter(1.0)))
   expect stick.contents_at(0.0).is_near(0.0, 0.5)
   expect stick.contents_at(stick.length).is_near(0.5, 1.0)
+  expect stick.table(1e-17).map(row => row.reading) == [0.0, stick.length]
 }
 
 test "a sloping round tank holds about 340 liters before a stick near its high end gets wet" {
@@ -197,4 +198,48 @@ test "the next greater fraction never gives a smaller reading" (seed: u32) {
       (fraction, last) = (fraction.nextafter(1.0), rank)
     }
   }
+}
+
+test "a table has a row at 0, at each step and at the length" {
+  rows = the_stick().table(0.3)
+  expect rows.map(row => row.reading.round_to(15)) == [0.0, 0.3, 0.6, 0.9, 1.0]
+  expect rows[0].contents.is_near(0.0, 3.0 / 16.0)
+  expect rows[4].contents.is_near(13.0 / 16.0, 1.0)
+  (at, fraction) = each((1, 11.0 / 30.0), (2, 17.0 / 30.0), (3, 911.0 / 1200.0))
+  expect rows[at].contents.is_near(fraction, fraction)
+}
+
+test "a step that's as long as the stick, or longer, leaves just the ends" {
+  expect the_stick().table(each(1.0, 5.0, F64.max_value())).map(row => row.reading) == [0.0, 1.0]
+}
+
+test "a multiple within rounding of the length is the last row" {
+  rows = in_the_tank(vec3(1.0, 0.5, 0.0), vec3(1.0, 0.5, 0.9)).table(0.3)
+  expect rows.map(row => row.reading) == [0.0, 0.3, 0.6, 0.9]
+  expect rows[3].contents.is_near(911.0 / 1200.0, 1.0)
+}
+
+test "a stick of whole centimeters has a row for each, wherever it stands" (low: u16, size: u8) {
+  (foot, top) = (F64(low) / 100.0, F64(Int(low) + size + 1) / 100.0)
+  expect in_the_cube(vec3(0.0, 0.0, foot), vec3(0.0, 0.0, top)).table(0.01).size == Int(size) + 2
+}
+
+test "a step that makes no sense, or needs over a million rows, is refused" {
+  expect the_stick().table(each(0.0, -0.3, F64.nan(), F64.infinity())) fails :bad_step
+
+  // The first of these needs just one row too many.
+  expect the_stick().table(each(1e-6, 1e-7, 5e-324)) fails :too_many_rows
+}
+
+test "each row has exactly what its reading gives alone" (seed: u32) {
+  var rng = random.new(seed)
+  stick = any_stick(samples.any_solid(edit rng), edit rng)
+  step = stick.length / (F64(1 + rng.below(40)) - if rng.chance(0.5) { rng.float() } else { 0.0 })
+  rows = stick.table(step)
+  for at, row in rows {
+    expect row.reading == if at == rows.size - 1 { stick.length } else { F64(at) * step }
+    expect row.contents == stick.contents_at(row.reading)
+  }
+
+  expect 0.0 < stick.length - rows[rows.size - 2].reading <= step + 2.0 * stick.rounding
 }

@@ -43,6 +43,7 @@ pub fn cut_at(solid: Polyhedron, plane: Plane) -> Cut fails BadPlane {
 pub type Dipstick = dipstick.Dipstick
 pub type Contents = dipstick.Contents
 pub type Reading = dipstick.Reading
+pub type Row = dipstick.Row
 pub type BadDipstick = dipstick.BadDipstick
 
 pub type Grid = grid.Grid

@@ -2,7 +2,7 @@
 
 import math { pi, tau }
 import vectors { vec3 }
-import waterline { Face, Gauge, Grid, Point, Polyhedron }
+import waterline { Dipstick, Face, Gauge, Grid, Point, Polyhedron }
 
 data Wrong { what: Text }
 
@@ -10,6 +10,7 @@ fn main() {
   cut_a_fine_ball(300, 400)
   check_a_rounded_ball(300, 400)
   check_a_tilted_tank(40_000)
+  make_a_round_tanks_tables(5_000)
   rebuild_a_large_sea(256)
 }
 
@@ -27,6 +28,12 @@ fn cut_a_fine_ball(bands: Size, sides: Size) {
   above = cut.above else fail Wrong { what: "the upper piece" }
   check((below.volume / solid.volume).is_near(0.15625, 1e-14), "the lower volume")
   check((above.volume / solid.volume).is_near(0.84375, 1e-14), "the upper volume")
+
+  fraction = timed("tell a fraction", () => gauge.fraction_at(plane.height))
+  again = timed("cut at a plane", () => waterline.cut_at(solid, plane))
+  check(fraction.is_near(0.15625, 1e-14), "the fraction below the plane")
+  check(again.fraction.is_near(0.15625, 1e-14), "the fraction of the cut at the plane")
+  check(again.face.size == cut.face.size, "the face of the cut at the plane")
 
   // This fails unless a piece is closed and convex.
   for piece in [below, above] {
@@ -60,20 +67,10 @@ fn check_a_tilted_tank(sides: Size) {
   check(large < small * 28, "the time to check a tilted tank")
 }
 
-// Its ends are fans of triangles. This takes the best of a few runs, since the machine may be busy.
+// This takes the best of a few runs, since the machine may be busy.
 fn time_to_check_a_tank(sides: Size) -> Duration {
-  (x, y, z) = (vec3(2.0, 3.0, 6.0), vec3(6.0, 2.0, -3.0), vec3(-3.0, 6.0, -2.0))
-  vertices = List.filled_by(2 * sides, i => {
-    angle = tau * F64(i % sides) / F64(sides)
-    x * angle.cos() + y * angle.sin() + z * F64(3 * (i / sides))
-  })
-
-  var faces =
-    List<Face>.filled_by(sides, i => [i, (i + 1) % sides, sides + (i + 1) % sides, sides + i])
-  for i in 2..sides {
-    faces.append([[0, i, i - 1], [sides, sides + i - 1, sides + i]])
-  }
-
+  (vertices, faces) =
+    round_tank(sides, vec3(2.0, 3.0, 6.0), vec3(6.0, 2.0, -3.0), vec3(-9.0, 18.0, -6.0))
   var best = 1h
   for _ in 0..4 {
     start = Clock.monotonic()
@@ -82,6 +79,40 @@ fn time_to_check_a_tank(sides: Size) -> Duration {
   }
 
   best
+}
+
+// The tank slopes and rolls a little, so no two of its vertices have the same height.
+fn make_a_round_tanks_tables(sides: Size) {
+  (vertices, faces) =
+    round_tank(sides, vec3(0.0, 1.0, 0.0), vec3(0.0, 0.0, 1.0), vec3(6.0, 0.0, 0.0))
+  gauge = Gauge.new(Polyhedron.new(vertices, faces), vec3(0.035, 0.01, 1.0))
+  stick = Dipstick.new(gauge, vec3(3.0, 0.0, -1.0), vec3(3.0, 0.0, 1.0))
+  for steps in [2_000] {
+    job = "make a table of {steps + 1} rows for {vertices.size} vertices"
+    rows = timed(job, () => stick.table(2.0 / F64(steps)))
+    check(rows.size == steps + 1, "the number of rows")
+    check(rows.map(row => row.contents.least_volume).is_sorted(), "the order of the rows")
+    check(rows[steps / 2].contents.least_volume.is_near(3.0 * pi, 1e-4), "the middle row")
+    for at in 0..=steps by steps / 50 {
+      check(rows[at].contents == stick.contents_at(rows[at].reading), "row {at}")
+    }
+  }
+}
+
+// `x` and `y` are two of its radii, and `z` is its axis. Its ends are fans of triangles.
+fn round_tank(sides: Size, x: Point, y: Point, z: Point) -> (List<Point>, List<Face>) {
+  vertices = List.filled_by(2 * sides, i => {
+    angle = tau * F64(i % sides) / F64(sides)
+    x * angle.cos() + y * angle.sin() + z * F64(i / sides)
+  })
+
+  var faces =
+    List<Face>.filled_by(sides, i => [i, (i + 1) % sides, sides + (i + 1) % sides, sides + i])
+  for i in 2..sides {
+    faces.append([[0, i, i - 1], [sides, sides + i - 1, sides + i]])
+  }
+
+  (vertices, faces)
 }
 
 fn rebuild_a_large_sea(count: Size) {
