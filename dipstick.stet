@@ -104,8 +104,15 @@ pub fn Dipstick.reading_at(self, fraction: F64) -> Reading fails BadRequest {
 // Returns a row at 0, one at each multiple of the step that's under the length, and one at the
 // length.
 pub fn Dipstick.table(self, step: F64) -> List<Row> fails BadDipstick {
-  readings = [0.0] + @inner_readings(step) + [@length]
-  readings.map(reading => Row { reading, contents: @contents_at(reading) })
+  readings = @inner_readings(step)
+  fractions = @gauge.fractions_at(readings.map(reading => @height_at(reading)))
+  var rows: List<Row> = [Row { reading: 0.0, contents: @contents_at(0.0) }]
+  for at, reading in readings {
+    rows.push(Row { reading, contents: @contents(fractions[at], fractions[at]) })
+  }
+
+  rows.push(Row { reading: @length, contents: @contents_at(@length) })
+  rows
 }
 
 // Returns the readings of the rows that are between a table's first and its last.

@@ -227,7 +227,7 @@ test "a stick of whole centimeters has a row for each, wherever it stands" (low:
 test "a step that makes no sense, or needs over a million rows, is refused" {
   expect the_stick().table(each(0.0, -0.3, F64.nan(), F64.infinity())) fails :bad_step
 
-  // The first of these needs just one row too many.
+  // The first of these needs just one row too many. test/large.stet makes a table of a million.
   expect the_stick().table(each(1e-6, 1e-7, 5e-324)) fails :too_many_rows
 }
 

@@ -146,6 +146,39 @@ fn Gauge.fraction_between(
   @fraction_between(height, middle, last, reached, most)
 }
 
+// Gives each height what `fraction_at` does. They go through the search together, so a level is
+// measured once for all the heights that reach it.
+internal fn Gauge.fractions_at(self, heights: [F64]) -> List<F64> {
+  require heights.is_sorted()
+
+  @fractions_between(heights, 0, @levels.size - 1, 0.0, 1.0)
+}
+
+fn Gauge.fractions_between(
+  self,
+  heights: [F64],
+  first: Size,
+  last: Size,
+  least: F64,
+  most: F64,
+) -> List<F64> {
+  require first <= last < @levels.size
+  decreases last - first
+
+  if heights.is_empty() { return [] }
+  if last - first <= 1 {
+    (low, high) = (@levels[first], @levels[last])
+    slice = Slice.new(@surface, low, high)
+    return heights.map(height => fraction_in_slice(slice, height, low, high, least, most, halvings))
+  }
+
+  middle = (first + last) / 2
+  reached = within(@fraction_at_level(middle), least, most)
+  under = heights.partition_point(height => height < @levels[middle])
+  @fractions_between(heights[..under], first, middle, least, reached)
+    + @fractions_between(heights[under..], middle, last, reached, most)
+}
+
 // allow(deep-input): `steps` starts at `halvings`, so this is never deep.
 fn fraction_in_slice(
   slice: Slice,

@@ -145,3 +145,13 @@ test "the next higher F64 never gives a smaller fraction" (seed: u32) {
     height = next
   }
 }
+
+test "heights get the same fractions together as alone, even on a level or repeated" (seed: u32) {
+  var rng = random.new(seed)
+  solid = samples.any_solid(edit rng)
+  gauge = Gauge.new(solid, samples.awkward_direction(solid, edit rng))
+  heights = List
+    .filled_by(rng.below(20), _ => samples.awkward_height(solid, gauge.up, edit rng))
+    .sorted_by(height => height)
+  expect gauge.fractions_at(heights) == heights.map(height => gauge.fraction_at(height))
+}

@@ -67,18 +67,10 @@ fn check_a_tilted_tank(sides: Size) {
   check(large < small * 28, "the time to check a tilted tank")
 }
 
-// This takes the best of a few runs, since the machine may be busy.
 fn time_to_check_a_tank(sides: Size) -> Duration {
   (vertices, faces) =
     round_tank(sides, vec3(2.0, 3.0, 6.0), vec3(6.0, 2.0, -3.0), vec3(-9.0, 18.0, -6.0))
-  var best = 1h
-  for _ in 0..4 {
-    start = Clock.monotonic()
-    _ = Polyhedron.new(copy vertices, copy faces)
-    best = min(best, Clock.monotonic() - start)
-  }
-
-  best
+  best_time(() => { _ = Polyhedron.new(copy vertices, copy faces) })
 }
 
 // The tank slopes and rolls a little, so no two of its vertices have the same height.
@@ -87,7 +79,15 @@ fn make_a_round_tanks_tables(sides: Size) {
     round_tank(sides, vec3(0.0, 1.0, 0.0), vec3(0.0, 0.0, 1.0), vec3(6.0, 0.0, 0.0))
   gauge = Gauge.new(Polyhedron.new(vertices, faces), vec3(0.035, 0.01, 1.0))
   stick = Dipstick.new(gauge, vec3(3.0, 0.0, -1.0), vec3(3.0, 0.0, 1.0))
-  for steps in [2_000] {
+
+  // The 2,001 rows share the search, so they take about as long as 450 readings do alone.
+  alone = best_time(() => {
+    for i in 0..450 { _ = stick.contents_at(F64(i) / 225.0) }
+  })
+
+  check(best_time(() => { _ = stick.table(0.001) }) < alone * 3, "the time for a millimeter table")
+
+  for steps in [2_000, 999_999] {
     job = "make a table of {steps + 1} rows for {vertices.size} vertices"
     rows = timed(job, () => stick.table(2.0 / F64(steps)))
     check(rows.size == steps + 1, "the number of rows")
@@ -151,6 +151,18 @@ fn timed<T: Owned, E>(job: Str, work: fn() -> T fails E) -> T fails E {
   made = work()
   Console.print("{job}: {Clock.monotonic() - start}")
   made
+}
+
+// Takes the best of a few runs, since the machine may be busy.
+fn best_time<E>(work: fn() fails E) -> Duration fails E {
+  var best = 1h
+  for _ in 0..4 {
+    start = Clock.monotonic()
+    work()
+    best = min(best, Clock.monotonic() - start)
+  }
+
+  best
 }
 
 fn check(is_right: Bool, what: Str) {
