@@ -1,7 +1,7 @@
 // Reads a dipstick in a tilted tank, and then rebuilds a wave from a grid of fractions.
 
 import vectors { vec3 }
-import waterline { Gauge, Grid, Polyhedron }
+import waterline { Dipstick, Gauge, Grid, Polyhedron }
 
 fn main() {
   show_tank()
@@ -27,13 +27,17 @@ fn show_tank() {
   up = vec3(slope.sin(), 0.0, slope.cos())
 
   Console.print("A tank of {liters(tank.volume)} on a slope of 10 degrees")
-  gauge = Gauge.new(tank, up)
-  for percent in [10, 25, 50, 75] {
-    plane = gauge.plane_at(F64(percent) / 100.0)
 
-    // The dipstick stands on the middle of the keel, at (1, 0, 0), and runs along z.
-    reading = (plane.height - plane.normal.x) / plane.normal.z
-    Console.print("  {percent}% full: the dipstick reads {reading.to_fixed(3)} m")
+  // The dipstick runs from the middle of the keel to the lid.
+  stick = Dipstick.new(Gauge.new(tank, up), foot: vec3(1.0, 0.0, 0.0), top: vec3(1.0, 0.0, 1.0))
+  for percent in [0, 10, 25, 50, 75, 100] {
+    finding = match stick.reading_at(F64(percent) / 100.0) {
+      :dry => "is dry"
+      :wet(reading) => "reads {reading.to_fixed(3)} m"
+      :covered => "is covered"
+    }
+
+    Console.print("  {percent}% full: the dipstick {finding}")
   }
 
   cut = waterline.cut(tank, up, 0.25)
@@ -41,6 +45,13 @@ fn show_tank() {
     Console.print(
       "  At 25% the fuel is {liters(fuel.volume)}, and its surface has {cut.face.size} corners"
     )
+  }
+
+  Console.print("The table that hangs by it")
+  for row in stick.table(0.2) {
+    (least, greatest) = (row.contents.least_volume, row.contents.greatest_volume)
+    held = if least == greatest { liters(least) } else { "{liters(least)} to {liters(greatest)}" }
+    Console.print("  {row.reading.to_fixed(1)} m: {held}")
   }
 }
 
