@@ -25,6 +25,8 @@ pub fn cut(solid: Polyhedron, direction: Vector, fraction: F64) -> Cut fails Bad
     identical(result.plane, Gauge.new(solid, direction).plane_at(fraction))
   }
 
+  claim if succeeds { identical(result.fraction, fraction) }
+
   // The solid is never lost: if one piece is missing, the other is all of it.
   claim if succeeds and result.below is none { identical(result.above, some(solid)) }
   claim if succeeds and result.above is none { identical(result.below, some(solid)) }
@@ -35,6 +37,12 @@ pub fn cut(solid: Polyhedron, direction: Vector, fraction: F64) -> Cut fails Bad
 }
 
 pub fn cut_at(solid: Polyhedron, given: Plane) -> Cut fails BadPlane {
+  claim succeeds == (geometry.is_direction(given.normal) and given.height.is_finite())
+  claim if succeeds { geometry.keeps_signs(given.normal, result.plane.normal) }
+  claim if succeeds { 0.0 <= result.fraction <= 1.0 }
+  claim if succeeds and result.below is none { identical(result.above, some(solid)) }
+  claim if succeeds and result.above is none { identical(result.below, some(solid)) }
+
   measured = Gauge.new(solid, given.normal) catch _ { fail BadPlane.bad_normal }
   if not given.height.is_finite() { fail BadPlane.bad_height }
   plane = Plane { normal: measured.up, height: geometry.unit_height(given) }
@@ -47,7 +55,7 @@ pub fn cut_at(solid: Polyhedron, given: Plane) -> Cut fails BadPlane {
   } else if depths.all(depth => depth >= 0.0) {
     1.0
   } else {
-    measured.fraction_at(plane.height)
+    measured.fraction_at(plane.height) catch _ { panic("a plane whose height overflows misses") }
   }
 
   split(solid, plane, fraction, depths, rounding)

@@ -25,7 +25,7 @@ pub type Gauge {
   levels: List<F64>,         // The heights of the vertices, in order and without repeats.
   surface: List<Triangle>,
 } where not levels.is_empty()
-  claim is_in_order(@levels)
+  claim is_in_order(@levels) and has_no_repeats(@levels)
 
 pub type BadRequest = bad_direction | bad_fraction
 
@@ -55,6 +55,8 @@ pub fn Gauge.new(solid: Polyhedron, direction: Vector) -> Gauge fails BadRequest
 
   // Heights are measured along `up`, so "never lowers" would mean nothing if it pointed down.
   claim if succeeds { geometry.keeps_signs(direction, result.up) }
+  claim if succeeds { identical(result.volume, solid.volume) }
+  claim if succeeds { has_levels_of(result, solid) }
 
   up = geometry.unit(direction) else fail BadRequest.bad_direction
   heights = solid.vertices.map(vertex => vertex.dot(up))
@@ -115,6 +117,9 @@ fn search_slice(slice: Slice, fraction: F64, low: F64, high: F64, steps: Size) -
 
 // Returns the fraction of the solid's volume that's below a height along `up`.
 pub fn Gauge.fraction_at(self, height: F64) -> F64 fails BadPlane {
+  claim succeeds == height.is_finite()
+  claim if succeeds { 0.0 <= result <= 1.0 }
+
   if not height.is_finite() { fail BadPlane.bad_height }
   @fraction_between(height, 0, @levels.size - 1, 0.0, 1.0)
 }
@@ -130,6 +135,9 @@ fn Gauge.fraction_between(
 ) -> F64 {
   require first <= last < @levels.size
   decreases last - first
+  claim if least <= most { least <= result <= most }
+  claim if height <= @levels[first] { identical(result, least) }
+  claim if height >= @levels[last] and first < last { identical(result, most) }
 
   if last - first <= 1 {
     (low, high) = (@levels[first], @levels[last])
@@ -149,7 +157,9 @@ fn Gauge.fraction_between(
 // Gives each height what `fraction_at` does. They go through the search together, so a level is
 // measured once for all the heights that reach it.
 internal fn Gauge.fractions_at(self, heights: [F64]) -> List<F64> {
-  require heights.is_sorted()
+  require heights.all(height => height.is_finite()), heights.is_sorted()
+  claim result.size == heights.size
+  claim every i in 0..heights.size { identical(result[i], @fraction_at(heights[i])) }
 
   @fractions_between(heights, 0, @levels.size - 1, 0.0, 1.0)
 }
@@ -163,7 +173,12 @@ fn Gauge.fractions_between(
   most: F64,
 ) -> List<F64> {
   require first <= last < @levels.size
+  proved require is_in_order(heights)
   decreases last - first
+  claim result.size == heights.size
+  claim every i in 0..heights.size {
+    identical(result[i], @fraction_between(heights[i], first, last, least, most))
+  }
 
   if heights.is_empty() { return [] }
   if last - first <= 1 {
@@ -190,6 +205,7 @@ fn fraction_in_slice(
   steps: Size,
 ) -> F64 {
   decreases steps
+  claim if least <= most { least <= result <= most }
 
   if height <= low { return least }
   if height >= high { return most }
@@ -210,7 +226,9 @@ fn Gauge.fraction_at_level(self, at: Size) -> F64 {
 
 fn distinct_in_order(heights: [F64]) -> List<F64> {
   require heights.all(height => height.is_finite())
-  claim is_in_order(result)
+  claim is_in_order(result) and has_no_repeats(result)
+  claim every level in result { heights.has(level) }
+  claim every height in heights { result.has(height) }
 
   var levels = heights.sorted_by(height => height)
   levels.dedup()
@@ -221,6 +239,17 @@ spec fn is_in_order(levels: [F64]) -> Bool {
   (every level in levels { level.is_finite() }) and every i in 0..levels.size {
     every j in i..levels.size { levels[i] <= levels[j] }
   }
+}
+
+// Every level is a vertex's height, and every vertex's height is a level.
+pub spec fn has_levels_of(gauge: Gauge, solid: Polyhedron) -> Bool {
+  (every level in gauge.levels {
+    any vertex in solid.vertices { vertex.dot(gauge.up) == level }
+  }) and every vertex in solid.vertices { gauge.levels.has(vertex.dot(gauge.up)) }
+}
+
+spec fn has_no_repeats(levels: [F64]) -> Bool {
+  every i in 1..levels.size { levels[i - 1] != levels[i] }
 }
 
 pub proof fn greater_fraction_never_lowers_the_plane(gauge: Gauge, less: F64, more: F64) {
@@ -261,4 +290,76 @@ proof fn slice_search_keeps_order(
     slice_search_keeps_order(slice, less, more, low, middle, steps - 1)
     slice_search_keeps_order(slice, less, more, middle, high, steps - 1)
   }
+}
+
+pub proof fn higher_level_never_gives_a_smaller_fraction(gauge: Gauge, lower: F64, higher: F64) {
+  require lower.is_finite(), higher.is_finite(), lower <= higher
+  claim gauge.fraction_at(lower) <= gauge.fraction_at(higher)
+
+  fractions_keep_order(gauge, lower, higher, 0, gauge.levels.size - 1, 0.0, 1.0)
+}
+
+proof fn fractions_keep_order(
+  gauge: Gauge,
+  lower: F64,
+  higher: F64,
+  first: Size,
+  last: Size,
+  least: F64,
+  most: F64,
+) {
+  require lower <= higher, first <= last < gauge.levels.size, least <= most
+  decreases last - first
+  claim gauge.fraction_between(lower, first, last, least, most)
+    <= gauge.fraction_between(higher, first, last, least, most)
+
+  if last - first <= 1 {
+    (low, high) = (gauge.levels[first], gauge.levels[last])
+    slice = Slice.new(gauge.surface, low, high)
+    slice_fractions_keep_order(slice, lower, higher, low, high, least, most, halvings)
+  } else {
+    middle = (first + last) / 2
+    reached = within(gauge.fraction_at_level(middle), least, most)
+    fractions_keep_order(gauge, lower, higher, first, middle, least, reached)
+    fractions_keep_order(gauge, lower, higher, middle, last, reached, most)
+  }
+}
+
+proof fn slice_fractions_keep_order(
+  slice: Slice,
+  lower: F64,
+  higher: F64,
+  low: F64,
+  high: F64,
+  least: F64,
+  most: F64,
+  steps: Size,
+) {
+  require lower <= higher, least <= most
+  decreases steps
+  claim fraction_in_slice(slice, lower, low, high, least, most, steps)
+    <= fraction_in_slice(slice, higher, low, high, least, most, steps)
+
+  if steps > 0 {
+    middle = low + (high - low) / 2.0
+    reached = within(slice.fraction_below(middle), least, most)
+    slice_fractions_keep_order(slice, lower, higher, low, middle, least, reached, steps - 1)
+    slice_fractions_keep_order(slice, lower, higher, middle, high, reached, most, steps - 1)
+  }
+}
+
+// The `any` only rules out a solid whose vertices all have one height.
+pub proof fn ends_are_exact(gauge: Gauge, solid: Polyhedron, height: F64) {
+  require has_levels_of(gauge, solid), height.is_finite()
+  claim if every vertex in solid.vertices { height <= vertex.dot(gauge.up) } {
+    gauge.fraction_at(height) == 0.0
+  }
+
+  claim if (every vertex in solid.vertices { height >= vertex.dot(gauge.up) })
+      and (any vertex in solid.vertices { height > vertex.dot(gauge.up) }) {
+    gauge.fraction_at(height) == 1.0
+  }
+
+  prove any vertex in solid.vertices { vertex.dot(gauge.up) == gauge.levels[0] }
+  prove any vertex in solid.vertices { vertex.dot(gauge.up) == gauge.levels[gauge.levels.size - 1] }
 }

@@ -37,6 +37,9 @@ pub fn cut(solid: Polyhedron, direction: Vector, fraction: F64) -> Cut fails Bad
 // Cuts a solid at a plane, such as a facet's. Its normal points from the piece below to the piece
 // above, and may have any length.
 pub fn cut_at(solid: Polyhedron, plane: Plane) -> Cut fails BadPlane {
+  claim succeeds == (geometry.is_direction(plane.normal) and plane.height.is_finite())
+  claim if succeeds { identical(result, cutting.cut_at(solid, plane)) }
+
   cutting.cut_at(solid, plane)
 }
 
