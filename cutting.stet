@@ -48,17 +48,14 @@ pub fn cut_at(solid: Polyhedron, given: Plane) -> Cut fails BadPlane {
   plane = Plane { normal: measured.up, height: geometry.unit_height(given) }
   rounding = Extent.of(solid.vertices).length_rounding()
   depths = depths_under(plane, solid.vertices, rounding)
+  split(solid, plane, fraction_under(measured, plane.height, depths), depths, rounding)
+}
 
-  // The depths decide whether the plane only touches, so that the fraction agrees with the pieces.
-  fraction = if depths.all(depth => depth <= 0.0) {
-    0.0
-  } else if depths.all(depth => depth >= 0.0) {
-    1.0
-  } else {
-    measured.fraction_at(plane.height) catch _ { panic("a plane whose height overflows misses") }
-  }
-
-  split(solid, plane, fraction, depths, rounding)
+// The depths decide whether the plane only touches, so that the fraction agrees with the pieces.
+fn fraction_under(measured: Gauge, height: F64, depths: [F64]) -> F64 {
+  if depths.all(depth => depth <= 0.0) { return 0.0 }
+  if depths.all(depth => depth >= 0.0) { return 1.0 }
+  measured.fraction_at(height) catch _ { panic("a plane whose height overflows misses") }
 }
 
 fn split(solid: Polyhedron, plane: Plane, fraction: F64, depths: [F64], rounding: F64) -> Cut {
@@ -114,4 +111,43 @@ fn cap_corners(piece: Clipped, outward: Vector) -> List<Point> {
   rim = piece.vertices[..piece.rim_size]
   if piece.caps is [cap] and cap.size == rim.size { return cap.map(corner => rim[corner]) }
   geometry.convex_outline(rim, outward)
+}
+
+// This is only here for its proof.
+pub fn higher_plane_never_cuts_off_a_smaller_fraction(
+  solid: Polyhedron,
+  normal: Vector,
+  lower: F64,
+  higher: F64,
+) -> Bool {
+  require lower <= higher
+  claim if succeeds { result }
+
+  less = cut_at(solid, Plane { normal, height: lower })
+  more = cut_at(solid, Plane { normal, height: higher })
+  measured = Gauge.new(solid, normal)
+  proof geometry.scaling_keeps_order(normal, lower, higher)
+  prove less.plane.height <= more.plane.height
+  rounding = Extent.of(solid.vertices).length_rounding()
+  prove every vertex in solid.vertices { vertex.dot(measured.up).is_finite() }
+  proof depths_keep_order(
+    measured.up, less.plane.height, more.plane.height, solid.vertices, rounding,
+  )
+  proof if less.plane.height.is_finite() and more.plane.height.is_finite() {
+    gauge.higher_level_never_gives_a_smaller_fraction(
+      measured, less.plane.height, more.plane.height,
+    )
+  }
+
+  less.fraction <= more.fraction
+}
+
+proof fn depths_keep_order(up: Vector, lower: F64, higher: F64, vertices: [Point], rounding: F64) {
+  require lower <= higher, every vertex in vertices { vertex.dot(up).is_finite() }
+
+  spec shallow = depths_under(Plane { normal: up, height: lower }, vertices, rounding)
+  spec deep = depths_under(Plane { normal: up, height: higher }, vertices, rounding)
+  claim every i in 0..vertices.size { shallow[i] <= deep[i] }
+
+  prove every i in 0..vertices.size { lower - vertices[i].dot(up) <= higher - vertices[i].dot(up) }
 }

@@ -56,6 +56,19 @@ spec fn keeps_sign(part: F64, found: F64) -> Bool {
   (part < 0.0 or found >= 0.0) and (part > 0.0 or found <= 0.0)
 }
 
+pub proof fn scaling_keeps_order(normal: Vector, lower: F64, higher: F64) {
+  require is_direction(normal), lower <= higher
+  claim unit_height(Plane { normal, height: lower })
+    <= unit_height(Plane { normal, height: higher })
+
+  largest = normal.max_abs_component()
+  float_order.of_ratio_to_one(normal.x, largest)
+  float_order.of_ratio_to_one(normal.y, largest)
+  float_order.of_ratio_to_one(normal.z, largest)
+  prove 1.0 <= (normal / largest).length_squared() <= 3.0
+  prove lower / largest <= higher / largest
+}
+
 proof fn shortening_keeps_unit_parts(scaled: Vector) {
   require has_unit_parts(scaled)
   require scaled.x.abs() == 1.0 or scaled.y.abs() == 1.0 or scaled.z.abs() == 1.0
