@@ -203,9 +203,8 @@ pub proof fn greater_reading_never_gives_a_smaller_fraction(stick: Dipstick, les
   prove stick.length - more <= stick.length - less
   (under, over) = (stick.height_at(less), stick.height_at(more))
   prove under <= over
-  gauge.higher_level_never_gives_a_smaller_fraction(
-    stick.gauge, stick.foot.height, stick.top.height,
-  )
+
+  // The foot, the two readings and the top are in order of height, so their fractions are too.
   gauge.higher_level_never_gives_a_smaller_fraction(stick.gauge, stick.foot.height, over)
   gauge.higher_level_never_gives_a_smaller_fraction(stick.gauge, under, over)
   gauge.higher_level_never_gives_a_smaller_fraction(stick.gauge, under, stick.top.height)
