@@ -2,10 +2,11 @@
 
 ## Open questions about the spec
 - **Should a dipstick whose foot is very far from the solid be refused?** We accept it. But a reading
-  is measured from the foot and has only 16 digits. So once the foot is about 1,000 times as far away
-  as the solid is large, a fraction that's turned into a reading and back can miss the solid's
-  tolerance: by about 1e-10 for a unit cube and a foot that's 1e6 below it. The alternatives are to
-  refuse such a stick, or to give each stick a tolerance of its own.
+  is measured from the foot and has only 16 digits. So once the foot is a few thousand times as far
+  away as the solid is large, a fraction that's turned into a reading and back can miss the solid's
+  tolerance. For a unit cube, whose tolerance is 5e-13, the error is 7e-14 with a foot that's 1,000
+  below it, 2e-12 at 10,000 and 8e-11 at a million. The alternatives are to refuse such a stick, or
+  to give each stick a tolerance of its own.
 
 ## Rules that must always hold
 1. The piece below the plane holds the fraction that I asked for, within tolerance, and the piece

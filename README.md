@@ -2,12 +2,13 @@
 
 A Stet package for when you know how much is filled, and need to find where the surface lies. It
 positions a plane to cut a required fraction from a convex solid, such as a tilted tank, and it
-rebuilds a boundary surface from a grid of partly filled cells, as in a fluid simulation.
+rebuilds a boundary surface from a grid of partly filled cells, as in a fluid simulation. It also
+goes the other way, from a height, a plane or a wet mark on a dipstick to how much is filled.
 
 Add it to your project with `stet add PATH/TO/THIS/FOLDER local/waterline`.
 
 ```stet
-import local/waterline { Gauge, Grid, Polyhedron }
+import local/waterline { Dipstick, Gauge, Grid, Polyhedron }
 import vectors { vec3 }
 
 fn main() {
@@ -19,7 +20,13 @@ fn main() {
   Console.print("{cut.face.size} corners")                               // 4 corners
 
   // If you only need the plane, a gauge skips building the pieces.
-  Console.print(Gauge.new(tank, up).plane_at(0.5).height.to_fixed(3))  // 0.597
+  gauge = Gauge.new(tank, up)
+  Console.print(gauge.plane_at(0.5).height.to_fixed(3))  // 0.597
+
+  // A reading can mean a range of volumes. Here the tank holds some before the stick gets wet.
+  stick = Dipstick.new(gauge, foot: vec3(1.0, 0.5, 0.0), top: vec3(1.0, 0.5, 1.0))
+  held = stick.contents_at(0.0)
+  Console.print("{held.least_volume} to {held.greatest_volume.to_fixed(3)}")  // 0 to 0.050
 
   // Here's a column of three cells: full, a quarter full and empty.
   for facet in waterline.reconstruct(Grid.new([1, 1, 3], [1.0, 0.25, 0.0])) {
@@ -36,14 +43,22 @@ demo/main.stet is a longer example, with a tank that isn't a box. Run it with
 | `Polyhedron.new(vertices, faces, precision)` | Makes a solid, or fails with a `BadSolid` that says that it's open, warped, dented or wound twice. A face lists its corners by position in `vertices`. If the coordinates were rounded, give a `precision`, such as 0.001 for three decimals. |
 | `Polyhedron.box(a, b)` | Makes a box from two opposite corners. |
 | `solid.tolerance()` | Says how far a cut may be from the fraction that you asked for. It's about 5e-13 for a unit cube, and grows if the solid is thin, is far from the origin or has a `precision`. That last part allows for faces as warped as the precision permits, and for the true solid that the rounded coordinates stand for. |
-| `cut(solid, direction, fraction)` | Returns the `plane`, the pieces `below` and `above` it, and the corners of the cut `face`. A piece can be cut again. It's none if it's empty, or too thin to tell from empty. |
+| `cut(solid, direction, fraction)` | Returns the `plane`, its `fraction`, the pieces `below` and `above` it, and the corners of the cut `face`. A piece can be cut again. It's none if it's empty, or too thin to tell from empty. |
+| `cut_at(solid, plane)` | Returns the same for a `Plane { normal, height }` that you give, such as a facet's. Its normal may have any length, and it comes back scaled to a length of 1. It may miss the solid. |
 | `Gauge.new(solid, direction)`, `gauge.plane_at(fraction)` | Finds just the plane: the points p for which `normal.dot(p) == height`. |
+| `gauge.fraction_at(height)` | Returns the fraction that's below a height along `gauge.up`. |
+| `Dipstick.new(gauge, foot, top)` | Fits a straight stick, which may lean or reach outside the solid. A reading is the wet length from its foot, up to `stick.length`. |
+| `stick.contents_at(reading)` | Returns the `least_fraction` and `greatest_fraction` that a reading can mean, and those as `least_volume` and `greatest_volume`. They're equal, except at the stick's ends. |
+| `stick.reading_at(fraction)` | Returns `:wet(reading)`, or `:dry` or `:covered` if the level is past an end. |
+| `stick.table(step)` | Returns a `Row`, with its `reading` and `contents`, for 0, each multiple of the step and the length. There can be up to a million. |
 | `Grid.new(counts, fractions, spacing, origin, noise)` | Makes a grid of box-shaped cells, with x changing fastest in `fractions`. The last three are optional. A fraction within `noise` of 0 or 1 counts as empty or full, so give one if your simulation leaves values such as -1e-17. |
 | `reconstruct(grid)` | Returns a `Facet` for each mixed cell, with its `cell`, `plane` and `corners`. If `is_unclear` is set, the neighbors gave no direction, and the facet is simply level. |
 
 On one core, a ball of 120,000 vertices takes about 0.3 s to check and 35 ms to cut. Checking takes
 longer where flat or straight sides are finely meshed, and grows about as the size to the power of
 1.5: a tilted box of 80,000 vertices takes 3 or 4 s. A grid takes about 0.4 µs for each mixed cell.
+For a round tank of 10,000 vertices, a reading takes about 1.5 ms, a table of 2,000 rows 0.7 s, and
+one of a million 2 s.
 
 ## What's proved
 These hold for the real floating-point code, in every call that doesn't panic.
@@ -56,6 +71,16 @@ These hold for the real floating-point code, in every call that doesn't panic.
 - **Nor does it lower a facet's plane,** in one cell of two grids that have the same spacing and
   origin, if the direction that's estimated for that cell is the same or is unclear in both. That the
   plane's height is finite is only tested.
+- **A higher level never gives a smaller fraction,** for one gauge, or for cuts of one solid at planes
+  that have the same normal. The fraction is always from 0 to 1.
+- **A gauge gives exactly 0 at or under the lowest vertex,** and exactly 1 at or over the highest,
+  so long as that's higher than the lowest.
+- **A greater reading never gives a smaller least or greatest fraction, and a greater fraction never
+  gives a smaller reading.** Dry counts as less than any number, and covered as more. A reading
+  that's returned is from 0 to the stick's length.
+- **Each row of a table has exactly what its reading gives alone.** The first is at 0 and the last at
+  the length, and there are at most a million. Which rows lie between is only tested, and so is which
+  steps are refused.
 - **Each mixed cell gets exactly one facet,** which names that cell and has three to six corners.
   Empty and full cells get none.
 - **A facet is flagged exactly when no direction was found,** and otherwise its normal comes from the
@@ -63,7 +88,11 @@ These hold for the real floating-point code, in every call that doesn't panic.
   along all three axes, as for a droplet, a bubble or an even mist. Which other cells count as clear
   is only tested.
 - A gauge or a cut is refused exactly when the direction is zero or isn't finite, or the fraction
-  isn't from 0 to 1.
+  isn't from 0 to 1. A height is refused exactly when it isn't finite, and a plane when its normal is
+  zero or any of its numbers isn't finite.
+- A dipstick is refused if an end isn't finite or its top isn't higher than its foot. That a sound
+  one is accepted is only tested. It accepts every fraction from 0 to 1 and no other, and every
+  reading from 0 to its length. How far past the length a reading may be is only tested.
 - A solid's or a piece's `volume` is the one that's measured from the faces that it stores. That the
   measure is right is only tested.
 - If a cut has no piece on one side, the other piece is the whole solid. That a piece is only missing
@@ -84,6 +113,12 @@ piece of a cut isn't checked again, though the tests do that.
   and they're tighter than `tolerance()`. The inputs include plates, needles, rounded coordinates,
   nearly level faces and fractions next to 0 and 1. Solids with rounded faces that aren't convex,
   and those at the limits of size, are only held to `tolerance()`.
+- **The fraction for a height, a plane or a reading is the true one,** by the same model, and so are a
+  reading's volumes. A fraction comes back from its height or its reading within the model's limits.
+  The sticks reach up to twice the solid's size outside it. One whose foot is thousands of times
+  that size away can miss `tolerance()`, as NOTES.md says.
+- **A plane that misses or only touches** gives exactly 0 or 1, and leaves the solid on the right
+  side.
 - **Corners are in the right places.** Those of a cut face or a facet are on its plane and run the
   right way, and a cut face spans all that the plane touches. Each piece stays on its own side, and
   those of an exact solid are convex.
