@@ -1,12 +1,7 @@
 # Notes
 
 ## Open questions about the spec
-- **Should a dipstick whose foot is very far from the solid be refused?** We accept it. But a reading
-  is measured from the foot and has only 16 digits. So once the foot is a few thousand times as far
-  away as the solid is large, a fraction that's turned into a reading and back can miss the solid's
-  tolerance. For a unit cube, whose tolerance is 5e-13, the error is 7e-14 with a foot that's 1,000
-  below it, 2e-12 at 10,000 and 8e-11 at a million. The alternatives are to refuse such a stick, or
-  to give each stick a tolerance of its own.
+None.
 
 ## Rules that must always hold
 1. The piece below the plane holds the fraction that I asked for, within tolerance, and the piece
@@ -23,8 +18,14 @@
    gives a smaller reading, not even by a rounding error.
 8. The fraction for a level is the true one within tolerance, so a fraction that's turned into a
    height or a reading and back returns within tolerance. It's exactly 0 at or under the lowest
-   vertex, and exactly 1 at or over the highest.
+   vertex, and exactly 1 at or over the highest. For a reading, the limit is a stick whose foot is a
+   few thousand times as far away as the solid is large, since a reading has only 16 digits. For a
+   unit cube, whose tolerance is 5e-13, the error is 7e-14 with a foot that's 1,000 below it, 2e-12
+   at 10,000 and 8e-11 at a million.
 9. Each row of a dipstick's table has exactly what its reading gives alone.
+10. Every face of a solid that's given as triangles has three corners, and no vertex is added, lost
+    or moved. Asking for it is never refused, and it's closed like any other solid.
+11. A solid that's given as triangles has the solid's volume, within the solid's tolerance.
 
 ## Other rules that a user would notice
 - A solid's faces may all run counterclockwise or all clockwise, but not some of each. They're
@@ -69,6 +70,10 @@
   stick that's wholly over the solid reads 0 when it's full, and one that's wholly under it reads its
   length when it's empty.
 - A table's limit of a million rows counts the rows at 0 and at the length.
+- A solid's triangles come in the order of its faces, and a face that's a triangle stays as it is.
+  The same solid always gets the same ones, and keeps its precision.
+- A face's triangles cover it once, stay inside it and run counterclockwise, to within the precision
+  and rounding. None has its corners in one line, wherever that can be avoided.
 
 ### Settled by the owner
 - **A flagged cell gets a facet.** It's level, holds the right volume and carries the flag.
@@ -87,3 +92,5 @@
   fraction can change that direction, and planes that face different ways have no order. In the
   column [0.3, f, 0.34], the middle facet faces down at z = 1.61 when f is 0.39, and is flagged and
   faces up at 1.41 when it's 0.41.
+- **A dipstick whose foot is very far from the solid is accepted,** since no real stick is. Rule 8
+  gives the limit. The other choices above for dipsticks and planes are accepted too.
