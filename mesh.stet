@@ -2,6 +2,9 @@
 
 import ./geometry { Face }
 
+// The vertices that each edge goes from and to.
+pub type Edges = Set<(Int, Int)>
+
 // Every edge is in exactly two faces, which run along it in opposite ways.
 pub spec fn is_closed(vertex_count: Int, faces: [Face]) -> Bool {
   are_polygons(vertex_count, faces) and has_paired_edges(faces)
@@ -51,6 +54,11 @@ pub fn next(at: Int, size: Size) -> Int {
 
 pub fn previous(at: Int, size: Size) -> Int {
   if at > 0 { at - 1 } else { size - 1 }
+}
+
+// Returns the vertices before and after one of a face's corners.
+pub fn neighbors(face: [Int], at: Int) -> (Int, Int) {
+  (face[previous(at, face.size)], face[next(at, face.size)])
 }
 
 pub proof fn turning_over_keeps_it_closed(vertex_count: Int, faces: [Face], turned: [Face]) {

@@ -89,3 +89,21 @@ pub fn is_closed(vertex_count: Int, faces: [List<Int>]) -> Bool {
   used == Set.of(List.filled_by(vertex_count, i => i))
     and sharers.all((_, starts) => starts.size == 2 and starts[0] != starts[1])
 }
+
+// Says whether some triangles fit together edge to edge, with just the face's edges left over.
+pub fn is_tiling(face: [Int], triangles: [List<Int>]) -> Bool {
+  var left_over = Set<(Int, Int)>()
+  for triangle in triangles {
+    for i, from in triangle {
+      to = triangle[(i + 1) % 3]
+      if left_over.has((from, to)) { return false }
+      if left_over.has((to, from)) {
+        left_over.swap_remove((to, from))
+      } else {
+        left_over.add((from, to))
+      }
+    }
+  }
+
+  left_over == Set.of(List.filled_by(face.size, i => (face[i], face[(i + 1) % face.size])))
+}

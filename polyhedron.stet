@@ -6,6 +6,7 @@ import ./geometry { Extent, Face, Point }
 import ./mesh
 import ./point_tree { PointTree }
 import ./support { max_dent }
+import ./triangles
 import ./winding
 
 // If the corners of a flat, convex face each move by some distance, they stay within this many
@@ -134,6 +135,13 @@ pub fn Polyhedron.tolerance(self) -> F64 {
   // The first is the greater, unless there are very many faces that aren't convex.
   rounding = max(10.0 * extent.volume_rounding(), max_dent * search_blur(0.0, extent) * area)
   (rounding + max_warp * @precision * area) / @volume
+}
+
+// Returns the same solid with each face replaced by its triangles, as viewers and STL files need.
+pub fn Polyhedron.triangulated(self) -> Polyhedron {
+  faces = triangles.split(@faces)
+  volume = geometry.enclosed_volume(@vertices, faces)
+  Polyhedron { vertices: @vertices, faces, volume, precision: @precision }
 }
 
 // Makes a solid from a closed surface that was clipped from another, or returns none if it has no

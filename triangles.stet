@@ -1,0 +1,59 @@
+// Splits the faces of a closed surface into triangles, and keeps it closed.
+//
+// A face loses one corner at a time, along the diagonal between that corner's neighbors. Two faces
+// can share both of those, so a diagonal is only drawn if it isn't an edge already.
+
+import ./geometry { Face }
+import ./mesh { Edges, next, previous }
+
+pub fn split(faces: [Face]) -> List<Face> {
+  var edges = edges_of(faces), made = List<Face>()
+  for face in faces {
+    // This makes a fan from the first corner.
+    ears = List.filled_by(face.size - 3, i => face.size - 1 - i)
+    made.append(split_face(face, ears, edit edges))
+  }
+
+  made
+}
+
+fn edges_of(faces: [Face]) -> Edges {
+  var edges = Edges()
+  for face in faces {
+    for i, from in face { edges.add((from, face[next(i, face.size)])) }
+  }
+
+  edges
+}
+
+// `ears` has the corners to cut off, each by its position among those that are left by then.
+fn split_face(face: [Int], ears: [Int], edit edges: Edges) -> List<Face> {
+  require ears.size == face.size - 3
+
+  var rest = copy face, made = List<Face>()
+  for wanted in ears {
+    // One is always free, unless the surface has a fin or a tunnel. Then staying closed comes
+    // first.
+    at = free_corner(rest, wanted, edges) else break
+    (from, to) = mesh.neighbors(rest, at)
+    made.push([to, from, rest[at]])
+    edges.add((from, to))
+    edges.add((to, from))
+    rest.remove(at)
+  }
+
+  made.push(rest)
+  made
+}
+
+// Returns a corner whose neighbors have no edge between them. It's the wanted one, if it can be.
+fn free_corner(face: [Int], wanted: Int, edges: Edges) -> Int? {
+  require 0 <= wanted < face.size
+
+  if not edges.has(mesh.neighbors(face, wanted)) { return wanted }
+  for at in 0..face.size {
+    if not edges.has(mesh.neighbors(face, at)) { return at }
+  }
+
+  none
+}
