@@ -107,3 +107,29 @@ pub fn is_tiling(face: [Int], triangles: [List<Int>]) -> Bool {
 
   left_over == Set.of(List.filled_by(face.size, i => (face[i], face[(i + 1) % face.size])))
 }
+
+// Returns the least of a triangle's three heights.
+pub fn width(corners: [Vec3<F64>]) -> F64 {
+  sides = [corners[1] - corners[0], corners[2] - corners[1], corners[0] - corners[2]]
+  longest = sides.max_by(side => side.length()) else panic("there are three")
+  along = longest.normalize() else return 0.0
+  sides.map(side => side.cross(along).length()).max() else 0.0
+}
+
+// Returns the least sum of faults that any way of splitting a polygon into triangles has.
+pub fn fewest_faults(corners: [Vec3<F64>], faults_of: fn([Vec3<F64>]) -> Int) -> Int {
+  var fewest = Map<(Int, Int), Int>()
+  for span in 1..corners.size {
+    for a in 0..corners.size - span {
+      c = a + span
+      sums = List.filled_by(span - 1, i => {
+        b = a + 1 + i
+        fewest[(a, b)] + fewest[(b, c)] + faults_of([corners[a], corners[b], corners[c]])
+      })
+
+      fewest[(a, c)] = sums.min() else 0
+    }
+  }
+
+  fewest[(0, corners.size - 1)]
+}

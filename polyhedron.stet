@@ -139,7 +139,7 @@ pub fn Polyhedron.tolerance(self) -> F64 {
 
 // Returns the same solid with each face replaced by its triangles, as viewers and STL files need.
 pub fn Polyhedron.triangulated(self) -> Polyhedron {
-  faces = triangles.split(@faces)
+  faces = triangles.split(@vertices, @faces, @precision)
   volume = geometry.enclosed_volume(@vertices, faces)
   Polyhedron { vertices: @vertices, faces, volume, precision: @precision }
 }

@@ -76,6 +76,27 @@ pub fn cube_with_strips(tips: [F64]) -> Polyhedron {
   Polyhedron.new(plain.vertices + tips.map(tip => vec3(1.0 - tip, tip, 1.0)), faces)
 }
 
+// Adds vertices partway along some edges, which both of an edge's faces get for a corner.
+pub fn with_split_edges(solid: Polyhedron, count: Size, edit rng: Rng) -> Polyhedron {
+  var vertices = copy solid.vertices, faces = copy solid.faces
+  for _ in 0..count {
+    chosen = faces[rng.below(faces.size)]
+    start = rng.below(chosen.size)
+    ends = [chosen[start], chosen[(start + 1) % chosen.size]]
+    for edit face in faces {
+      at = List
+          .filled_by(face.size, i => i)
+          .find_where(i => ends.has(face[i]) and ends.has(face[(i + 1) % face.size]))
+        else continue
+      face.insert(if at == face.size - 1 and rng.chance(0.5) { 0 } else { at + 1 }, vertices.size)
+    }
+
+    vertices.push(vertices[ends[0]].mix(vertices[ends[1]], F64(1 + rng.below(3)) / 4.0))
+  }
+
+  Polyhedron.new(vertices, faces, solid.precision)
+}
+
 pub fn rounded(vertices: [Point], decimals: Size) -> List<Point> {
   vertices.map(vertex => vertex.map(x => x.round_to(decimals)))
 }

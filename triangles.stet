@@ -3,15 +3,18 @@
 // A face loses one corner at a time, along the diagonal between that corner's neighbors. Two faces
 // can share both of those, so a diagonal is only drawn if it isn't an edge already.
 
-import ./geometry { Face }
-import ./mesh { Edges, next, previous }
+import ./ears
+import ./geometry { Extent, Face, Point }
+import ./mesh { Edges, next }
+import ./outline { Blur, Outline }
 
-pub fn split(faces: [Face]) -> List<Face> {
+pub fn split(vertices: [Point], faces: [Face], precision: F64) -> List<Face> {
+  rounding = Extent.of(vertices).length_rounding()
+  blur = Blur { rounding, with_precision: rounding + precision }
   var edges = edges_of(faces), made = List<Face>()
   for face in faces {
-    // This makes a fan from the first corner.
-    ears = List.filled_by(face.size - 3, i => face.size - 1 - i)
-    made.append(split_face(face, ears, edit edges))
+    order = ears.choose(Outline.new(vertices, face, edges, blur))
+    made.append(split_face(face, order, edit edges))
   }
 
   made
@@ -26,12 +29,12 @@ fn edges_of(faces: [Face]) -> Edges {
   edges
 }
 
-// `ears` has the corners to cut off, each by its position among those that are left by then.
-fn split_face(face: [Int], ears: [Int], edit edges: Edges) -> List<Face> {
-  require ears.size == face.size - 3
+// `order` has the corners to cut off, each by its position among those that are left by then.
+fn split_face(face: [Int], order: [Int], edit edges: Edges) -> List<Face> {
+  require order.size == face.size - 3
 
   var rest = copy face, made = List<Face>()
-  for wanted in ears {
+  for wanted in order {
     // One is always free, unless the surface has a fin or a tunnel. Then staying closed comes
     // first.
     at = free_corner(rest, wanted, edges) else break

@@ -1,14 +1,50 @@
-import random
+import random { Rng }
 import vectors { vec3 }
 import ./cutting
 import ./gauge { Gauge }
-import ./geometry { Point, Vector }
+import ./geometry { Plane, Point, Vector }
 import ./model
 import ./polyhedron { Polyhedron }
 import ./samples
 
-fn area_of(solid: Polyhedron, face: [Int]) -> Vector {
-  samples.area_of(face.map(corner => solid.vertices[corner]))
+fn area_of(solid: Polyhedron, face: [Int]) -> Vector { samples.area_of(corners_of(solid, face)) }
+
+fn corners_of(solid: Polyhedron, face: [Int]) -> List<Point> {
+  face.map(corner => solid.vertices[corner])
+}
+
+fn rounding_of(solid: Polyhedron) -> F64 {
+  2e-15 * (solid.vertices.map(vertex => vertex.length()).max() else 0.0)
+}
+
+// Counts the triangles whose corners are in a line, to within rounding.
+fn flats_of(solid: Polyhedron) -> Int {
+  limit = 5.0 * rounding_of(solid)
+  solid.faces.count(face => model.width(corners_of(solid, face)) <= limit)
+}
+
+// Triangles that fit together are inside their face unless one faces backward. That can't be helped
+// if the face crosses itself, as it may where a cut grazed it, so the model tries every other way.
+fn check_cover(solid: Polyhedron, face: [Int], parts: [Face], blur: F64) {
+  expect model.is_tiling(face, parts)
+
+  // A narrow face's own area may be lost in the blur.
+  triangles = parts.map(part => corners_of(solid, part))
+  widest = triangles.max_by(triangle => model.width(triangle)) else panic("there are triangles")
+  area = area_of(solid, face)
+  is_clear = area.x.hypot(area.y).hypot(area.z) > blur * geometry.perimeter(solid.vertices, face)
+  up = geometry.unit(if is_clear { area } else { samples.area_of(widest) }) else return
+  if triangles.any(triangle => is_backward(triangle, up, 4.0 * blur)) {
+    corners = corners_of(solid, face)
+    sides: List<Vector> = if is_clear { [up] } else { [up, -up] }
+    for side in sides {
+      expect model.fewest_faults(corners, triangle => Int(is_backward(triangle, side, blur))) > 0
+    }
+  }
+}
+
+fn is_backward(triangle: [Point], up: Vector, limit: F64) -> Bool {
+  samples.area_of(triangle).dot(up) < 0.0 and model.width(triangle) > limit
 }
 
 // Asks for a solid's triangles, and checks all that a caller is promised.
@@ -20,10 +56,11 @@ fn checked_triangles(solid: Polyhedron) -> Polyhedron {
   expect (made.volume / solid.volume).is_near(1.0, solid.tolerance())
   expect (model.volume(made) / solid.volume).is_near(1.0, solid.tolerance())
 
+  blur = solid.precision + rounding_of(solid)
   var first = 0
   for face in solid.faces {
     parts = made.faces[first..first + face.size - 2]
-    expect if face.size == 3 { parts[0] == face } else { model.is_tiling(face, parts) }
+    if face.size == 3 { expect parts[0] == face } else { check_cover(solid, face, parts, blur) }
     first += parts.size
   }
 
@@ -78,6 +115,87 @@ test "a solid's triangles make a solid that's cut like any other" (seed: u32) {
   cut = cutting.cut(made, samples.awkward_direction(made, edit rng), fraction)
   expect model.fraction_below(solid, cut.plane).is_near(fraction, model.rounding_limit(solid))
   expect ((cut.below?.volume else 0.0) / solid.volume).is_near(fraction, solid.tolerance())
+}
+
+test "an arrowhead is split through its notch, whichever corner it starts from" {
+  (cube, start) = (samples.cube(), each(0..4))
+  arrowhead: Face = [5, 8, 6, 4]
+  lid: List<Face> = [arrowhead[start..] + arrowhead[..start], [5, 7, 8], [7, 6, 8]]
+  faces = lid + [cube.faces[0]] + cube.faces[2..]
+  made = checked_triangles(Polyhedron.new(cube.vertices + [vec3(0.25, 0.25, 1.0)], faces))
+  expect made.faces.size == 14
+  for triangle in made.faces[..2] {
+    expect area_of(made, triangle) == vec3(0.0, 0.0, 0.125) and triangle.has(8) and triangle.has(4)
+  }
+}
+
+test "vertices partway along the edges leave no triangle in a line" (seed: u32) {
+  var rng = random.new(seed)
+  solid = samples.with_split_edges(samples.any_solid(edit rng), 1 + rng.below(12), edit rng)
+  expect flats_of(checked_triangles(solid)) == 0
+}
+
+test "rounding doesn't pass off a line for a triangle" (seed: u32) {
+  var rng = random.new(seed)
+  exact = samples.turned(samples.with_split_edges(samples.cube(), 3, edit rng), edit rng)
+  made = checked_triangles(Polyhedron.new(samples.rounded(exact.vertices, 6), exact.faces, 1e-6))
+  expect made.faces.all(face => model.width(corners_of(exact, face)) > 0.001)
+}
+
+test "the fuel in a tank of triangles has no triangle in a line" (seed: u32) {
+  var rng = random.new(seed)
+  tank = samples.turned(samples.any_shape(edit rng), edit rng).triangulated()
+  cut = cutting.cut(tank, samples.any_direction(edit rng), 0.01 + 0.98 * rng.float())
+  expect flats_of(checked_triangles(cut.below else panic("it isn't empty"))) == 0
+}
+
+test "a face with no area is split, and the others keep clear of its line" {
+  // The lid and a wall each have a corner partway along their edge, and a sliver joins the two.
+  cube = samples.cube()
+  odd: List<Face> = [[4, 9, 5, 8], [4, 8, 5, 7, 6], [0, 1, 5, 9, 4]]
+  start = each(0..3)
+  faces = odd[start..] + odd[..start] + [cube.faces[0]] + cube.faces[3..]
+  vertices = cube.vertices + [vec3(0.5, 0.0, 1.0), vec3(each(0.25, 0.5), 0.0, 1.0)]
+  expect flats_of(checked_triangles(Polyhedron.new(vertices, faces))) == 2
+}
+
+test "where a cut leaves two arms of a face joined along a line, only that line is flat" {
+  cut = cutting.cut_at(samples.cube_with_strips([0.25]), Plane {
+    normal: vec3(1.0, -1.0, 0.0),
+    height: 0.25,
+  })
+
+  // The strip has four corners on that line.
+  expect flats_of(checked_triangles(cut.below else panic("it isn't empty"))) == 2
+}
+
+test "narrow faces that aren't convex, and their pieces, are covered within the precision" (
+  seed: u32,
+) {
+  check_strips(seed)
+}
+
+test "a face that a grazing cut has crossed over itself still gets its triangles" {
+  check_strips(2670333843)
+}
+
+fn check_strips(seed: u32) {
+  var rng = random.new(seed)
+  tips = List.filled_by(1 + rng.below(6), _ => samples.power_of_ten(edit rng, -6, 0))
+  exact = samples.turned(samples.cube_with_strips(tips.sorted_by(tip => tip)), edit rng)
+  precision = if rng.chance(0.3) { 0.0 } else { samples.power_of_ten(edit rng, -15, -2) }
+  shaken = exact.vertices.map(vertex => vertex + samples.any_direction(edit rng) * precision)
+  check_pieces(Polyhedron.new(shaken, exact.faces, precision), edit rng)
+}
+
+fn check_pieces(take solid: Polyhedron, edit rng: Rng) {
+  for _ in 0..4 {
+    _ = checked_triangles(solid)
+    direction = samples.awkward_direction(solid, edit rng)
+    cut = cutting.cut(solid, direction, samples.awkward_fraction(edit rng))
+    pieces = [cut.below, cut.above].filter_map(piece => piece)
+    solid = pieces[rng.below(pieces.size)]
+  }
 }
 
 // Each fin is two triangles with no area, back to back, that lie along a diagonal of the floor.
