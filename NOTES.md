@@ -74,6 +74,10 @@ None.
   The same solid always gets the same ones, and keeps its precision.
 - A face's triangles cover it once, stay inside it and run counterclockwise, to within the precision
   and rounding. None has its corners in one line, wherever that can be avoided.
+- A cut that grazes a flat side with faces that aren't convex can leave one crossed over itself, or
+  lying on another. Its triangles then stray as little as they can while the solid stays closed.
+- The triangles' `volume` is measured again, so it can differ a little if a face is warped. If the
+  solid is so much thinner than its warp that they hold nothing, they keep the solid's own `volume`.
 
 ### Settled by the owner
 - **A flagged cell gets a facet.** It's level, holds the right volume and carries the flag.

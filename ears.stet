@@ -19,6 +19,8 @@ data Cost {
 
 Cost is Ordered
 
+data Plan { order: List<Int>, cost: Cost }
+
 // The best way to fill in between two corners has a triangle from them to `apex`.
 data Filling { cost: Cost = Cost {}, apex: Int = 0 }
 
@@ -26,7 +28,12 @@ data Filling { cost: Cost = Cost {}, apex: Int = 0 }
 pub fn choose(shape: Outline) -> List<Int> {
   size = shape.face.size
   if has_clear_fan(shape) { return List.filled_by(size - 3, i => size - 1 - i) }
-  best_order(shape, List.filled_by(size, at => at))
+
+  corners = List.filled_by(size, at => at)
+  plan = best_plan(shape, corners)
+  if shape.has_clear_side or plan.cost.overhang <= shape.blur.with_precision { return plan.order }
+  other = best_plan(shape.turned_over(), corners)
+  if other.cost < plan.cost { other.order } else { plan.order }
 }
 
 // A fan from the first corner is how a face is measured, so it leaves even a warped solid's volume
@@ -41,7 +48,7 @@ fn has_clear_fan(shape: Outline) -> Bool {
 }
 
 // Weighs every way to split what's left of a face, in a time that grows as the cube of its size.
-fn best_order(shape: Outline, corners: [Int]) -> List<Int> {
+fn best_plan(shape: Outline, corners: [Int]) -> Plan {
   size = corners.size
   var best = List.filled(size, List.filled(size, Filling {}))
   for last in 2..size {
@@ -59,7 +66,7 @@ fn best_order(shape: Outline, corners: [Int]) -> List<Int> {
   }
 
   // The last triangle is what's left, and isn't cut off.
-  order_between(best, 0, size - 1)[..size - 3]
+  Plan { order: order_between(best, 0, size - 1)[..size - 3], cost: best[0][size - 1].cost }
 }
 
 // The later corners go first, so that the earlier ones keep their positions.

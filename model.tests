@@ -117,7 +117,7 @@ pub fn width(corners: [Vec3<F64>]) -> F64 {
 }
 
 // Returns the least sum of faults that any way of splitting a polygon into triangles has.
-pub fn fewest_faults(corners: [Vec3<F64>], faults_of: fn([Vec3<F64>]) -> Int) -> Int {
+pub fn fewest_faults(corners: [Int], faults_of: fn([Int]) -> Int) -> Int {
   var fewest = Map<(Int, Int), Int>()
   for span in 1..corners.size {
     for a in 0..corners.size - span {

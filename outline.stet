@@ -11,6 +11,9 @@ pub data Outline {
   spots: List<Spot>,  // One for each corner. They run counterclockwise.
   edges: read Edges,  // Those that the whole surface has so far.
   blur: Blur,
+
+  // If the face's area is lost in the blur, they may really run the other way.
+  has_clear_side: Bool,
 }
 
 // How far a vertex may be from its true place.
@@ -22,13 +25,14 @@ pub fn Outline.new(vertices: [Point], face: [Int], edges: Edges, blur: Blur) -> 
   offsets = face.map(corner => vertices[corner] - vertices[face[0]])
   along = longest_direction(offsets)
   across = longest_direction(offsets.map(offset => offset - along * along.dot(offset)))
-  is_turned_over = geometry.area_vector(vertices, face).dot(along.cross(across)) < 0.0
-  left = if is_turned_over { -across } else { across }
+  area = geometry.area_vector(vertices, face).dot(along.cross(across))
+  left = if area < 0.0 { -across } else { across }
   Outline {
     face,
     spots: offsets.map(offset => vec2(offset.dot(along), offset.dot(left))),
     edges,
     blur,
+    has_clear_side: area.abs() > blur.with_precision * geometry.perimeter(vertices, face),
   }
 }
 
@@ -36,6 +40,10 @@ pub fn Outline.new(vertices: [Point], face: [Int], edges: Edges, blur: Blur) -> 
 fn longest_direction(offsets: [Point]) -> Point {
   longest = offsets.max_by(offset => offset.length_squared()) else panic("a face has corners")
   geometry.unit(longest) else Point.zero()
+}
+
+pub fn Outline.turned_over(self) -> Outline {
+  Outline { ..self, spots: @spots.map(spot => vec2(spot.x, -spot.y)) }
 }
 
 // Says whether there's already an edge between two corners.

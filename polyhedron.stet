@@ -25,8 +25,10 @@ pub type Polyhedron {
 } where not vertices.is_empty() and volume > 0.0
   claim mesh.is_closed(@vertices.size, @faces)
 
-  // A gauge divides what these very faces hold by this, so it can't come from another listing.
-  claim identical(@volume, geometry.enclosed_volume(@vertices, @faces))
+  // A gauge divides what these very faces hold by this, so it can't come from another listing,
+  // unless they hold nothing. Only `triangulated` makes such a solid.
+  claim is_own_volume(@volume, @vertices, @faces)
+    or not is_measurable(geometry.enclosed_volume(@vertices, @faces), Extent.of(@vertices))
 
 pub type BadSolid =
   | not_finite(Int)  // The vertex.
@@ -76,6 +78,8 @@ pub fn Polyhedron.new(
   claim if fails :bad_face(_) or fails :unmatched_edge(_, _) {
     not mesh.is_closed(old vertices.size, old faces)
   }
+
+  claim if succeeds { is_own_volume(result.volume, result.vertices, result.faces) }
 
   if not (precision >= 0.0 and precision.is_finite()) { fail BadSolid.bad_precision }
   if vertices.find_where(vertex => not vertex.is_finite()) is some(at) {
@@ -140,7 +144,10 @@ pub fn Polyhedron.tolerance(self) -> F64 {
 // Returns the same solid with each face replaced by its triangles, as viewers and STL files need.
 pub fn Polyhedron.triangulated(self) -> Polyhedron {
   faces = triangles.split(@vertices, @faces, @precision)
-  volume = geometry.enclosed_volume(@vertices, faces)
+
+  // If a solid is no thicker than its faces are warped, other diagonals can take all of its volume.
+  measured = geometry.enclosed_volume(@vertices, faces)
+  volume = if is_measurable(measured, Extent.of(@vertices)) { measured } else { @volume }
   Polyhedron { vertices: @vertices, faces, volume, precision: @precision }
 }
 
@@ -152,6 +159,7 @@ pub fn piece_of(
   take faces: List<Face>,
 ) -> Polyhedron? {
   proved require mesh.is_closed(vertices.size, faces)
+  claim if result is some(piece) { is_own_volume(piece.volume, piece.vertices, piece.faces) }
 
   if vertices.is_empty() { return none }
   volume = geometry.enclosed_volume(vertices, faces)
@@ -165,6 +173,10 @@ pub fn piece_of(
 
 // No fraction can be taken of a volume that's lost in rounding.
 fn is_measurable(volume: F64, extent: Extent) -> Bool { volume > extent.volume_rounding() }
+
+spec fn is_own_volume(volume: F64, vertices: [Point], faces: [Face]) -> Bool {
+  identical(volume, geometry.enclosed_volume(vertices, faces))
+}
 
 fn check_corners(vertex_count: Size, faces: [Face]) {
   claim (fails :bad_face(_)) == not mesh.are_polygons(vertex_count, faces)

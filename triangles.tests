@@ -13,6 +13,8 @@ fn corners_of(solid: Polyhedron, face: [Int]) -> List<Point> {
   face.map(corner => solid.vertices[corner])
 }
 
+fn width_of(solid: Polyhedron, triangle: [Int]) -> F64 { model.width(corners_of(solid, triangle)) }
+
 fn rounding_of(solid: Polyhedron) -> F64 {
   2e-15 * (solid.vertices.map(vertex => vertex.length()).max() else 0.0)
 }
@@ -20,31 +22,46 @@ fn rounding_of(solid: Polyhedron) -> F64 {
 // Counts the triangles whose corners are in a line, to within rounding.
 fn flats_of(solid: Polyhedron) -> Int {
   limit = 5.0 * rounding_of(solid)
-  solid.faces.count(face => model.width(corners_of(solid, face)) <= limit)
+  solid.faces.count(face => width_of(solid, face) <= limit)
 }
 
-// Triangles that fit together are inside their face unless one faces backward. That can't be helped
-// if the face crosses itself, as it may where a cut grazed it, so the model tries every other way.
-fn check_cover(solid: Polyhedron, face: [Int], parts: [Face], blur: F64) {
+// Triangles that fit together are inside their face unless one faces backward. After a grazing cut
+// that can't always be helped: a face may cross itself, or need a diagonal that's an edge already.
+// So if one does, the model tries every other way.
+fn check_cover(solid: Polyhedron, face: [Int], parts: [Face], made: [Face], blur: F64) {
   expect model.is_tiling(face, parts)
 
   // A narrow face's own area may be lost in the blur.
-  triangles = parts.map(part => corners_of(solid, part))
-  widest = triangles.max_by(triangle => model.width(triangle)) else panic("there are triangles")
   area = area_of(solid, face)
   is_clear = area.x.hypot(area.y).hypot(area.z) > blur * geometry.perimeter(solid.vertices, face)
-  up = geometry.unit(if is_clear { area } else { samples.area_of(widest) }) else return
-  if triangles.any(triangle => is_backward(triangle, up, 4.0 * blur)) {
-    corners = corners_of(solid, face)
-    sides: List<Vector> = if is_clear { [up] } else { [up, -up] }
-    for side in sides {
-      expect model.fewest_faults(corners, triangle => Int(is_backward(triangle, side, blur))) > 0
-    }
+  widest = parts.max_by(part => width_of(solid, part)) else panic("there are triangles")
+  up = geometry.unit(if is_clear { area } else { area_of(solid, widest) }) else return
+  if not parts.any(part => is_backward(solid, part, up, 4.0 * blur)) { return }
+
+  // In a sliver that's all blur, faces lie on each other, and one may take another's only diagonal.
+  rivals = if solid.tolerance() > 1.0 {
+    made.filter(other => not parts.has(other))
+  } else {
+    solid.faces.filter(other => other != face)
+  }
+
+  taken = Set.of(rivals.flat_map(other => sides_of(other)))
+  ups: List<Vector> = if is_clear { [up] } else { [up, -up] }
+  for side in ups {
+    faults = model.fewest_faults(face, part => {
+      Int(is_backward(solid, part, side, blur) or sides_of(part).any(edge => taken.has(edge)))
+    })
+
+    expect faults > 0
   }
 }
 
-fn is_backward(triangle: [Point], up: Vector, limit: F64) -> Bool {
-  samples.area_of(triangle).dot(up) < 0.0 and model.width(triangle) > limit
+fn is_backward(solid: Polyhedron, triangle: [Int], up: Vector, limit: F64) -> Bool {
+  area_of(solid, triangle).dot(up) < 0.0 and width_of(solid, triangle) > limit
+}
+
+fn sides_of(face: [Int]) -> List<(Int, Int)> {
+  List.filled_by(face.size, i => (face[i], face[(i + 1) % face.size]))
 }
 
 // Asks for a solid's triangles, and checks all that a caller is promised.
@@ -60,7 +77,12 @@ fn checked_triangles(solid: Polyhedron) -> Polyhedron {
   var first = 0
   for face in solid.faces {
     parts = made.faces[first..first + face.size - 2]
-    if face.size == 3 { expect parts[0] == face } else { check_cover(solid, face, parts, blur) }
+    if face.size == 3 {
+      expect parts[0] == face
+    } else {
+      check_cover(solid, face, parts, made.faces, blur)
+    }
+
     first += parts.size
   }
 
@@ -139,7 +161,7 @@ test "rounding doesn't pass off a line for a triangle" (seed: u32) {
   var rng = random.new(seed)
   exact = samples.turned(samples.with_split_edges(samples.cube(), 3, edit rng), edit rng)
   made = checked_triangles(Polyhedron.new(samples.rounded(exact.vertices, 6), exact.faces, 1e-6))
-  expect made.faces.all(face => model.width(corners_of(exact, face)) > 0.001)
+  expect made.faces.all(face => width_of(exact, face) > 0.001)
 }
 
 test "the fuel in a tank of triangles has no triangle in a line" (seed: u32) {
@@ -197,6 +219,40 @@ fn check_pieces(take solid: Polyhedron, edit rng: Rng) {
     solid = pieces[rng.below(pieces.size)]
   }
 }
+
+test "a warped face that's convex keeps the very volume that it was measured with" (seed: u32) {
+  var rng = random.new(seed)
+  exact = samples.turned(samples.any_shape(edit rng), edit rng)
+  solid = Polyhedron.new(samples.rounded(exact.vertices, 3), exact.faces, precision: 0.001)
+  expect checked_triangles(solid).volume == solid.volume
+}
+
+test "a plate that's thinner than its warp keeps its volume, if its triangles hold none" {
+  // The notch of the arrowhead is sunk, so its triangles hold exactly nothing, or less than that.
+  (cube, thickness) = (samples.cube(), 1.0 / 8192.0)
+  vertices = (cube.vertices + [vec3(0.25, 0.25, each(-2.0, -3.0))]).map(
+    vertex => vertex * vec3(1.0, 1.0, thickness)
+  )
+  faces = [cube.faces[0]] + cube.faces[2..] + [[5, 8, 6, 4], [5, 7, 8], [7, 6, 8]]
+  plate = Polyhedron.new(vertices, faces, precision: 0.001)
+  made = checked_triangles(plate)
+  expect model.volume(made) <= 0.0 and made.volume == plate.volume
+  expect checked_triangles(made).volume == plate.volume
+
+  fraction = each(0.0, 0.3, 1.0)
+  cut = cutting.cut(made, each(vec3(0.0, 0.0, 1.0), vec3(1.0, 0.5, 0.0)), fraction)
+  expect ((cut.below?.volume else 0.0) / made.volume).is_near(fraction, made.tolerance())
+}
+
+test "a sliver from a grazing cut gets its triangles, though they hold nothing" {
+  check_strips(1065379897)
+}
+
+test "a face stays closed where it needs a diagonal that another face has drawn" {
+  check_strips(59850)
+}
+
+test "a face whose area is lost in the blur is tried from both sides" { check_strips(8165) }
 
 // Each fin is two triangles with no area, back to back, that lie along a diagonal of the floor.
 fn cube_with_fins(diagonals: [(Int, Int)]) -> Polyhedron {
