@@ -4,7 +4,12 @@
 // once. So if none is clockwise they're inside it, and each can be judged on its own. That also
 // holds for a face that touches itself, as when a cut leaves two arms of a V joined along a line.
 
+import ./mesh
 import ./outline { Outline }
+import ./trim
+
+// Weighing every way to split a face of this many corners takes under a millisecond.
+const max_weighed = 64
 
 // Moving each corner of a line by the blur can make a triangle twice that wide.
 const max_false_width = 2.0
@@ -29,11 +34,34 @@ pub fn choose(shape: Outline) -> List<Int> {
   size = shape.face.size
   if has_clear_fan(shape) { return List.filled_by(size - 3, i => size - 1 - i) }
 
-  corners = List.filled_by(size, at => at)
-  plan = best_plan(shape, corners)
-  if shape.has_clear_side or plan.cost.overhang <= shape.blur.with_precision { return plan.order }
-  other = best_plan(shape.turned_over(), corners)
-  if other.cost < plan.cost { other.order } else { plan.order }
+  // The corners are taken as they stand first, since the precision may be more than they need.
+  blur = max_false_width * shape.blur.with_precision
+  var best = plan(shape, slack: shape.blur.rounding)
+  if best.cost.overhang > blur and size > max_weighed {
+    best = cheaper(best, plan(shape, slack: blur))
+  }
+
+  if best.cost.overhang > blur and not shape.has_clear_side {
+    best = cheaper(best, plan(shape.turned_over(), slack: blur))
+  }
+
+  best.order
+}
+
+fn cheaper(take a: Plan, take b: Plan) -> Plan {
+  if b.cost < a.cost { b } else { a }
+}
+
+fn plan(shape: Outline, slack: F64) -> Plan {
+  trimmed = trim.down_to(max_weighed, shape, slack)
+  var corners = List.filled_by(shape.face.size, at => at), cost = Cost {}
+  for at in trimmed {
+    (from, to) = mesh.neighbors(corners, at)
+    cost = cost.plus(Cost.of(shape, from, corners.remove(at), to))
+  }
+
+  rest = best_plan(shape, corners)
+  Plan { order: trimmed + rest.order, cost: cost.plus(rest.cost) }
 }
 
 // A fan from the first corner is how a face is measured, so it leaves even a warped solid's volume

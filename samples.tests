@@ -76,6 +76,40 @@ pub fn cube_with_strips(tips: [F64]) -> Polyhedron {
   Polyhedron.new(plain.vertices + tips.map(tip => vec3(1.0 - tip, tip, 1.0)), faces)
 }
 
+// Returns a unit cube whose lid is two faces, which meet along a path from vertex 4 to vertex 7.
+// The path gives the x and y of the points between those.
+pub fn cube_with_seam(path: [(F64, F64)]) -> Polyhedron {
+  plain = cube()
+  between = List.filled_by(path.size, i => 8 + i)
+  lid: List<Face> = [[4, 5, 7] + between.reversed(), [7, 6, 4] + between]
+  vertices = plain.vertices + path.map(((x, y)) => vec3(x, y, 1.0))
+  Polyhedron.new(vertices, lid + [plain.faces[0]] + plain.faces[2..])
+}
+
+// A path that makes the lid two combs, whose teeth are of many lengths.
+pub fn any_combs(teeth: Size, edit rng: Rng) -> List<(F64, F64)> {
+  var path = List<(F64, F64)>()
+  for i in 1..=teeth {
+    y = F64(1 + rng.below(7)) / 8.0
+    path.append([(F64(i) / F64(teeth + 2), y), (F64(i + 1) / F64(teeth + 2), y)])
+  }
+
+  // Two teeth of one length share a corner.
+  path.dedup()
+  path
+}
+
+// A path that winds in to the middle of the lid, and out again between its own turns.
+pub fn spirals(turns: Size, steps: Size) -> List<(F64, F64)> {
+  inward = List.filled_by(turns * steps, i => {
+    (radius, angle) =
+      (0.45 - 0.4 * F64(i) / F64(turns * steps), tau * (0.625 + F64(i) / F64(steps)))
+    (0.5 + radius * angle.cos(), 0.5 + radius * angle.sin())
+  })
+
+  inward + inward.reversed().map(((x, y)) => (1.0 - x, 1.0 - y))
+}
+
 // Adds vertices partway along some edges, which both of an edge's faces get for a corner.
 pub fn with_split_edges(solid: Polyhedron, count: Size, edit rng: Rng) -> Polyhedron {
   var vertices = copy solid.vertices, faces = copy solid.faces

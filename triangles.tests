@@ -254,6 +254,72 @@ test "a face stays closed where it needs a diagonal that another face has drawn"
 
 test "a face whose area is lost in the blur is tried from both sides" { check_strips(8165) }
 
+fn any_winding_lid(edit rng: Rng) -> Polyhedron {
+  path = if rng.chance(0.5) {
+    samples.any_combs(1 + rng.below(60), edit rng)
+  } else {
+    samples.spirals(1 + rng.below(5), 4 + 2 * rng.below(5))
+  }
+
+  samples.cube_with_seam(path)
+}
+
+test "combs and spirals of any size are covered, with no triangle in a line" (seed: u32) {
+  var rng = random.new(seed)
+  upright = samples.with_split_edges(any_winding_lid(edit rng), rng.below(20), edit rng)
+  solid = if rng.chance(0.5) { samples.turned(upright, edit rng) } else { upright }
+
+  // A precision that the coordinates don't need changes nothing.
+  precision = if rng.chance(0.5) { 0.0 } else { samples.power_of_ten(edit rng, -4, 0) }
+  made = checked_triangles(Polyhedron.new(solid.vertices, solid.faces, precision))
+  expect flats_of(made) == 0
+  expect Polyhedron.new(made.vertices, made.faces) succeeds
+}
+
+test "a large comb that's cut through its teeth has only the flat triangles that it must" {
+  var rng = random.new(1)
+  solid = samples.cube_with_seam(samples.any_combs(50, edit rng))
+  level = Plane { normal: vec3(0.0, 1.0, 0.0), height: each(0.3, 0.5, 0.7) }
+  cut = cutting.cut_at(solid, level)
+  piece = each(cut.below, cut.above) else panic("neither is empty")
+  fewest = piece.faces.sum(face => model.fewest_faults(face, part => {
+    if is_backward(piece, part, area_of(piece, face), 1e-14) {
+      1000
+    } else {
+      Int(width_of(piece, part) < 1e-14)
+    }
+  }))
+
+  expect flats_of(checked_triangles(piece)) == fewest
+}
+
+test "a large face that's narrower than its blur is covered" (seed: u32) { check_zigzag(seed) }
+
+test "two corners that are shaken apart may be twice the blur apart" { check_zigzag(64) }
+
+fn check_zigzag(seed: u32) {
+  var rng = random.new(seed)
+
+  // One face is a zigzag, whose two sides cross each other once they're shaken.
+  zigzag = List.filled_by(40, i => (F64(i + 1) / 41.0, 0.25 + 0.5 * F64(i % 2)))
+  seamed = samples.cube_with_seam(zigzag)
+  (near, far) = (List.filled_by(40, i => 8 + i), List.filled_by(40, i => 48 + i))
+  lid: List<Face> = [seamed.faces[0], [4] + near + [7] + far.reversed(), [7, 6, 4] + far]
+  twins = seamed.vertices[8..].map(vertex => vertex + vec3(0.0, 1e-7, 0.0))
+  shaken = (seamed.vertices + twins).map(vertex => vertex + samples.any_direction(edit rng) * 1e-6)
+  _ = checked_triangles(Polyhedron.new(shaken, lid + seamed.faces[2..], precision: 1e-6))
+}
+
+test "a rounded tank's ends have no triangle in a line, except on an edge of no length" {
+  (exact, faces) = samples.round_tank(each(100, 700), [1.0, 1.0])
+  tank = Polyhedron.new(samples.rounded(exact, 2), faces, precision: 0.01)
+  end = tank.faces[tank.faces.size - 1]
+  repeats = sides_of(end).count(((from, to)) => tank.vertices[from] == tank.vertices[to])
+
+  // Each is in both ends, and leaves a face of the wall with no area.
+  expect flats_of(checked_triangles(tank)) == 4 * repeats
+}
+
 // Each fin is two triangles with no area, back to back, that lie along a diagonal of the floor.
 fn cube_with_fins(diagonals: [(Int, Int)]) -> Polyhedron {
   cube = samples.cube()

@@ -11,6 +11,7 @@ fn main() {
   check_a_rounded_ball(300, 400)
   check_a_tilted_tank(40_000)
   make_a_round_tanks_tables(5_000)
+  split_round_tanks(5_000)
   rebuild_a_large_sea(256)
 }
 
@@ -28,6 +29,9 @@ fn cut_a_fine_ball(bands: Size, sides: Size) {
   above = cut.above else fail Wrong { what: "the upper piece" }
   check((below.volume / solid.volume).is_near(0.15625, 1e-14), "the lower volume")
   check((above.volume / solid.volume).is_near(0.84375, 1e-14), "the upper volume")
+
+  faces_made = timed("give a piece as triangles", () => below.triangulated()).faces
+  check(faces_made.size == 2 * below.vertices.size - 4, "the number of the piece's triangles")
 
   fraction = timed("tell a fraction", () => gauge.fraction_at(plane.height))
   again = timed("cut at a plane", () => waterline.cut_at(solid, plane))
@@ -97,6 +101,35 @@ fn make_a_round_tanks_tables(sides: Size) {
       check(rows[at].contents == stick.contents_at(rows[at].reading), "row {at}")
     }
   }
+}
+
+fn split_round_tanks(sides: Size) {
+  (vertices, fanned) =
+    round_tank(sides, vec3(0.0, 0.6, 0.8), vec3(0.0, -0.8, 0.6), vec3(6.0, 0.0, 0.0))
+  ends = [List.filled_by(sides, i => sides - 1 - i), List.filled_by(sides, i => sides + i)]
+  faces = fanned[..sides] + ends
+  tank = split_in_time("a round tank", Polyhedron.new(vertices, faces))
+  check(tank.faces.size == 4 * sides - 4, "the number of the tank's triangles")
+
+  // These ends, and the cut face of a tank of triangles, have many corners that are in a line.
+  rounded = vertices.map(vertex => vertex.map(x => x.round_to(3)))
+  _ = split_in_time("a rounded tank", Polyhedron.new(rounded, faces, 0.001))
+  cut = waterline.cut(tank, vec3(1.0, 0.1, 0.5), 0.1)
+  for piece in [cut.below, cut.above] {
+    _ = split_in_time("a piece", piece else fail Wrong { what: "a piece of the tank" })
+  }
+}
+
+fn split_in_time(name: Str, solid: Polyhedron) -> Polyhedron {
+  start = Clock.monotonic()
+  made =
+    timed("give {name} of {solid.vertices.size} vertices as triangles", () => solid.triangulated())
+  check(Clock.monotonic() - start < 20s, "the time for {name}")
+  check(made.faces.all(face => face.size == 3), "the faces of {name}")
+  check((made.volume / solid.volume).is_near(1.0, 1e-12), "the volume of {name}")
+
+  // This fails unless it's closed, and no triangle is folded over.
+  Polyhedron.new(made.vertices, made.faces, made.precision)
 }
 
 // `x` and `y` are two of its radii, and `z` is its axis. Its ends are fans of triangles.
