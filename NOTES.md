@@ -1,7 +1,11 @@
 # Notes
 
 ## Open questions about the spec
-None.
+- **Should `Polyhedron.new` refuse a surface with fins?** It accepts a cube with a fin of no area,
+  two triangles back to back, along each diagonal of one square. Either diagonal would then be in four
+  faces, so that square has no triangles that keep the solid closed. We keep rule 3, and leave the
+  square whole, against rule 10. The same can happen with a tunnel that a huge `precision` lets
+  through. Refusing both would close the gap, but would change what today's call accepts.
 
 ## Rules that must always hold
 1. The piece below the plane holds the fraction that I asked for, within tolerance, and the piece
@@ -74,8 +78,10 @@ None.
   The same solid always gets the same ones, and keeps its precision.
 - A face's triangles cover it once, stay inside it and run counterclockwise, to within the precision
   and rounding. None has its corners in one line, wherever that can be avoided.
-- A cut that grazes a flat side with faces that aren't convex can leave one crossed over itself, or
-  lying on another. Its triangles then stray as little as they can while the solid stays closed.
+- A cut can leave a face that isn't convex crossed over itself, or lying on another, most of all if
+  the plane grazes it. No triangles may then fit inside it and keep the solid closed. It stays closed,
+  and the triangles that stray are kept narrow.
+- A face of over 64 corners that touches itself may get more triangles in a line than it has to.
 - The triangles' `volume` is measured again, so it can differ a little if a face is warped. If the
   solid is so much thinner than its warp that they hold nothing, they keep the solid's own `volume`.
 

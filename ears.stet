@@ -29,10 +29,17 @@ data Plan { order: List<Int>, cost: Cost }
 // The best way to fill in between two corners has a triangle from them to `apex`.
 data Filling { cost: Cost = Cost {}, apex: Int = 0 }
 
-// Returns all but three of the corners, each by its position among those that are left by then.
-pub fn choose(shape: Outline) -> List<Int> {
+pub data Choice {
+  // All but three corners, each by its position among those that are left by then.
+  order: List<Int>,
+  stray: F64 = 0.0,  // How far a triangle is outside the face, beyond what the blur explains.
+}
+
+pub fn choose(shape: Outline) -> Choice {
   size = shape.face.size
-  if has_clear_fan(shape) { return List.filled_by(size - 3, i => size - 1 - i) }
+  if has_clear_fan(shape) {
+    return Choice { order: List.filled_by(size - 3, i => size - 1 - i) }
+  }
 
   // The corners are taken as they stand first, since the precision may be more than they need.
   blur = max_false_width * shape.blur.with_precision
@@ -45,7 +52,7 @@ pub fn choose(shape: Outline) -> List<Int> {
     best = cheaper(best, plan(shape.turned_over(), slack: blur))
   }
 
-  best.order
+  Choice { order: best.order, stray: max(best.cost.overhang - blur, 0.0) }
 }
 
 fn cheaper(take a: Plan, take b: Plan) -> Plan {

@@ -8,16 +8,39 @@ import ./geometry { Extent, Face, Point }
 import ./mesh { Edges, next }
 import ./outline { Blur, Outline }
 
+data Round {
+  faces: List<Face>,
+  strays: List<F64>,  // How far each old face's triangles are outside it.
+}
+
 pub fn split(vertices: [Point], faces: [Face], precision: F64) -> List<Face> {
   rounding = Extent.of(vertices).length_rounding()
   blur = Blur { rounding, with_precision: rounding + precision }
-  var edges = edges_of(faces), made = List<Face>()
-  for face in faces {
-    order = ears.choose(Outline.new(vertices, face, edges, blur))
-    made.append(split_face(face, order, edit edges))
+  plain = split_some(vertices, faces, blur, List.filled(faces.size, true))
+  if plain.strays.all(stray => stray == 0.0) { return plain.faces }
+
+  // An earlier face may have taken a diagonal that those faces needed, so they get the first pick.
+  early = split_some(vertices, faces, blur, plain.strays.map(stray => stray > 0.0))
+  late = split_some(vertices, early.faces, blur, List.filled(early.faces.size, true))
+  if early.strays.sum() + late.strays.sum() < plain.strays.sum() { late.faces } else { plain.faces }
+}
+
+fn split_some(vertices: [Point], faces: [Face], blur: Blur, is_wanted: [Bool]) -> Round {
+  require is_wanted.size == faces.size
+
+  var edges = edges_of(faces), made = List<Face>(), strays = List.filled(faces.size, 0.0)
+  for at, face in faces {
+    if face.size == 3 or not is_wanted[at] {
+      made.push(face)
+      continue
+    }
+
+    choice = ears.choose(Outline.new(vertices, face, edges, blur))
+    strays[at] = choice.stray
+    made.append(split_face(face, choice.order, edit edges))
   }
 
-  made
+  Round { faces: made, strays }
 }
 
 fn edges_of(faces: [Face]) -> Edges {

@@ -320,6 +320,26 @@ test "a rounded tank's ends have no triangle in a line, except on an edge of no 
   expect flats_of(checked_triangles(tank)) == 4 * repeats
 }
 
+test "spirals are covered after several cuts through their corners" (seed: u32) {
+  check_spirals(seed)
+}
+
+test "a face gets the diagonal that it needs, though an earlier one could use it too" {
+  check_spirals(1434524335)
+}
+
+fn check_spirals(seed: u32) {
+  var rng = random.new(seed)
+  var solid = samples.cube_with_seam(samples.spirals(1 + rng.below(3), 4 + 2 * rng.below(3)))
+  for _ in 0..3 {
+    corner = solid.vertices[rng.below(solid.vertices.size)]
+    cut = cutting.cut_at(solid, samples.plane_through(corner, samples.any_direction(edit rng)))
+    pieces = [cut.below, cut.above].filter_map(piece => piece)
+    solid = pieces[rng.below(pieces.size)]
+    _ = checked_triangles(solid)
+  }
+}
+
 // Each fin is two triangles with no area, back to back, that lie along a diagonal of the floor.
 fn cube_with_fins(diagonals: [(Int, Int)]) -> Polyhedron {
   cube = samples.cube()
