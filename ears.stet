@@ -105,6 +105,7 @@ fn best_plan(shape: Outline, corners: [Int]) -> Plan {
 }
 
 // The later corners go first, so that the earlier ones keep their positions.
+// allow(may-not-terminate): an apex is between its ends, which are under `max_weighed` apart.
 fn order_between(best: [List<Filling>], first: Int, last: Int) -> List<Int> {
   if last - first < 2 { return [] }
   apex = best[first][last].apex

@@ -5,7 +5,7 @@
 
 import ./ears
 import ./geometry { Extent, Face, Point }
-import ./mesh { Edges, next }
+import ./mesh { Edges, next, previous }
 import ./outline { Blur, Outline }
 
 data Round {
@@ -14,6 +14,11 @@ data Round {
 }
 
 pub fn split(vertices: [Point], faces: [Face], precision: F64) -> List<Face> {
+  proved require mesh.is_closed(vertices.size, faces)
+  claim mesh.is_closed(vertices.size, result) and keeps_edges(faces, result)
+  claim are_fully_split(result)
+  claim if every face in faces { face.size == 3 } { result == faces }
+
   rounding = Extent.of(vertices).length_rounding()
   blur = Blur { rounding, with_precision: rounding + precision }
   plain = split_some(vertices, faces, blur, List.filled(faces.size, true))
@@ -27,9 +32,31 @@ pub fn split(vertices: [Point], faces: [Face], precision: F64) -> List<Face> {
 
 fn split_some(vertices: [Point], faces: [Face], blur: Blur, is_wanted: [Bool]) -> Round {
   require is_wanted.size == faces.size
+  proved require mesh.is_closed(vertices.size, faces)
+  claim mesh.is_closed(vertices.size, result.faces) and keeps_edges(faces, result.faces)
+  claim if every flag in is_wanted { flag } { are_fully_split(result.faces) }
+  claim if every face in faces { face.size == 3 } {
+    result.faces == faces and every stray in result.strays { stray == 0.0 }
+  }
 
   var edges = edges_of(faces), made = List<Face>(), strays = List.filled(faces.size, 0.0)
   for at, face in faces {
+    invariant mesh.are_polygons(vertices.size, made) and go_both_ways(edges)
+    invariant every a: Int {
+      every b: Int {
+        mesh.uses_of(made, a, b) + mesh.uses_of(faces[at..], a, b) == Int(edges.has((a, b)))
+          and mesh.uses_of(faces, a, b) <= Int(edges.has((a, b)))
+      }
+    }
+
+    invariant if every flag in is_wanted { flag } {
+      every done in made { is_finished(done, edges) }
+    }
+
+    invariant if every other in faces { other.size == 3 } {
+      made == faces[..at] and every stray in strays { stray == 0.0 }
+    }
+
     if face.size == 3 or not is_wanted[at] {
       made.push(face)
       continue
@@ -37,31 +64,75 @@ fn split_some(vertices: [Point], faces: [Face], blur: Blur, is_wanted: [Bool]) -
 
     choice = ears.choose(Outline.new(vertices, face, edges, blur))
     strays[at] = choice.stray
-    made.append(split_face(face, choice.order, edit edges))
+    made.append(split_face(vertices.size, face, choice.order, edit edges))
   }
 
   Round { faces: made, strays }
 }
 
 fn edges_of(faces: [Face]) -> Edges {
+  claim every a: Int {
+    every b: Int { result.has((a, b)) == (mesh.uses_of(faces, a, b) > 0) }
+  }
+
   var edges = Edges()
-  for face in faces {
-    for i, from in face { edges.add((from, face[next(i, face.size)])) }
+  for at, face in faces {
+    invariant every a: Int {
+      every b: Int { edges.has((a, b)) == (mesh.uses_of(faces[..at], a, b) > 0) }
+    }
+
+    for i, from in face {
+      invariant every a: Int {
+        every b: Int {
+          edges.has((a, b))
+            == (mesh.uses_of(faces[..at], a, b) > 0 or mesh.has_edge_before(face, i, a, b))
+        }
+      }
+
+      edges.add((from, face[next(i, face.size)]))
+    }
   }
 
   edges
 }
 
 // `order` has the corners to cut off, each by its position among those that are left by then.
-fn split_face(face: [Int], order: [Int], edit edges: Edges) -> List<Face> {
+fn split_face(vertex_count: Size, face: [Int], order: [Int], edit edges: Edges) -> List<Face> {
   require order.size == face.size - 3
+  proved require mesh.is_polygon(vertex_count, face), go_both_ways(edges)
+  claim mesh.are_polygons(vertex_count, result) and go_both_ways(edges)
+  claim every a: Int {
+    every b: Int {
+      adds_only_diagonals(mesh.uses_of(result, a, b), face, old edges, edges, a, b)
+    }
+  }
+
+  claim every part in result { is_finished(part, edges) }
 
   var rest = copy face, made = List<Face>()
-  for wanted in order {
+  for done, wanted in order {
+    invariant rest.size == face.size - done
+      and mesh.is_polygon(vertex_count, rest)
+      and go_both_ways(edges)
+    invariant every part in made { part.size == 3 and mesh.is_polygon(vertex_count, part) }
+    invariant every a: Int {
+      every b: Int {
+        adds_only_diagonals(
+          mesh.uses_of(made, a, b) + Int(mesh.has_edge(rest, a, b)),
+          face,
+          old edges,
+          edges,
+          a,
+          b,
+        )
+      }
+    }
+
     // One is always free, unless the surface has a fin or a tunnel. Then staying closed comes
     // first.
     at = free_corner(rest, wanted, edges) else break
     (from, to) = mesh.neighbors(rest, at)
+    proof cutting_an_ear(vertex_count, rest, at)
     made.push([to, from, rest[at]])
     edges.add((from, to))
     edges.add((to, from))
@@ -75,6 +146,11 @@ fn split_face(face: [Int], order: [Int], edit edges: Edges) -> List<Face> {
 // Returns a corner whose neighbors have no edge between them. It's the wanted one, if it can be.
 fn free_corner(face: [Int], wanted: Int, edges: Edges) -> Int? {
   require 0 <= wanted < face.size
+  claim if result is some(at) {
+    0 <= at < face.size and not edges.has(mesh.neighbors(face, at))
+  } else {
+    is_finished(face, edges)
+  }
 
   if not edges.has(mesh.neighbors(face, wanted)) { return wanted }
   for at in 0..face.size {
@@ -82,4 +158,58 @@ fn free_corner(face: [Int], wanted: Int, edges: Edges) -> Int? {
   }
 
   none
+}
+
+pub spec fn keeps_edges(faces: [Face], made: [Face]) -> Bool {
+  every a: Int {
+    every b: Int { mesh.uses_of(faces, a, b) <= mesh.uses_of(made, a, b) }
+  }
+}
+
+// Each face is a triangle, unless cutting off any of its corners would repeat an edge.
+pub spec fn are_fully_split(faces: [Face]) -> Bool {
+  every face in faces {
+    face.size == 3 or every at in 0..face.size {
+      mesh.uses_of(faces, face[previous(at, face.size)], face[next(at, face.size)]) > 0
+    }
+  }
+}
+
+spec fn is_finished(face: [Int], edges: Edges) -> Bool {
+  face.size == 3 or every at in 0..face.size {
+    edges.has((face[previous(at, face.size)], face[next(at, face.size)]))
+  }
+}
+
+spec fn go_both_ways(edges: Edges) -> Bool {
+  every a: Int {
+    every b: Int { edges.has((a, b)) == edges.has((b, a)) }
+  }
+}
+
+// A face's parts use an edge once more than the face did if it's new, and otherwise as often.
+spec fn adds_only_diagonals(
+  uses: Int,
+  face: [Int],
+  before: Edges,
+  after: Edges,
+  a: Int,
+  b: Int,
+) -> Bool {
+  uses - Int(mesh.has_edge(face, a, b)) == Int(after.has((a, b))) - Int(before.has((a, b)))
+    and (after.has((a, b)) or not before.has((a, b)))
+}
+
+proof fn cutting_an_ear(vertex_count: Int, face: [Int], at: Int) {
+  require mesh.is_polygon(vertex_count, face), face.size > 3, 0 <= at < face.size
+
+  spec (from, to) = (face[previous(at, face.size)], face[next(at, face.size)])
+  claim mesh.is_polygon(vertex_count, face.without(at))
+    and mesh.is_polygon(vertex_count, [to, from, face[at]])
+  claim every a: Int {
+    every b: Int {
+      Int(mesh.has_edge(face.without(at), a, b)) + Int(mesh.has_edge([to, from, face[at]], a, b))
+        == Int(mesh.has_edge(face, a, b)) + Int(a == from and b == to) + Int(a == to and b == from)
+    }
+  }
 }
