@@ -77,10 +77,6 @@ fn edges_of(faces: [Face]) -> Edges {
 
   var edges = Edges()
   for at, face in faces {
-    invariant every a: Int {
-      every b: Int { edges.has((a, b)) == (mesh.uses_of(faces[..at], a, b) > 0) }
-    }
-
     for i, from in face {
       invariant every a: Int {
         every b: Int {
