@@ -81,7 +81,8 @@
 - A cut can leave a face that isn't convex crossed over itself, or lying on another, most of all if
   the plane grazes it. No triangles may then fit inside it and keep the solid closed. It stays closed,
   and the triangles that stray are kept narrow.
-- A face of over 64 corners that touches itself may get more triangles in a line than it has to.
+- A face of over 64 corners that touches itself may get more triangles in a line than it has to. One
+  of over 256 that keeps winding back to within the precision of itself may get some outside it.
 - The triangles' `volume` is measured again, so it can differ a little if a face is warped. If the
   solid is so much thinner than its warp that they hold nothing, they keep the solid's own `volume`.
 

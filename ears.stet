@@ -8,8 +8,10 @@ import ./mesh
 import ./outline { Outline }
 import ./trim
 
-// Weighing every way to split a face of this many corners takes under a millisecond.
-const max_weighed = 64
+// How many corners are weighed in every way. At first that takes under a millisecond, and if a
+// triangle strays, a second try takes about 30 ms.
+const first_weighed = 64
+const max_weighed = 256
 
 // Moving each corner of a line by the blur can make a triangle twice that wide.
 const max_false_width = 2.0
@@ -43,13 +45,13 @@ pub fn choose(shape: Outline) -> Choice {
 
   // The corners are taken as they stand first, since the precision may be more than they need.
   blur = max_false_width * shape.blur.with_precision
-  var best = plan(shape, slack: shape.blur.rounding)
-  if best.cost.overhang > blur and size > max_weighed {
-    best = cheaper(best, plan(shape, slack: blur))
+  var best = plan(shape, first_weighed, slack: shape.blur.rounding)
+  if best.cost.overhang > blur and size > first_weighed {
+    best = cheaper(best, plan(shape, max_weighed, slack: blur))
   }
 
   if best.cost.overhang > blur and not shape.has_clear_side {
-    best = cheaper(best, plan(shape.turned_over(), slack: blur))
+    best = cheaper(best, plan(shape.turned_over(), max_weighed, slack: blur))
   }
 
   Choice { order: best.order, stray: max(best.cost.overhang - blur, 0.0) }
@@ -59,8 +61,8 @@ fn cheaper(take a: Plan, take b: Plan) -> Plan {
   if b.cost < a.cost { b } else { a }
 }
 
-fn plan(shape: Outline, slack: F64) -> Plan {
-  trimmed = trim.down_to(max_weighed, shape, slack)
+fn plan(shape: Outline, weighed: Size, slack: F64) -> Plan {
+  trimmed = trim.down_to(weighed, shape, slack)
   var corners = List.filled_by(shape.face.size, at => at), cost = Cost {}
   for at in trimmed {
     (from, to) = mesh.neighbors(corners, at)

@@ -49,7 +49,7 @@ fn check_cover(solid: Polyhedron, face: [Int], parts: [Face], made: [Face], blur
   ups: List<Vector> = if is_clear { [up] } else { [up, -up] }
   for side in ups {
     faults = model.fewest_faults(face, part => {
-      Int(is_backward(solid, part, side, blur) or sides_of(part).any(edge => taken.has(edge)))
+      Int(is_backward(solid, part, side, 2.0 * blur) or sides_of(part).any(edge => taken.has(edge)))
     })
 
     expect faults > 0
@@ -293,21 +293,30 @@ test "a large comb that's cut through its teeth has only the flat triangles that
   expect flats_of(checked_triangles(piece)) == fewest
 }
 
-test "a large face that's narrower than its blur is covered" (seed: u32) { check_zigzag(seed) }
+test "a large face that's narrower than its blur is covered" (seed: u32) { check_zigzag(40, seed) }
 
-test "two corners that are shaken apart may be twice the blur apart" { check_zigzag(64) }
+test "two corners that are shaken apart may be twice the blur apart" { check_zigzag(40, 64) }
 
-fn check_zigzag(seed: u32) {
+test "such a face is covered even if it's too large to weigh" { check_zigzag(400, 1) }
+
+fn check_zigzag(bends: Size, seed: u32) {
   var rng = random.new(seed)
 
   // One face is a zigzag, whose two sides cross each other once they're shaken.
-  zigzag = List.filled_by(40, i => (F64(i + 1) / 41.0, 0.25 + 0.5 * F64(i % 2)))
+  zigzag = List.filled_by(bends, i => (F64(i + 1) / F64(bends + 1), 0.25 + 0.5 * F64(i % 2)))
   seamed = samples.cube_with_seam(zigzag)
-  (near, far) = (List.filled_by(40, i => 8 + i), List.filled_by(40, i => 48 + i))
+  (near, far) = (List.filled_by(bends, i => 8 + i), List.filled_by(bends, i => 8 + bends + i))
   lid: List<Face> = [seamed.faces[0], [4] + near + [7] + far.reversed(), [7, 6, 4] + far]
   twins = seamed.vertices[8..].map(vertex => vertex + vec3(0.0, 1e-7, 0.0))
   shaken = (seamed.vertices + twins).map(vertex => vertex + samples.any_direction(edit rng) * 1e-6)
   _ = checked_triangles(Polyhedron.new(shaken, lid + seamed.faces[2..], precision: 1e-6))
+}
+
+test "a spiral whose turns are as close as its blur is covered" {
+  var rng = random.new(0)
+  exact = samples.cube_with_seam(samples.spirals(15, 8))
+  shaken = exact.vertices.map(vertex => vertex + samples.any_direction(edit rng) * 0.012)
+  _ = checked_triangles(Polyhedron.new(shaken, exact.faces, precision: 0.012))
 }
 
 test "a rounded tank's ends have no triangle in a line, except on an edge of no length" {
