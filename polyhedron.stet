@@ -28,7 +28,7 @@ pub type Polyhedron {
   // A gauge divides what these very faces hold by this, so it can't come from another listing,
   // unless they hold nothing. Only `triangulated` makes such a solid.
   claim is_own_volume(@volume, @vertices, @faces)
-    or not is_measurable(geometry.enclosed_volume(@vertices, @faces), Extent.of(@vertices))
+    or not (geometry.enclosed_volume(@vertices, @faces) > 0.0)
 
 pub type BadSolid =
   | not_finite(Int)  // The vertex.
@@ -151,7 +151,7 @@ pub fn Polyhedron.triangulated(self) -> Polyhedron {
 
   // If a solid is no thicker than its faces are warped, other diagonals can take all of its volume.
   measured = geometry.enclosed_volume(@vertices, faces)
-  volume = if is_measurable(measured, Extent.of(@vertices)) { measured } else { @volume }
+  volume = if measured > 0.0 { measured } else { @volume }
   Polyhedron { vertices: @vertices, faces, volume, precision: @precision }
 }
 
