@@ -2,9 +2,9 @@
 
 ## Open questions about the spec
 - **Should `Polyhedron.new` refuse a surface with fins?** It accepts a cube with a fin of no area,
-  two triangles back to back, along each diagonal of one square. Either diagonal would then be in four
-  faces, so that square has no triangles that keep the solid closed. We keep rule 3, and leave the
-  square whole, against rule 10. The same can happen with a tunnel that a huge `precision` lets
+  two triangles back to back, along each diagonal of one square. Either diagonal would then be in
+  four faces, so that square has no triangles that keep the solid closed. We keep rule 3, and leave
+  the square whole, against rule 10. The same can happen with a tunnel that a huge `precision` lets
   through. Refusing both would close the gap, but would change what today's call accepts.
 
 ## Rules that must always hold
@@ -79,8 +79,8 @@
 - A face's triangles cover it once, stay inside it and run counterclockwise, to within the precision
   and rounding. None has its corners in one line, wherever that can be avoided.
 - A cut can leave a face that isn't convex crossed over itself, or lying on another, most of all if
-  the plane grazes it. No triangles may then fit inside it and keep the solid closed. It stays closed,
-  and the triangles that stray are kept narrow.
+  the plane grazes it. No triangles may then fit inside it and keep the solid closed. It stays
+  closed, and the triangles that stray are kept narrow.
 - A face of over 64 corners that touches itself may get more triangles in a line than it has to. One
   of over 256 that keeps winding back to within the precision of itself may get some outside it.
 - The triangles' `volume` is measured again, so it can differ a little if a face is warped. If the

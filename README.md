@@ -43,6 +43,7 @@ demo/main.stet is a longer example, with a tank that isn't a box. Run it with
 | `Polyhedron.new(vertices, faces, precision)` | Makes a solid, or fails with a `BadSolid` that says that it's open, warped, dented or wound twice. A face lists its corners by position in `vertices`. If the coordinates were rounded, give a `precision`, such as 0.001 for three decimals. |
 | `Polyhedron.box(a, b)` | Makes a box from two opposite corners. |
 | `solid.tolerance()` | Says how far a cut may be from the fraction that you asked for. It's about 5e-13 for a unit cube, and grows if the solid is thin, is far from the origin or has a `precision`. That last part allows for faces as warped as the precision permits, and for the true solid that the rounded coordinates stand for. |
+| `solid.triangulated()` | Returns the same solid with each face replaced by its triangles, in order, for a viewer or an STL file. It works on a piece too, and keeps the vertices and the `precision`. No triangle has its corners in a line, where that can be avoided. |
 | `cut(solid, direction, fraction)` | Returns the `plane`, its `fraction`, the pieces `below` and `above` it, and the corners of the cut `face`. A piece can be cut again. It's none if it's empty, or too thin to tell from empty. |
 | `cut_at(solid, plane)` | Returns the same for a `Plane { normal, height }` that you give, such as a facet's. Its normal may have any length, and it comes back scaled to a length of 1. It may miss the solid. |
 | `Gauge.new(solid, direction)`, `gauge.plane_at(fraction)` | Finds just the plane: the points p for which `normal.dot(p) == height`. |
@@ -58,7 +59,9 @@ On one core, a ball of 120,000 vertices takes about 0.3 s to check and 35 ms to 
 longer where flat or straight sides are finely meshed, and grows about as the size to the power of
 1.5: a tilted box of 80,000 vertices takes 3 or 4 s. A grid takes about 0.4 µs for each mixed cell.
 For a round tank of 10,000 vertices, a reading takes about 1.5 ms, a table of 2,000 rows 0.7 s, and
-one of a million 2 s.
+one of a million 2 s. Its triangles take about 5 ms. A face that isn't convex, or has corners that
+are in a line to within the precision, takes a time that grows as the square of its size: about 0.15
+s for 5,000 corners, 3 s for 20,000 and a minute for 100,000.
 
 ## What's proved
 These hold for the real floating-point code, in every call that doesn't panic.
@@ -66,6 +69,10 @@ These hold for the real floating-point code, in every call that doesn't panic.
   the vertices, once each, and each edge is in exactly two faces, which run opposite ways along it.
   An open surface is always refused, and a closed one is never refused as open. This is about how
   the faces join. Where their corners lie is only tested.
+- **A solid that's given as triangles is closed too, and keeps its vertices, its edges and its
+  precision.** Each face has three corners, unless cutting off any of its corners would repeat an
+  edge. That this takes a surface with a fin or a tunnel, as NOTES.md says, is only tested. A solid
+  that has only triangles gets the very same faces.
 - **A greater fraction never lowers the plane** of a gauge or a cut, for one solid and one direction.
   No part of the plane's normal points against that direction. That it's parallel is only tested.
 - **Nor does it lower a facet's plane,** in one cell of two grids that have the same spacing and
@@ -93,8 +100,9 @@ These hold for the real floating-point code, in every call that doesn't panic.
 - A dipstick is refused if an end isn't finite or its top isn't higher than its foot. That a sound
   one is accepted is only tested. It accepts every fraction from 0 to 1 and no other, and every
   reading from 0 to its length. How far past the length a reading may be is only tested.
-- A solid's or a piece's `volume` is the one that's measured from the faces that it stores. That the
-  measure is right is only tested.
+- A solid's or a piece's `volume` is the one that's measured from the faces that it stores. The one
+  exception is a solid that's given as triangles, if those hold nothing. That the measure is right is
+  only tested.
 - If a cut has no piece on one side, the other piece is the whole solid. That a piece is only missing
   when it's too thin to measure is only tested.
 - A grid only holds fractions from 0 to 1. With no `noise`, they're the ones that it was given.
@@ -116,12 +124,18 @@ piece of a cut isn't checked again, though the tests do that.
 - **The fraction for a height, a plane or a reading is the true one,** by the same model, and so are a
   reading's volumes. A fraction comes back from its height or its reading within the model's limits.
   The sticks reach up to twice the solid's size outside it. One whose foot is thousands of times
-  that size away can miss `tolerance()`, as NOTES.md says.
+  that size away can miss `tolerance()`, as rule 8 in NOTES.md says.
 - **A plane that misses or only touches** gives exactly 0 or 1, and leaves the solid on the right
   side.
 - **Corners are in the right places.** Those of a cut face or a facet are on its plane and run the
   right way, and a cut face spans all that the plane touches. Each piece stays on its own side, and
   those of an exact solid are convex.
+- **A face's triangles take its place and cover it once, and the volume stays within
+  `tolerance()`.** None faces backward and is wider than four times the precision and rounding,
+  unless a model that tries every way can't get under twice those. The inputs include combs,
+  spirals, rounded coordinates and pieces that were cut several times. For triangles in a line,
+  they're exact solids, single cuts and rounded tanks. NOTES.md has the limits for faces that are
+  tangled.
 - **Directions are right.** A flat surface is clear in every cell and is rebuilt exactly, away from
   the grid's walls, and a ball more closely the more cells it spans. A little noise doesn't make a
   direction clear.

@@ -8,8 +8,8 @@ import ./mesh
 import ./outline { Outline }
 import ./trim
 
-// How many corners are weighed in every way. At first that takes under a millisecond, and if a
-// triangle strays, a second try takes about 30 ms.
+// How many corners are weighed in every way. At first that takes about a millisecond. If a
+// triangle strays, the second try takes 64 times as long.
 const first_weighed = 64
 const max_weighed = 256
 
