@@ -64,20 +64,27 @@ are in a line to within the precision, takes a time that grows as the square of 
 s for 5,000 corners, 3 s for 20,000 and a minute for 100,000.
 
 ## What's proved
-These hold for the real floating-point code, in every call that doesn't panic.
+These hold for the real floating-point code, in every call that doesn't panic. They're about how
+faces join, the order of answers and what's refused. **None says that a number is accurate.** That
+volumes, heights, lengths, normals and corners are right is only tested.
+
+Solids and cuts:
 - **Every solid is closed, and so both pieces of every cut are.** Each face lists three or more of
   the vertices, once each, and each edge is in exactly two faces, which run opposite ways along it.
-  An open surface is always refused, and a closed one is never refused as open. This is about how
-  the faces join. Where their corners lie is only tested.
+  That doesn't rule out a face that crosses itself or points inward.
 - **A solid that's given as triangles is closed too, and keeps its vertices, its edges and its
-  precision.** Each face has three corners, unless cutting off any of its corners would repeat an
-  edge. That this takes a surface with a fin or a tunnel, as NOTES.md says, is only tested. A solid
-  that has only triangles gets the very same faces.
+  precision.** One that already has only triangles keeps the very same faces.
+- **Each of its faces has three corners,** unless splitting it further would put an edge in more than
+  two faces. That only an odd surface causes this, such as one with the fins in NOTES.md, is only
+  tested. So is whether the triangles cover their face, point outward and have any area.
+- A solid's `volume` is worked out from its own faces. The exception is when its triangles enclose
+  nothing, as NOTES.md describes.
+- If a cut has no piece on one side, the other piece is the whole solid. That a piece is only missing
+  when it's too thin to measure is only tested.
+
+Gauges and dipsticks:
 - **A greater fraction never lowers the plane** of a gauge or a cut, for one solid and one direction.
-  No part of the plane's normal points against that direction. That it's parallel is only tested.
-- **Nor does it lower a facet's plane,** in one cell of two grids that have the same spacing and
-  origin, if the direction that's estimated for that cell is the same or is unclear in both. That the
-  plane's height is finite is only tested.
+  The plane's normal never has the opposite sign to that direction in x, y or z.
 - **A higher level never gives a smaller fraction,** for one gauge, or for cuts of one solid at planes
   that have the same normal. The fraction is always from 0 to 1.
 - **A gauge gives exactly 0 at or under the lowest vertex,** and exactly 1 at or over the highest,
@@ -86,26 +93,31 @@ These hold for the real floating-point code, in every call that doesn't panic.
   gives a smaller reading.** Dry counts as less than any number, and covered as more. A reading
   that's returned is from 0 to the stick's length.
 - **Each row of a table has exactly what its reading gives alone.** The first is at 0 and the last at
-  the length, and there are at most a million. Which rows lie between is only tested, and so is which
-  steps are refused.
+  the length, and there are at most a million. Which rows lie between is only tested.
+
+Grids:
 - **Each mixed cell gets exactly one facet,** which names that cell and has three to six corners.
   Empty and full cells get none.
-- **A facet is flagged exactly when no direction was found,** and otherwise its normal comes from the
-  one that was. It's always flagged if the 3 x 3 x 3 block around its cell is its own mirror image
-  along all three axes, as for a droplet, a bubble or an even mist. Which other cells count as clear
-  is only tested.
+- **A facet is flagged exactly when the package found no direction for its cell.** It finds none if
+  the 3 x 3 x 3 block around the cell is its own mirror image along all three axes, as for an even
+  mist, or a droplet or a bubble that's within one cell and away from the grid's walls. Which other
+  cells are flagged is only tested.
+- **A greater fraction never lowers a cell's facet, so long as its direction stays the same** or
+  stays unclear. This compares two grids that have the same spacing and origin. That the facet's
+  height is finite is only tested.
+- A grid only holds fractions from 0 to 1. With no `noise`, they're the ones that it was given. What
+  `noise` does to them is only tested.
+
+What's refused:
+- An open surface is always refused, and a closed one is never refused as open.
 - A gauge or a cut is refused exactly when the direction is zero or isn't finite, or the fraction
   isn't from 0 to 1. A height is refused exactly when it isn't finite, and a plane when its normal is
   zero or any of its numbers isn't finite.
-- A dipstick is refused if an end isn't finite or its top isn't higher than its foot. That a sound
-  one is accepted is only tested. It accepts every fraction from 0 to 1 and no other, and every
-  reading from 0 to its length. How far past the length a reading may be is only tested.
-- A solid's or a piece's `volume` is the one that's measured from the faces that it stores. The one
-  exception is a solid that's given as triangles, if those hold nothing. That the measure is right is
-  only tested.
-- If a cut has no piece on one side, the other piece is the whole solid. That a piece is only missing
-  when it's too thin to measure is only tested.
-- A grid only holds fractions from 0 to 1. With no `noise`, they're the ones that it was given.
+- A dipstick is refused if an end isn't finite or its top isn't higher than its foot. It accepts
+  every fraction from 0 to 1 and no other, and every reading from 0 to its length. How far past the
+  length a reading may be is only tested.
+- That a sound solid, grid, dipstick or step for a table is accepted is only tested, and so is every
+  other refusal.
 
 ## What's checked when a solid or a grid is made
 These checks run on every call of `Polyhedron.new` or `Grid.new`, and are tested but not proved. A
