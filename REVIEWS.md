@@ -64,3 +64,71 @@ NOTES.md names each of these. I've left out the ones that the owner has settled.
   would leave a hole. This is the open question in NOTES.md. Refusing fins would fit with bug 2.
 - **A plate that's thinner than its warp can turn inside out as triangles,** and still reports its
   old `volume`. A cut at 0.3 then has no piece below. Its `tolerance()` of about 490 does warn of it.
+
+## 2027-01-09, at c3c8468
+This looks where the review above didn't, and the code hasn't changed since. I called the package
+from a program outside it.
+- 6,000 boxes, tanks, cones and balls, each cut up to 60 times in a row: in layers, in wedges round
+  an axis, through vertices and at nearly the same plane. Every volume was within tolerance, and
+  `Polyhedron.new` accepted every piece.
+- Small pieces of large solids, laid back on the planes that cut them.
+- Some 500 grids of flat surfaces with exact fractions, by distance from the walls, and balls in
+  cells of unequal sides. From the fourth cell in, every flat surface's direction was exact.
+- Level dipsticks with decimal coordinates, and fractions at the very edge of a grid's `noise`.
+- Times to check, split and cut meshes of 10,000 vertices that were turned, rounded or in 32-bit
+  floats, with their faces shuffled. None took over 0.4 s.
+
+Nothing panicked, and none of these bugs changes a volume.
+
+### Bugs, worst first
+**1. A piece that lies on its own cut side loses half of that face, or all of it.**
+- Input: `tank = Polyhedron.box(vec3(-10.0, -0.5, -0.5), vec3(10.0, 0.5, 0.5))`, and the normal
+  `n = vec3(1.0, 0.05, 0.15)`. Use `cut_at` with n and the height -0.5, and take the piece above. Cut
+  that with n and the height 0.5, and take the piece below, which is a slice of volume 1. Then call
+  `cut(slice, n, 0.0)`, or `cut_at` with the first plane again.
+- Right: the face that the first cut gave, with four corners and an area of 1.0124, and a fraction
+  of exactly 0. NOTES.md says that at 0 and 1 the cut face is "the flat side that the plane touches",
+  and that a plane that only touches "gives exactly that fraction". The tank's coordinates are exact,
+  and the package made that side itself.
+- Seen: both calls give three corners and an area of 0.5062, and `cut_at` gives the fraction 5e-16.
+  With n = (1, 0, 0.1), `cut` gives no face at all.
+- It takes a piece that's much nearer the origin than the solid's far end was. Of 121 normals, `cut`
+  got one of the slice's two sides wrong for 63. That was 110 for a tank 100 long, 8 for one 10 long,
+  and none for one 6 long. A single cut does it too, for the last 1e-4 in a hopper whose tip is at
+  the origin.
+
+**2. A facet lists the same corner twice.**
+- Input: a grid of 5 x 5 x 5 unit cells that's filled under the plane x + y + 2z = 10. With
+  s = x + y + 2z for cell [x, y, z], its fraction is 1 up to s = 6, then 11/12, 1/2 and 1/12, and 0
+  from s = 10.
+- Right: the facet of cell [4, 1, 1] is the triangle (4, 2, 2), (5, 1, 2), (5, 2, 1.5). `cut` and
+  `cut_at` give those three corners for the same cell. NOTES.md says that a vertex within rounding
+  of the plane counts as on it, and unit_cube.tests expects each such vertex once.
+- Seen: five corners, which are (4, 2, 2) twice, (5, 1, 2) twice and (5, 2, 1.5). So a viewer gets no
+  normal from the first three, and two of the three triangles in a fan have no area. In a grid of
+  11 x 11 x 11 under x + y + 2z = 22, 56 of the 181 facets repeat a corner.
+- It takes a surface that passes through the grid's own points, as one that's set up by hand may.
+
+**3. A level dipstick is accepted.**
+- Input: the box from (0, 0, 0) to (6, 2, 2), gauged along (0.1, 0, 1), with the foot (3.8, 1, 1.4)
+  and the top (4.4, 1, 1.34). For both ends, 0.1 x + z is 1.78.
+- Right: it's refused as `not_rising`. NOTES.md says that "a level stick is refused however the gauge
+  leans". The same stick is refused if it's moved to run from x = 0.8 to 1.4.
+- Seen: it's accepted. Every reading between its ends gives the fraction 0.74.
+- It takes a stick that's short for its distance from the origin. With the tank moved to x = 100,
+  about a fifth of the level sticks that I tried were accepted, at lengths of up to 2.
+
+### Known gaps, for the owner to decide
+- **Against a wall, a flat surface's facets can be 45 degrees off, with no flag.** README.md only
+  says that it's exact away from the walls. Take a puddle on the floor of a 5 x 1 x 3 grid, with the
+  bottom row [0.09, 0.07, 0.05, 0.03, 0.01]. It slopes by 1.15 degrees, but its facets lean by 10,
+  12, 17, 27 and 45. With a full row under it, all five are exact. In random grids, the worst error
+  was 43 degrees in cells at a wall, 3.2 in the next ones and 0.6 in the third. Shallow water and
+  films are in just those cells. Should they be estimated better, or flagged, as rule 5 suggests?
+- **An empty tank has no cut face on a tilted floor, if its coordinates were rounded.** Take a round
+  tank of 32 sides with its axis along (0, -0.6, 0.8), and cut it along that axis at 0. It gives the
+  floor's 32 corners if it's exact, and none if it has three decimals and a precision of 0.001.
+  NOTES.md says that touching is judged "to within rounding". Should the `precision` count too?
+- **The edge of `noise` differs at 0 and at 1.** With a noise of 0.01, both -0.01 and 0.01 count as
+  empty, but 0.99 gets a facet and 1.01 has the whole grid refused. So does 1 + 1e-9 with a noise of
+  1e-9. As F64s they're just past the limit, but a caller who clamps to 1 + noise wouldn't expect it.
