@@ -134,6 +134,34 @@ test "a flat surface is rebuilt exactly, away from the walls" (seed: u32) {
   expect middle.plane.height.is_near(plane.height, 1e-11)
 }
 
+// Checks that every facet is clear, and lies in a plane whose normal may have any length.
+fn check_flat(facets: [Facet], truth: Plane) {
+  for facet in facets {
+    expect not facet.is_unclear
+    expect (facet.plane.normal - truth.normal / truth.normal.length()).length() < 1e-12
+    expect facet.plane.height.is_near(truth.height / truth.normal.length(), 1e-11)
+  }
+}
+
+test "a puddle on the floor, and a gap under the ceiling, have their true slope" {
+  puddle = [0.09, 0.07, 0.05, 0.03, 0.01] + List.filled(10, 0.0)
+  gap = List.filled(10, 1.0) + [0.99, 0.97, 0.95, 0.93, 0.91]
+  (fractions, height) = each((puddle, 0.1), (gap, 3.0))
+  facets = reconstruct(Grid.new([5, 1, 3], fractions))
+  expect facets.size == 5
+  check_flat(facets, Plane { normal: vec3(0.02, 0.0, 1.0), height })
+}
+
+test "a film on a side wall has its true slope" {
+  film = List.filled_by(27, i => {
+    if i % 3 == 0 { 0.275 + 0.05 * F64(i / 3 % 3) + 0.1 * F64(i / 9) } else { 0.0 }
+  })
+
+  facets = reconstruct(Grid.new([3, 3, 3], film))
+  expect facets.size == 9
+  check_flat(facets, Plane { normal: vec3(1.0, -0.05, -0.1), height: 0.2 })
+}
+
 // A flat facet sags, and takes its slope from the middle of its column. Both errors shrink in step
 // with the ball's curvature.
 test "a ball is rebuilt with the right area, and more closely the more cells it spans" {
