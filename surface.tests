@@ -162,6 +162,44 @@ test "a film on a side wall has its true slope" {
   check_flat(facets, Plane { normal: vec3(1.0, -0.05, -0.1), height: 0.2 })
 }
 
+test "a gentle, flat surface between two opposite walls is rebuilt exactly in every cell" (
+  seed: u32,
+) {
+  var rng = random.new(seed)
+  vertical = rng.below(3)
+  var counts = [1 + rng.below(5), 1 + rng.below(5), 1 + rng.below(5)], slopes = [0.0; 3]
+  counts[vertical] = 2 + rng.below(5)
+  for axis in 0..3 {
+    if axis == vertical or counts[axis] == 1 or rng.chance(0.3) { continue }
+    slopes[axis] = [0.4999, 0.5 * rng.float(), samples.power_of_ten(edit rng, -9, -1)][rng.below(3)]
+    if rng.chance(0.5) { slopes[axis] = -slopes[axis] }
+  }
+
+  // The surface may touch either wall or both, or be any distance from them.
+  sides = vec3(F64(counts[0]), F64(counts[1]), F64(counts[2]))
+  rise = vec3(slopes[0], slopes[1], slopes[2]).abs().dot(sides)
+  for edit slope in slopes { slope *= min(1.0, F64(counts[vertical]) / rise) }
+  room = max(F64(counts[vertical]) - rise, 0.0)
+  gap = room * [0.0, rng.float(), samples.power_of_ten(edit rng, -9, 0)][rng.below(3)]
+  lowest = if rng.chance(0.5) { gap } else { room - gap }
+  height = lowest + vec3(slopes[0], slopes[1], slopes[2]).max(Vector.zero()).dot(sides)
+  slopes[vertical] = 1.0
+
+  spacing = vec3(0.5 + rng.float(), 0.5 + rng.float(), 0.5 + rng.float())
+  side = each(1.0, -1.0)
+  truth = Plane {
+    normal: vec3(slopes[0], slopes[1], slopes[2]) / spacing * side,
+    height: height * side,
+  }
+
+  // A sliver's last digit can move its plane a long way, so heights are left to the test of
+  // volumes.
+  for facet in reconstruct(samples.filled_to(counts, truth, spacing)) {
+    expect not facet.is_unclear
+    expect (facet.plane.normal - truth.normal / truth.normal.length()).length() < 1e-12
+  }
+}
+
 // A flat facet sags, and takes its slope from the middle of its column. Both errors shrink in step
 // with the ball's curvature.
 test "a ball is rebuilt with the right area, and more closely the more cells it spans" {
