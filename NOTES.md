@@ -30,6 +30,9 @@
 10. Every face of a solid that's given as triangles has three corners, and no vertex is added, lost
     or moved. Asking for it is never refused, and it's closed like any other solid.
 11. A solid that's given as triangles has the solid's volume, within the solid's tolerance.
+12. A gentle, flat surface along a wall is rebuilt exactly, in every cell and with no flag. That's
+    one that stays between two opposite walls, at least two cells apart, and rises by under half a
+    cell per cell. Either side may be the filled one.
 
 ## Other rules that a user would notice
 - A solid's faces may all run counterclockwise or all clockwise, but not some of each. They're

@@ -151,4 +151,11 @@ piece of a cut isn't checked again, though the tests do that.
 - **Directions are right.** A flat surface is clear in every cell and is rebuilt exactly, away from
   the grid's walls, and a ball more closely the more cells it spans. A little noise doesn't make a
   direction clear.
+- **A gentle, flat surface along a wall is rebuilt exactly too,** as for a puddle or a film. It has
+  to stay between two opposite walls that are at least two cells apart, and rise by under half a
+  cell per cell.
+- **Where any other surface runs into a wall, its direction is an estimate, with no flag.** Over
+  half a million random planes, the worst error was 73 degrees in a cell at a wall, 2 in the next
+  and 1.2 in the third. The worst are where a shallow puddle runs out. For planes in any direction,
+  the mean is under 4 degrees at a wall, and under 0.1 in the next cell.
 - **No call panics.**

@@ -46,6 +46,14 @@ test "a faint film on the floor faces up" {
     == vec3(0.0, 0.0, 1.0)
 }
 
+test "a film that thins out to nothing has its true slope, however faint it is" {
+  (count, slope) = (each(2..6), each(0.4, 1e-9, 1e-300))
+  row = List.filled_by(count, x => slope / F64(count) * (F64(x) + 0.5))
+  found = estimate(Grid.new([count, 1, 2], row + List.filled(count, 0.0)), [each(0, 1), 0, 0])
+    else panic("it has to be clear")
+  expect (found.x / found.z / (slope / F64(count))).is_near(-1.0, 1e-14)
+}
+
 test "a flat grid's directions lie in its own plane" {
   cells = Grid.new([3, 3, 1], [1.0, 1.0, 0.5, 1.0, 0.5, 0.0, 0.5, 0.0, 0.0])
   expect estimate(cells, [1, 1, 0]) == geometry.unit(vec3(1.0, 1.0, 0.0))

@@ -200,6 +200,23 @@ test "a gentle, flat surface between two opposite walls is rebuilt exactly in ev
   }
 }
 
+test "a surface that runs into a wall is within the README's limits" {
+  var rng = random.new(1), errors = [List<F64>(), List<F64>(), List<F64>()]
+  for _ in 0..100 {
+    up = samples.any_direction(edit rng)
+    within = vec3(rng.float(), rng.float(), rng.float()) * 6.0
+    for facet in reconstruct(samples.filled_to([6, 6, 6], samples.plane_through(within, up))) {
+      depth = facet.cell.map(at => min(at, 5 - at)).min() else panic("there are three")
+      errors[depth].push((2.0 * ((facet.plane.normal - up).length() / 2.0).asin()).to_degrees())
+    }
+  }
+
+  for depth, (worst, mean) in [(73.0, 4.0), (2.0, 0.1), (1.2, 0.1)] {
+    expect errors[depth].all(error => error < worst)
+    expect math.sum_of(errors[depth], error => error) < mean * F64(errors[depth].size)
+  }
+}
+
 // A flat facet sags, and takes its slope from the middle of its column. Both errors shrink in step
 // with the ball's curvature.
 test "a ball is rebuilt with the right area, and more closely the more cells it spans" {
