@@ -406,3 +406,18 @@ test "pieces at any plane are closed and convex, and have the fraction that's gi
     solid = pieces[rng.below(pieces.size)]
   }
 }
+
+test "a slice of a long tank gives its whole side, at 0 or 1 and at the plane that made it" {
+  end = vec3(each(10.0, 50.0), 0.5, 0.5)
+  (normal, area) = each((vec3(1.0, 0.05, 0.15), "1.01242"), (vec3(1.0, 0.0, 0.1), "1.00499"))
+  planes = [Plane { normal, height: -0.5 }, Plane { normal, height: 0.5 }]
+  rest = cut_at(Polyhedron.box(-end, end), planes[0]).above else panic("it isn't empty")
+  slice = cut_at(rest, planes[1]).below else panic("it isn't empty")
+  expect slice.volume.is_near(1.0, 1e-13)
+
+  side = each(0, 1)
+  for made in [cut(slice, normal, F64(side)), cut_at(slice, planes[side])] {
+    expect made.face.size == 4 and area_of(made.face).dot(made.plane.normal).to_fixed(5) == area
+    expect made.fraction == F64(side) and [made.below, made.above][side] is none
+  }
+}
