@@ -421,3 +421,84 @@ test "a slice of a long tank gives its whole side, at 0 or 1 and at the plane th
     expect made.fraction == F64(side) and [made.below, made.above][side] is none
   }
 }
+
+// `plane` is one that made a side of the piece, and its normal points out of that side.
+fn check_side(piece: Polyhedron, plane: Plane, side: [Point]) {
+  area = area_of(side).dot(plane.normal / plane.normal.length())
+  perimeter = geometry.perimeter(side, List.filled_by(side.size, at => at))
+  slack = 1e-14 * Extent.of(piece.vertices).reach * perimeter
+  turned = Plane { normal: -plane.normal, height: -plane.height }
+  for (given, fraction) in [(plane, 1.0), (turned, 0.0)] {
+    for made in [cut(piece, given.normal, fraction), cut_at(piece, given)] {
+      expect made.fraction == fraction
+      expect (made.below is none, made.above is none) == (fraction == 0.0, fraction == 1.0)
+      expect made.face.size >= 3 and made.face.all(corner => piece.vertices.has(corner))
+      expect area_of(made.face).dot(made.plane.normal).is_near(area, slack)
+    }
+  }
+}
+
+test "every side that a cut made comes back whole, however small the piece has become" (seed: u32) {
+  var rng = random.new(seed)
+
+  // The pieces close in on the origin, where their own rounding is far less than the solid's.
+  shape = samples.turned(samples.any_shape(edit rng), edit rng)
+  var center = Point.zero(), reach = samples.power_of_ten(edit rng, 0, 9)
+  for vertex in shape.vertices { center += vertex / F64(shape.vertices.size) }
+  var piece = Polyhedron.new(shape.vertices.map(vertex => (vertex - center) * reach), shape.faces)
+  var planes = List<Plane>()
+  for _ in 0..3 {
+    reach *= samples.power_of_ten(edit rng, -4, 0)
+    box = samples.turned(samples.cube(), edit rng)
+    for face in box.faces {
+      normal = geometry.area_vector(box.vertices, face) * (0.5 + rng.float())
+      plane = Plane { normal, height: reach * (0.5 + rng.float()) }
+      made = cut_at(piece, plane)
+      piece = made.below else panic("it has the origin")
+      if rng.chance(0.2) { piece = piece.triangulated() }
+      planes.push(plane)
+    }
+
+    // The nearest other vertices are many times farther from a plane than this.
+    for plane in planes {
+      on_plane =
+        piece.vertices.filter(at => at.dot(plane.normal).is_near(plane.height, 1e-10 * reach))
+      side = geometry.convex_outline(on_plane, plane.normal)
+      if area_of(side).length() > 0.01 * reach * reach { check_side(piece, plane, side) }
+    }
+  }
+}
+
+test "both pieces of any cut give its face back, however little was cut off" (seed: u32) {
+  var rng = random.new(seed)
+  var solid = if rng.chance(0.8) {
+    samples.any_solid(edit rng)
+  } else {
+    any_dented_tank(8, edit rng).0
+  }
+
+  for _ in 0..4 {
+    made =
+      cut(solid, samples.awkward_direction(solid, edit rng), samples.awkward_fraction(edit rng))
+    below = made.below else continue
+    above = made.above else continue
+
+    // As for any flat side, the outline spans a dent that the precision let through.
+    side = geometry.convex_outline(made.face, made.plane.normal)
+    check_side(below, made.plane, side)
+    turned = Plane { normal: -made.plane.normal, height: -made.plane.height }
+    check_side(above, turned, side.reversed())
+    solid = if rng.chance(0.5) { below } else { above }
+  }
+}
+
+test "a slice can be laid on its side by the normal of that side's own corners" (seed: u32) {
+  var rng = random.new(seed)
+  end = vec3(samples.power_of_ten(edit rng, 1, 5), 0.5, 0.5)
+  normal = vec3(1.0, 0.2 * rng.float(), 0.2 * rng.float())
+  first = cut_at(Polyhedron.box(-end, end), Plane { normal, height: -0.5 })
+  rest = first.above else panic("it isn't empty")
+  slice = cut_at(rest, Plane { normal, height: 0.5 }).below else panic("it isn't empty")
+  face = cut(slice, area_of(first.face), 0.0).face
+  expect face.size == 4 and face.all(corner => first.face.has(corner))
+}
