@@ -33,6 +33,8 @@
 12. A gentle, flat surface along a wall is rebuilt exactly, in every cell and with no flag. That's
     one that stays between two opposite walls, at least two cells apart, and rises by under half a
     cell per cell. Either side may be the filled one.
+13. A piece that's laid on its cut side gives that whole side, at a fraction of 0 or 1 or at the
+    plane that made it, and a cut at that plane gives exactly 0 or 1.
 
 ## Other rules that a user would notice
 - A solid's faces may all run counterclockwise or all clockwise, but not some of each. They're
@@ -66,6 +68,9 @@
   holds its own cell's volume.
 - A plane that misses a solid leaves all of it on one side, with no cut face. One that only touches
   it, to within rounding, acts as a fraction of 0 or 1 does, and gives exactly that fraction.
+- A side that a cut made was rounded at the scale of the solid that was cut, so a plane touches it
+  to within that rounding. A piece remembers such sides, and so do its own pieces and its triangles.
+  A solid that's made anew from its vertices and faces doesn't, and so isn't `==` to it.
 - A plane that's over about 1e308 from the origin, as one with a tiny normal can be, misses like any
   other. Scaled to a unit normal, it comes back with an infinite height.
 - A dipstick's top has to be higher than its foot by more than rounding, so a level stick is refused

@@ -139,6 +139,9 @@ piece of a cut isn't checked again, though the tests do that.
   that size away can miss `tolerance()`, as rule 8 in NOTES.md says.
 - **A plane that misses or only touches** gives exactly 0 or 1, and leaves the solid on the right
   side.
+- **A side that a cut made comes back whole,** at a fraction of 0 or 1 or at the plane that made it,
+  and `cut_at` gives exactly 0 or 1 for that plane. That holds after more cuts, as triangles, and
+  however much smaller the piece is than the solid.
 - **Corners are in the right places.** Those of a cut face or a facet are on its plane and run the
   right way, and a cut face spans all that the plane touches. Each piece stays on its own side, and
   those of an exact solid are convex.

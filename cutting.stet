@@ -1,8 +1,11 @@
 // Cuts a solid into two pieces at a given fraction of its volume or at a given plane.
 
 import ./clip { Clipped }
+import ./cut_side
 import ./gauge { BadPlane, BadRequest, Gauge }
 import ./geometry { Extent, Plane, Point, Vector }
+import ./links
+import ./mesh
 import ./polyhedron { Polyhedron }
 
 pub data Cut {
@@ -32,7 +35,15 @@ pub fn cut(solid: Polyhedron, direction: Vector, fraction: F64) -> Cut fails Bad
   claim if succeeds and result.above is none { identical(result.below, some(solid)) }
 
   plane = Gauge.new(solid, direction).plane_at(fraction)
-  rounding = Extent.of(solid.vertices).length_rounding()
+  extent = Extent.of(solid.vertices)
+  if fraction == 0.0 or fraction == 1.0 {
+    outward = if fraction == 0.0 { -plane.normal } else { plane.normal }
+    if cut_side.facing(solid, outward, extent) is some(side) {
+      return uncut(solid, plane, fraction, geometry.convex_outline(side.points, plane.normal))
+    }
+  }
+
+  rounding = extent.length_rounding()
   split(solid, plane, fraction, depths_under(plane, solid.vertices, rounding), rounding)
 }
 
@@ -46,7 +57,16 @@ pub fn cut_at(solid: Polyhedron, given: Plane) -> Cut fails BadPlane {
   measured = Gauge.new(solid, given.normal) catch _ { fail BadPlane.bad_normal }
   if not given.height.is_finite() { fail BadPlane.bad_height }
   plane = Plane { normal: measured.up, height: geometry.unit_height(given) }
-  rounding = Extent.of(solid.vertices).length_rounding()
+  extent = Extent.of(solid.vertices)
+  if cut_side.facing(solid, -plane.normal, extent) is some(floor) and -plane.height >= floor.low {
+    return uncut(solid, plane, 0.0, floor.face_at(-plane.height, plane.normal))
+  }
+
+  if cut_side.facing(solid, plane.normal, extent) is some(lid) and plane.height >= lid.low {
+    return uncut(solid, plane, 1.0, lid.face_at(plane.height, plane.normal))
+  }
+
+  rounding = extent.length_rounding()
   depths = depths_under(plane, solid.vertices, rounding)
   split(solid, plane, fraction_under(measured, plane.height, depths), depths, rounding)
 }
@@ -60,26 +80,45 @@ fn fraction_under(measured: Gauge, height: F64, depths: [F64]) -> F64 {
 
 fn split(solid: Polyhedron, plane: Plane, fraction: F64, depths: [F64], rounding: F64) -> Cut {
   lower = clip.clip(solid.vertices, solid.faces, depths)
-  upper = clip.clip(solid.vertices, solid.faces, depths.map(depth => -depth))
+  heights = depths.map(depth => -depth)
+  upper = clip.clip(solid.vertices, solid.faces, heights)
 
   // The smaller piece may be missing, so the larger one gives the cut face.
-  is_mostly_below = fraction >= 0.5
   face = if depths.all(depth => depth >= 0.0) or depths.all(depth => depth <= 0.0) {
     touched_side(solid.vertices, depths, plane.normal, rounding)
-  } else if is_mostly_below {
+  } else if fraction >= 0.5 {
     cap_corners(lower, plane.normal)
   } else {
     cap_corners(upper, -plane.normal).reversed()
   }
 
-  below = polyhedron.piece_of(solid, lower.vertices, lower.faces + lower.caps)
-  above = polyhedron.piece_of(solid, upper.vertices, upper.faces + upper.caps)
-  if below is not none and above is not none { return Cut { plane, fraction, below, above, face } }
-  if is_mostly_below {
+  below = piece_of(solid, lower, depths, plane)
+  above = piece_of(solid, upper, heights, Plane { normal: -plane.normal, height: -plane.height })
+  if below is none or above is none { return uncut(solid, plane, fraction, face) }
+  Cut { plane, fraction, below, above, face }
+}
+
+// Leaves the whole solid on the side that should have most of it.
+fn uncut(solid: Polyhedron, plane: Plane, fraction: F64, take face: List<Point>) -> Cut {
+  if fraction >= 0.5 {
     return Cut { plane, fraction, below: solid, above: none, face }
   }
 
   Cut { plane, fraction, below: none, above: solid, face }
+}
+
+// `clipped` is the part that's under the plane, at these depths.
+fn piece_of(solid: Polyhedron, take clipped: Clipped, depths: [F64], plane: Plane) -> Polyhedron? {
+  proved require mesh.is_closed(clipped.vertices.size, clipped.faces + clipped.caps)
+
+  // The faces that have anything left stay in order, and the caps follow them.
+  var planes = List<Plane>()
+  for at, face in solid.cut_faces() {
+    if face.any(corner => links.is_kept(depths, corner)) { planes.push(solid.cut_planes[at]) }
+  }
+
+  planes.grow_by(clipped.caps.size, plane)
+  polyhedron.piece_of(solid, clipped.vertices, clipped.faces + clipped.caps, planes)
 }
 
 // A vertex that's within rounding of the plane is put on it, or the pieces would have edges of no

@@ -2,7 +2,7 @@
 
 import math
 import vectors { vec3 }
-import ./geometry { Extent, Face, Point }
+import ./geometry { Extent, Face, Plane, Point }
 import ./mesh
 import ./point_tree { PointTree }
 import ./support { max_dent }
@@ -22,13 +22,18 @@ pub type Polyhedron {
 
   // How far a vertex may be from its true place, beyond the rounding of an F64.
   pub readonly precision: F64,
-} where not vertices.is_empty() and volume > 0.0
+
+  // The faces that cuts made come last. This has the plane of each, with its normal pointing out.
+  internal readonly cut_planes: List<Plane> = [],
+} where not vertices.is_empty() and volume > 0.0 and cut_planes.size <= faces.size
   claim mesh.is_closed(@vertices.size, @faces)
 
   // A gauge divides what these very faces hold by this, so it can't come from another listing,
   // unless they hold nothing. Only `triangulated` makes such a solid.
   claim is_own_volume(@volume, @vertices, @faces)
     or not (geometry.enclosed_volume(@vertices, @faces) > 0.0)
+
+pub Polyhedron is Equal
 
 pub type BadSolid =
   | not_finite(Int)  // The vertex.
@@ -152,8 +157,12 @@ pub fn Polyhedron.triangulated(self) -> Polyhedron {
   // If a solid is no thicker than its faces are warped, other diagonals can take all of its volume.
   measured = geometry.enclosed_volume(@vertices, faces)
   volume = if measured > 0.0 { measured } else { @volume }
-  Polyhedron { vertices: @vertices, faces, volume, precision: @precision }
+  var cut_planes = List<Plane>()
+  for at, face in @cut_faces() { cut_planes.grow_by(face.size - 2, @cut_planes[at]) }
+  Polyhedron { vertices: @vertices, faces, volume, precision: @precision, cut_planes }
 }
+
+internal fn Polyhedron.cut_faces(self) -> [Face] { @faces[@faces.size - @cut_planes.size..] }
 
 // Makes a solid from a closed surface that was clipped from another, or returns none if it has no
 // volume to speak of. Such a piece is already convex, so that isn't checked again.
@@ -161,6 +170,7 @@ pub fn piece_of(
   whole: Polyhedron,
   take vertices: List<Point>,
   take faces: List<Face>,
+  take cut_planes: List<Plane>,
 ) -> Polyhedron? {
   proved require mesh.is_closed(vertices.size, faces)
   claim if result is some(piece) { is_own_volume(piece.volume, piece.vertices, piece.faces) }
@@ -172,7 +182,7 @@ pub fn piece_of(
   // The new vertices were rounded at the scale of the whole, which may be far larger than the
   // piece.
   precision = whole.precision + Extent.of(whole.vertices).length_rounding()
-  Polyhedron { vertices, faces, volume, precision }
+  Polyhedron { vertices, faces, volume, precision, cut_planes }
 }
 
 // No fraction can be taken of a volume that's lost in rounding.
