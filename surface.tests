@@ -217,6 +217,23 @@ test "a surface that runs into a wall is within the README's limits" {
   }
 }
 
+test "a surface through the grid's points lists each corner once" {
+  fractions = List.filled_by(11 * 11 * 11, i => {
+    s = i % 11 + i / 11 % 11 + 2 * (i / 121)
+    [1.0, 11.0 / 12.0, 0.5, 1.0 / 12.0, 0.0][(s - 18).clamp(0, 4)]
+  })
+
+  facets = reconstruct(Grid.new([11, 11, 11], fractions))
+  expect facets.size == 181
+  for facet in facets {
+    expect facet.corners.all(a => facet.corners.count(b => (a - b).length() < 1e-9) == 1)
+  }
+
+  corners = facets.first_where(facet => facet.cell == [5, 6, 4])?.corners else panic("it's mixed")
+  wanted = [vec3(5.0, 7.0, 5.0), vec3(6.0, 6.0, 5.0), vec3(6.0, 7.0, 4.5)]
+  expect corners.size == 3 and wanted.all(a => corners.any(b => (a - b).length() < 1e-14))
+}
+
 // A flat facet sags, and takes its slope from the middle of its column. Both errors shrink in step
 // with the ball's curvature.
 test "a ball is rebuilt with the right area, and more closely the more cells it spans" {
