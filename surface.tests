@@ -234,6 +234,56 @@ test "a surface through the grid's points lists each corner once" {
   expect corners.size == 3 and wanted.all(a => corners.any(b => (a - b).length() < 1e-14))
 }
 
+// Counts the corners where `normal.dot(p) == height` meets the unit cube, in whole numbers.
+fn exact_corner_count(normal: [Int; 3], height: Int) -> Int {
+  depths = List.filled_by(8, i => height - [0, 1, 2].sum(axis => normal[axis] * ((i >> axis) & 1)))
+  var count = depths.count(depth => depth == 0)
+  for i, depth in depths {
+    count += [1, 2, 4].count(bit => (i & bit) == 0 and depth * depths[i | bit] < 0)
+  }
+
+  count
+}
+
+test "any plane through the grid's points gives just its true corners, wherever the grid is" (
+  seed: u32,
+) {
+  var rng = random.new(seed)
+  top = [3, 12, 200][rng.below(3)]
+  whole = [rng.between(-top, top), rng.between(-top, top), rng.between(1, top)]
+  normal = vec3(F64(whole[0]), F64(whole[1]), F64(whole[2]))
+  fractions =
+    samples.filled_to([8, 8, 8], samples.plane_through(vec3(4.0, 4.0, 4.0), normal)).fractions
+  spacing = vec3(0.1 + rng.float(), 0.1 + rng.float(), 0.1 + rng.float())
+    * samples.power_of_ten(edit rng, -9, 9)
+  origin = spacing * [0.0, -4.0, samples.power_of_ten(edit rng, 0, 9)][rng.below(3)]
+  for facet in reconstruct(Grid.new([8, 8, 8], fractions, spacing, origin)) {
+    // Nearer the walls, the facet may not be in that plane.
+    if not facet.cell.all(at => at == 3 or at == 4) { continue }
+    height = [0, 1, 2].sum(axis => whole[axis] * (4 - facet.cell[axis]))
+    expect facet.corners.size == exact_corner_count(whole, height)
+  }
+}
+
+test "no two corners of a facet are within rounding, unless it has only three" (seed: u32) {
+  var rng = random.new(seed)
+  cells = any_grid(edit rng)
+  for facet in reconstruct(cells) {
+    if facet.corners.size == 3 { continue }
+    for a in facet.corners {
+      rounding = (a.abs() + cells.spacing) * (2.0 * F64.epsilon())
+      expect facet.corners.count(b => ((a - b) / rounding).max_abs_component() <= 1.0) == 1
+    }
+  }
+}
+
+test "corners that are close, but farther apart than rounding, are both kept" {
+  plane = Plane { normal: vec3(1.0, 1.0, 2.0), height: 16.0 + 1e-12 }
+  facet =
+    reconstruct(samples.filled_to([8, 8, 8], plane)).first_where(found => found.cell == [3, 4, 4])
+  expect facet?.corners.size == 5
+}
+
 // A flat facet sags, and takes its slope from the middle of its column. Both errors shrink in step
 // with the ball's curvature.
 test "a ball is rebuilt with the right area, and more closely the more cells it spans" {
