@@ -64,6 +64,9 @@
 - An unclear cell's facet faces +z.
 - Nothing is assumed about what's past a grid's walls, so directions there come from the inside
   alone. A grid that's one cell thick is treated as two-dimensional.
+- A facet's corners that are within rounding of each other count as one, unless that would leave
+  fewer than three. That's about 3e-14 of a cell, and more far from the origin, or up to 1e-10 along
+  an edge that the facet is nearly parallel to. A sliver that's narrower keeps three corners.
 - Facets come in the order of the fractions. Those of neighboring cells needn't meet, since each
   holds its own cell's volume.
 - A plane that misses a solid leaves all of it on one side, with no cut face. One that only touches

@@ -144,7 +144,8 @@ piece of a cut isn't checked again, though the tests do that.
   however much smaller the piece is than the solid.
 - **Corners are in the right places.** Those of a cut face or a facet are on its plane and run the
   right way, and a cut face spans all that the plane touches. Each piece stays on its own side, and
-  those of an exact solid are convex.
+  those of an exact solid are convex. A facet lists each corner once, and a plane through the grid's
+  points gets just the corners that whole numbers give.
 - **A face's triangles take its place and cover it once, and the volume stays within
   `tolerance()`.** None faces backward and is wider than four times the precision and rounding,
   unless a model that tries every way can't get under twice those. The inputs include combs,

@@ -5,17 +5,22 @@ import ./direction
 import ./float_order
 import ./geometry { Plane, Point, Vector }
 import ./grid { Cell, Grid }
+import ./mesh
 import ./unit_cube
 
 // The direction of a cell that has no clear one.
 const level = vec3(0.0, 0.0, 1.0)
+
+// However level a facet is, its corners aren't taken as one if they're over about 1e-10 of a cell
+// apart.
+const least_slope = 1e-4
 
 // A flat piece of the boundary, which has its cell's fraction below it.
 pub data Facet {
   cell: Cell,
   index: Size,           // The cell's position in the grid's fractions.
   plane: Plane,          // Its normal points to the empty side.
-  corners: List<Point>,  // Three to six, counterclockwise when seen from the empty side.
+  corners: List<Point>,  // Three to six, once each, counterclockwise from the empty side.
 
   // The neighbors gave no clear direction. The facet still holds the right volume, but it's simply
   // laid level, facing +z.
@@ -74,9 +79,42 @@ fn facet_of(cells: Grid, index: Size) -> Facet {
     cell,
     index,
     plane: Plane { normal, height: height_in(cells, cell, normal, stretched, offset) },
-    corners: corners.map(corner => grid.point_in(cells, cell, corner)),
+    corners: without_repeats(
+      corners.map(corner => grid.point_in(cells, cell, corner)),
+      corner_rounding(cells, cell, up),
+    ),
     is_unclear: estimate is none,
   }
+}
+
+// Returns how far rounding may move a corner along each axis. An error in the plane's height moves
+// it farther along an edge that the plane is nearly parallel to, and then the coordinates are
+// rounded.
+fn corner_rounding(cells: Grid, cell: Cell, up: Vector) -> Vector {
+  slide = up.map(part => 64.0 * F64.epsilon() / max(part.abs(), least_slope))
+  reach = cells.origin.abs() + vec3(F64(cell[0]), F64(cell[1]), F64(cell[2])) * cells.spacing
+  slide * cells.spacing + reach * (4.0 * F64.epsilon())
+}
+
+// A plane that passes within rounding of a vertex can cross two of that vertex's edges. The closest
+// corners go first, so that a sliver that has to keep three is left with the best ones.
+fn without_repeats(take corners: List<Point>, rounding: Vector) -> List<Point> {
+  claim min(old corners.size, 3) <= result.size <= old corners.size
+
+  while corners.size > 3 {
+    decreases corners.size
+
+    var closest = 0, least = F64.infinity()
+    for at, corner in corners {
+      gap = ((corners[mesh.next(at, corners.size)] - corner) / rounding).max_abs_component()
+      if gap < least { (closest, least) = (at, gap) }
+    }
+
+    if least > 1.0 { break }
+    corners.remove(closest)
+  }
+
+  corners
 }
 
 // `offset` is the plane's height over the center of the unit cube. The floor on the divisor only
