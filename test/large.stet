@@ -11,6 +11,7 @@ fn main() {
   check_a_rounded_ball(300, 400)
   check_a_tilted_tank(40_000)
   make_a_round_tanks_tables(5_000)
+  make_a_fine_balls_table(300, 400)
   split_round_tanks(5_000)
   rebuild_a_large_sea(256)
 }
@@ -100,6 +101,21 @@ fn make_a_round_tanks_tables(sides: Size) {
     for at in 0..=steps by steps / 50 {
       check(rows[at].contents == stick.contents_at(rows[at].reading), "row {at}")
     }
+  }
+}
+
+fn make_a_fine_balls_table(bands: Size, sides: Size) {
+  (vertices, faces) = ball(bands, sides)
+  gauge =
+    Gauge.new(Polyhedron.new(vertices.map(vertex => vertex * 5.0), faces), vec3(0.035, 0.01, 1.0))
+  stick = Dipstick.new(gauge, vec3(0.0, 0.0, -5.0), vec3(0.0, 0.0, 5.0))
+  start = Clock.monotonic()
+  rows = timed("make a table for a tilted ball", () => stick.table(0.001))
+  check(Clock.monotonic() - start < 10s, "the time for the ball's table")
+  check(rows.size == 10_001, "the number of the ball's rows")
+  check(rows[5_000].contents.least_fraction.is_near(0.5, 1e-14), "the ball's middle row")
+  for at in 0..rows.size by 100 {
+    check(rows[at].contents == stick.contents_at(rows[at].reading), "the ball's row {at}")
   }
 }
 
