@@ -12,6 +12,7 @@ fn main() {
   check_a_tilted_tank(40_000)
   make_a_round_tanks_tables(5_000)
   make_a_fine_balls_table(300, 400)
+  make_tables_at_any_tilt(20_000)
   split_round_tanks(5_000)
   rebuild_a_large_sea(256)
 }
@@ -119,6 +120,30 @@ fn make_a_fine_balls_table(bands: Size, sides: Size) {
   }
 }
 
+// A table of 10,001 rows takes as long as some dozens of readings. It would take thousands, if each
+// row had to visit every triangle that it crosses, since a long tank's are as long as the tank.
+fn make_tables_at_any_tilt(size: Size) {
+  (x, y, z) = (vec3(1.0, 0.0, 0.0), vec3(0.0, 1.0, 0.0), vec3(0.0, 0.0, 1.0))
+  for (vertices, faces) in [
+    ball(size / 200, 200),
+    round_tank(size / 2, y, z, x * 6.0),
+    cone(size),
+  ] {
+    solid = Polyhedron.new(vertices, faces)
+    for tilt in [0.0, 1e-6, 0.035, 0.4, 1.2, pi / 2.0] {
+      gauge = Gauge.new(solid, vec3(tilt.sin(), 0.3 * tilt.sin(), tilt.cos()))
+      (foot, top) = (gauge.plane_at(0.0).height, gauge.plane_at(1.0).height)
+      stick = Dipstick.new(gauge, gauge.up * foot, gauge.up * top)
+      alone = best_time(() => { _ = stick.contents_at(0.4 * stick.length) })
+      together = best_time(() => { _ = stick.table(stick.length / 10_000.0) })
+      check(
+        together < alone * 400,
+        "the time for a table at a tilt of {tilt}: {together} against {alone}",
+      )
+    }
+  }
+}
+
 fn split_round_tanks(sides: Size) {
   (vertices, fanned) =
     round_tank(sides, vec3(0.0, 0.6, 0.8), vec3(0.0, -0.8, 0.6), vec3(6.0, 0.0, 0.0))
@@ -162,6 +187,16 @@ fn round_tank(sides: Size, x: Point, y: Point, z: Point) -> (List<Point>, List<F
   }
 
   (vertices, faces)
+}
+
+fn cone(sides: Size) -> (List<Point>, List<Face>) {
+  rim = List.filled_by(sides, i => {
+    angle = tau * F64(i) / F64(sides)
+    vec3(angle.cos(), angle.sin(), 0.0)
+  })
+
+  walls = List<Face>.filled_by(sides, i => [sides, (i + 1) % sides, i])
+  (rim + [vec3(0.0, 0.0, -1.0)], walls + [List.filled_by(sides, i => i)])
 }
 
 fn rebuild_a_large_sea(count: Size) {
