@@ -55,13 +55,14 @@ demo/main.stet is a longer example, with a tank that isn't a box. Run it with
 | `Grid.new(counts, fractions, spacing, origin, noise)` | Makes a grid of box-shaped cells, with x changing fastest in `fractions`. The last three are optional. A fraction within `noise` of 0 or 1 counts as empty or full, so give one if your simulation leaves values such as -1e-17. |
 | `reconstruct(grid)` | Returns a `Facet` for each mixed cell, with its `cell`, `plane` and `corners`. If `is_unclear` is set, the neighbors gave no direction, and the facet is simply level. |
 
-On one core, a ball of 120,000 vertices takes about 0.3 s to check and 35 ms to cut. Checking takes
+On one core, a ball of 120,000 vertices takes about 0.3 s to check and 25 ms to cut. Checking takes
 longer where flat or straight sides are finely meshed, and grows about as the size to the power of
 1.5: a tilted box of 80,000 vertices takes 3 or 4 s. A grid takes about 0.4 µs for each mixed cell.
-For a round tank of 10,000 vertices, a reading takes about 1.5 ms, a table of 2,000 rows 0.7 s, and
-one of a million 2 s. Its triangles take about 5 ms. A face that isn't convex, or has corners that
-are in a line to within the precision, takes a time that grows as the square of its size: about 0.15
-s for 5,000 corners, 3 s for 20,000 and a minute for 100,000.
+At any tilt, a table of 10,000 rows for that ball takes about 0.2 s. For a round tank of 10,000
+vertices, a reading takes about 1 ms, a table of 2,000 rows 12 ms, and one of a million 0.4 s. Its
+triangles take about 5 ms. Those of a face that isn't convex, or has corners that are in a line to
+within the precision, take a time that grows as the square of its size: about 0.15 s for 5,000
+corners, 3 s for 20,000 and a minute for 100,000.
 
 ## What's proved
 These hold for the real floating-point code, in every call that doesn't panic. They're about how

@@ -12,7 +12,7 @@
 import ./curve { within }
 import ./geometry { Plane, Vector }
 import ./polyhedron { Polyhedron }
-import ./profile { Slice, Triangle }
+import ./profile { Band, Slice }
 
 // This leaves less of a slice than an F64 can resolve at the slice's own scale.
 const halvings = 56
@@ -23,7 +23,7 @@ pub type Gauge {
   pub readonly up: Vector,   // Its length is 1.
   pub readonly volume: F64,  // The whole solid's.
   levels: List<F64>,         // The heights of the vertices, in order and without repeats.
-  surface: List<Triangle>,
+  whole: Band,
 } where not levels.is_empty()
   claim is_in_order(@levels) and has_no_repeats(@levels)
 
@@ -60,8 +60,9 @@ pub fn Gauge.new(solid: Polyhedron, direction: Vector) -> Gauge fails BadRequest
 
   up = geometry.unit(direction) else fail BadRequest.bad_direction
   heights = solid.vertices.map(vertex => vertex.dot(up))
-  surface = profile.triangles(solid, up, heights)
-  Gauge { up, volume: solid.volume, levels: distinct_in_order(heights), surface }
+  levels = distinct_in_order(heights)
+  whole = Band.new(solid, up, heights, levels[0], levels[levels.size - 1])
+  Gauge { up, volume: solid.volume, levels, whole }
 }
 
 // Returns the plane that has this fraction of the solid's volume below it.
@@ -78,24 +79,31 @@ fn Gauge.height_at(self, fraction: F64) -> F64 {
   top = @levels.size - 1
   if fraction == 0.0 { return @levels[0] }
   if fraction == 1.0 { return @levels[top] }
-  @search_levels(fraction, 0, top)
+  @search_levels(@whole, fraction, 0, top)
 }
 
-// Narrows the answer down to one slice between two levels, and then solves within it.
-fn Gauge.search_levels(self, fraction: F64, first: Size, last: Size) -> F64 {
+// Narrows the answer down to one slice between two levels, and then solves within it. `band`
+// reaches from the first level to the last.
+fn Gauge.search_levels(self, band: Band, fraction: F64, first: Size, last: Size) -> F64 {
   require first <= last < @levels.size
   decreases last - first
   claim @levels[first] <= result <= @levels[last]
 
   if last - first <= 1 {
     (low, high) = (@levels[first], @levels[last])
-    return search_slice(Slice.new(@surface, low, high), fraction, low, high, halvings)
+    return search_slice(band.slice(low, high), fraction, low, high, halvings)
   }
 
   middle = (first + last) / 2
-  reached = @fraction_at_level(middle)
-  if fraction < reached { return @search_levels(fraction, first, middle) }
-  if fraction > reached { return @search_levels(fraction, middle, last) }
+  reached = @fraction_at_level(band, middle)
+  if fraction < reached {
+    return @search_levels(@part(band, first, middle), fraction, first, middle)
+  }
+
+  if fraction > reached {
+    return @search_levels(@part(band, middle, last), fraction, middle, last)
+  }
+
   @levels[middle]
 }
 
@@ -121,12 +129,13 @@ pub fn Gauge.fraction_at(self, height: F64) -> F64 fails BadPlane {
   claim if succeeds { 0.0 <= result <= 1.0 }
 
   if not height.is_finite() { fail BadPlane.bad_height }
-  @fraction_between(height, 0, @levels.size - 1, 0.0, 1.0)
+  @fraction_between(@whole, height, 0, @levels.size - 1, 0.0, 1.0)
 }
 
 // `least` and `most` are the fractions at the first and the last level.
 fn Gauge.fraction_between(
   self,
+  band: Band,
   height: F64,
   first: Size,
   last: Size,
@@ -141,17 +150,17 @@ fn Gauge.fraction_between(
 
   if last - first <= 1 {
     (low, high) = (@levels[first], @levels[last])
-    slice = Slice.new(@surface, low, high)
+    slice = band.slice(low, high)
     return fraction_in_slice(slice, height, low, high, least, most, halvings)
   }
 
   middle = (first + last) / 2
-  reached = within(@fraction_at_level(middle), least, most)
+  reached = within(@fraction_at_level(band, middle), least, most)
   if height < @levels[middle] {
-    return @fraction_between(height, first, middle, least, reached)
+    return @fraction_between(@part(band, first, middle), height, first, middle, least, reached)
   }
 
-  @fraction_between(height, middle, last, reached, most)
+  @fraction_between(@part(band, middle, last), height, middle, last, reached, most)
 }
 
 // Gives each height what `fraction_at` does. They go through the search together, so a level is
@@ -161,11 +170,12 @@ internal fn Gauge.fractions_at(self, heights: [F64]) -> List<F64> {
   claim result.size == heights.size
   claim every i in 0..heights.size { identical(result[i], @fraction_at(heights[i])) }
 
-  @fractions_between(heights, 0, @levels.size - 1, 0.0, 1.0)
+  @fractions_between(@whole, heights, 0, @levels.size - 1, 0.0, 1.0)
 }
 
 fn Gauge.fractions_between(
   self,
+  band: Band,
   heights: [F64],
   first: Size,
   last: Size,
@@ -177,21 +187,21 @@ fn Gauge.fractions_between(
   decreases last - first
   claim result.size == heights.size
   claim every i in 0..heights.size {
-    identical(result[i], @fraction_between(heights[i], first, last, least, most))
+    identical(result[i], @fraction_between(band, heights[i], first, last, least, most))
   }
 
   if heights.is_empty() { return [] }
   if last - first <= 1 {
     (low, high) = (@levels[first], @levels[last])
-    slice = Slice.new(@surface, low, high)
+    slice = band.slice(low, high)
     return heights.map(height => fraction_in_slice(slice, height, low, high, least, most, halvings))
   }
 
   middle = (first + last) / 2
-  reached = within(@fraction_at_level(middle), least, most)
+  reached = within(@fraction_at_level(band, middle), least, most)
   under = heights.partition_point(height => height < @levels[middle])
-  @fractions_between(heights[..under], first, middle, least, reached)
-    + @fractions_between(heights[under..], middle, last, reached, most)
+  @fractions_between(@part(band, first, middle), heights[..under], first, middle, least, reached)
+    + @fractions_between(@part(band, middle, last), heights[under..], middle, last, reached, most)
 }
 
 // allow(deep-input): `steps` starts at `halvings`, so this is never deep.
@@ -219,9 +229,13 @@ fn fraction_in_slice(
   fraction_in_slice(slice, height, middle, high, reached, most, steps - 1)
 }
 
-// This visits every triangle, so it's where a search spends its time.
-fn Gauge.fraction_at_level(self, at: Size) -> F64 {
-  Slice.new(@surface, @levels[at], @levels[at + 1]).fraction_below(@levels[at])
+// These two visit each of the band's open triangles, so they're where a search spends its time.
+fn Gauge.fraction_at_level(self, band: Band, at: Size) -> F64 {
+  band.slice(@levels[at], @levels[at + 1]).fraction_below(@levels[at])
+}
+
+fn Gauge.part(self, band: Band, first: Size, last: Size) -> Band {
+  band.part(@levels[first], @levels[last])
 }
 
 fn distinct_in_order(heights: [F64]) -> List<F64> {
@@ -256,20 +270,28 @@ pub proof fn greater_fraction_never_lowers_the_plane(gauge: Gauge, less: F64, mo
   require 0.0 <= less <= more <= 1.0
   claim gauge.plane_at(less).height <= gauge.plane_at(more).height
 
-  level_search_keeps_order(gauge, less, more, 0, gauge.levels.size - 1)
+  level_search_keeps_order(gauge, gauge.whole, less, more, 0, gauge.levels.size - 1)
 }
 
-proof fn level_search_keeps_order(gauge: Gauge, less: F64, more: F64, first: Size, last: Size) {
+proof fn level_search_keeps_order(
+  gauge: Gauge,
+  band: Band,
+  less: F64,
+  more: F64,
+  first: Size,
+  last: Size,
+) {
   require less <= more, first <= last < gauge.levels.size
   decreases last - first
-  claim gauge.search_levels(less, first, last) <= gauge.search_levels(more, first, last)
+  claim gauge.search_levels(band, less, first, last) <= gauge.search_levels(band, more, first, last)
 
   if last - first <= 1 {
     (low, high) = (gauge.levels[first], gauge.levels[last])
-    slice_search_keeps_order(Slice.new(gauge.surface, low, high), less, more, low, high, halvings)
+    slice_search_keeps_order(band.slice(low, high), less, more, low, high, halvings)
   } else {
-    level_search_keeps_order(gauge, less, more, first, (first + last) / 2)
-    level_search_keeps_order(gauge, less, more, (first + last) / 2, last)
+    middle = (first + last) / 2
+    level_search_keeps_order(gauge, gauge.part(band, first, middle), less, more, first, middle)
+    level_search_keeps_order(gauge, gauge.part(band, middle, last), less, more, middle, last)
   }
 }
 
@@ -296,11 +318,12 @@ pub proof fn higher_level_never_gives_a_smaller_fraction(gauge: Gauge, lower: F6
   require lower.is_finite(), higher.is_finite(), lower <= higher
   claim gauge.fraction_at(lower) <= gauge.fraction_at(higher)
 
-  fractions_keep_order(gauge, lower, higher, 0, gauge.levels.size - 1, 0.0, 1.0)
+  fractions_keep_order(gauge, gauge.whole, lower, higher, 0, gauge.levels.size - 1, 0.0, 1.0)
 }
 
 proof fn fractions_keep_order(
   gauge: Gauge,
+  band: Band,
   lower: F64,
   higher: F64,
   first: Size,
@@ -310,18 +333,19 @@ proof fn fractions_keep_order(
 ) {
   require lower <= higher, first <= last < gauge.levels.size, least <= most
   decreases last - first
-  claim gauge.fraction_between(lower, first, last, least, most)
-    <= gauge.fraction_between(higher, first, last, least, most)
+  claim gauge.fraction_between(band, lower, first, last, least, most)
+    <= gauge.fraction_between(band, higher, first, last, least, most)
 
   if last - first <= 1 {
     (low, high) = (gauge.levels[first], gauge.levels[last])
-    slice = Slice.new(gauge.surface, low, high)
+    slice = band.slice(low, high)
     slice_fractions_keep_order(slice, lower, higher, low, high, least, most, halvings)
   } else {
     middle = (first + last) / 2
-    reached = within(gauge.fraction_at_level(middle), least, most)
-    fractions_keep_order(gauge, lower, higher, first, middle, least, reached)
-    fractions_keep_order(gauge, lower, higher, middle, last, reached, most)
+    reached = within(gauge.fraction_at_level(band, middle), least, most)
+    (under, over) = (gauge.part(band, first, middle), gauge.part(band, middle, last))
+    fractions_keep_order(gauge, under, lower, higher, first, middle, least, reached)
+    fractions_keep_order(gauge, over, lower, higher, middle, last, reached, most)
   }
 }
 

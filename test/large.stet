@@ -86,12 +86,12 @@ fn make_a_round_tanks_tables(sides: Size) {
   gauge = Gauge.new(Polyhedron.new(vertices, faces), vec3(0.035, 0.01, 1.0))
   stick = Dipstick.new(gauge, vec3(3.0, 0.0, -1.0), vec3(3.0, 0.0, 1.0))
 
-  // The 2,001 rows share the search, so they take about as long as 450 readings do alone.
+  // The 2,001 rows share the search, so they take less time than 450 readings do alone.
   alone = best_time(() => {
     for i in 0..450 { _ = stick.contents_at(F64(i) / 225.0) }
   })
 
-  check(best_time(() => { _ = stick.table(0.001) }) < alone * 3, "the time for a millimeter table")
+  check(best_time(() => { _ = stick.table(0.001) }) < alone, "the time for a millimeter table")
 
   for steps in [2_000, 999_999] {
     job = "make a table of {steps + 1} rows for {vertices.size} vertices"
