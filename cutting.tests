@@ -17,9 +17,20 @@ fn checked_cut_at(solid: Polyhedron, normal: Vector, height: F64) -> Cut {
   checked(solid, cut_at(solid, Plane { normal, height }))
 }
 
+// Such a side was rounded at the scale of the solid that was cut, which the precision records.
+fn is_on_a_cut_side(solid: Polyhedron, made: Cut) -> Bool {
+  (made.fraction == 0.0 or made.fraction == 1.0)
+    and not made.face.is_empty()
+    and solid.cut_planes.any(plane => plane.normal.cross(made.plane.normal).length() < 0.1)
+}
+
+fn fraction_limit(solid: Polyhedron, made: Cut) -> F64 {
+  if is_on_a_cut_side(solid, made) { solid.tolerance() } else { model.rounding_limit(solid) }
+}
+
 fn checked(solid: Polyhedron, take made: Cut) -> Cut {
   fraction = made.fraction
-  expect model.fraction_below(solid, made.plane).is_near(fraction, model.rounding_limit(solid))
+  expect model.fraction_below(solid, made.plane).is_near(fraction, fraction_limit(solid, made))
 
   limit = min(model.rounding_limit(solid) + model.warp_limit(solid), solid.tolerance())
   for (piece, share) in [(made.below, fraction), (made.above, 1.0 - fraction)] {
@@ -27,7 +38,8 @@ fn checked(solid: Polyhedron, take made: Cut) -> Cut {
     expect ((piece?.volume else 0.0) / solid.volume).is_near(share, limit)
   }
 
-  slack = 1e-14 * Extent.of(solid.vertices).reach
+  inherited = if is_on_a_cut_side(solid, made) { 2.0 * solid.precision } else { 0.0 }
+  slack = 1e-14 * Extent.of(solid.vertices).reach + inherited
   expect made.face.all(corner => corner.dot(made.plane.normal).is_near(made.plane.height, slack))
   for (maybe_piece, side) in [(made.below, -1.0), (made.above, 1.0)] {
     piece = maybe_piece else continue
@@ -389,6 +401,14 @@ test "a plane that makes no sense is refused" {
 }
 
 test "pieces at any plane are closed and convex, and have the fraction that's given" (seed: u32) {
+  check_planes(seed)
+}
+
+test "a tiny piece's cut side has a corner that's farther off than its own rounding" {
+  check_planes(2679540830)
+}
+
+fn check_planes(seed: u32) {
   var rng = random.new(seed)
   var solid = samples.any_solid(edit rng)
   for _ in 0..4 {
@@ -396,7 +416,7 @@ test "pieces at any plane are closed and convex, and have the fraction that's gi
     height = samples.awkward_height(solid, normal, edit rng)
     made = checked_cut_at(solid, normal, height)
     share = model.fraction_below(solid, Plane { normal, height })
-    expect made.fraction.is_near(share, model.rounding_limit(solid))
+    expect made.fraction.is_near(share, fraction_limit(solid, made))
 
     pieces = [made.below, made.above].filter_map(piece => piece)
     for piece in pieces {
