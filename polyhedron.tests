@@ -200,3 +200,19 @@ test "a narrow V-shaped face isn't called warped for one corner's rounding" {
   vertices[8].z += 0.0005
   expect Polyhedron.new(vertices, solid.faces, precision: 0.001) succeeds
 }
+
+test "a lid whose edges cross is refused, and is accepted once they're uncrossed" {
+  a = (0.9, 0.6)
+  b = (0.4, 0.1)
+  expect samples.cube_with_seam([a, b]) fails
+
+  made = samples.cube_with_seam([b, a]).triangulated()
+  expect made.volume == 1.0 and made.faces.size == 16
+  expect made.faces[..6].all(face => geometry.area_vector(made.vertices, face).z > 0.0)
+}
+
+test "a cube with fins is refused" {
+  (cube, middle) = (samples.cube(), vec3(0.5, 0.5, 0.0))
+  fins: List<Face> = [[0, 3, 8], [3, 0, 8], [1, 2, 9], [2, 1, 9]]
+  expect Polyhedron.new(cube.vertices + [middle, middle], cube.faces + fins) fails
+}
