@@ -133,3 +133,25 @@ pub fn fewest_faults(corners: [Int], faults_of: fn([Int]) -> Int) -> Int {
 
   fewest[(0, corners.size - 1)]
 }
+
+// Returns how far the ends of two of a path's edges would have to move, relative to each other, to
+// undo their crossing. It's the most for any two, and 0 if none cross. The path is level.
+pub fn deepest_crossing(path: [Vec3<F64>]) -> F64 {
+  var deepest = 0.0
+  for i in 1..path.size {
+    for j in i + 2..path.size {
+      (a, b, c, d) = (path[i - 1], path[i], path[j - 1], path[j])
+      ends = [(a, b, c), (a, b, d), (c, d, a), (c, d, b)]
+      sides = ends.map(((from, to, end)) => (to - from).cross(end - from).z)
+      if sides[0] * sides[1] >= 0.0 or sides[2] * sides[3] >= 0.0 { continue }
+      distances = ends.map(((from, to, end)) => {
+        t = (end - from).dot(to - from) / (to - from).length_squared()
+        (from.mix(to, t.clamp(0.0, 1.0)) - end).length()
+      })
+
+      deepest = max(deepest, distances.min() else 0.0)
+    }
+  }
+
+  deepest
+}

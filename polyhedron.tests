@@ -1,5 +1,6 @@
 import math { tau }
-import random
+import random { Rng }
+import ./model
 import ./samples
 
 test "a box has the volume of its sides, whichever corners name it" {
@@ -215,4 +216,107 @@ test "a cube with fins is refused" {
   (cube, middle) = (samples.cube(), vec3(0.5, 0.5, 0.0))
   fins: List<Face> = [[0, 3, 8], [3, 0, 8], [1, 2, 9], [2, 1, 9]]
   expect Polyhedron.new(cube.vertices + [middle, middle], cube.faces + fins) fails
+}
+
+// Turns a surface, moves every vertex by the precision, and says whether it's then accepted.
+fn is_accepted(vertices: [Point], faces: [Face], precision: F64, edit rng: Rng) -> Bool {
+  placed = if rng.chance(0.7) { samples.turned_points(vertices, edit rng) } else { copy vertices }
+  shaken = placed.map(vertex => vertex + samples.any_direction(edit rng) * precision)
+  solid = Polyhedron.new(shaken, faces, precision) catch _ { return false }
+  expect solid.triangulated().faces.all(face => face.size == 3)
+  true
+}
+
+// Adds points to a path across the lid, until its edges are no longer than the step.
+fn in_steps(path: [(F64, F64)], step: F64) -> List<(F64, F64)> {
+  var made = List<(F64, F64)>(), last = (0.0, 0.0)
+  for (x, y) in path + [(1.0, 1.0)] {
+    count = ((x - last.0).hypot(y - last.1) / step).ceil().to_int(1, 1000) else panic("it's short")
+    for i in 1..=count {
+      t = F64(i) / F64(count)
+      made.push((last.0 + (x - last.0) * t, last.1 + (y - last.1) * t))
+    }
+
+    last = (x, y)
+  }
+
+  made[..made.size - 1]
+}
+
+test "any lid is accepted if it doesn't cross itself, and refused if it does by enough" (
+  seed: u32,
+) {
+  var rng = random.new(seed)
+
+  // The seam may be sound, may have one point astray, or may go anywhere.
+  var path = match rng.below(3) {
+    0 => samples.any_combs(1 + rng.below(30), edit rng)
+    1 => samples.spirals(1 + rng.below(4), 4 + 2 * rng.below(5))
+    else => List.filled_by(2 + rng.below(4), _ => (rng.float(), rng.float()))
+  }
+
+  if rng.chance(0.7) {
+    (at, reach) = (rng.below(path.size), samples.power_of_ten(edit rng, -2, 0))
+    (x, y) = path[at]
+    path[at] = (x + (rng.float() - x) * reach, y + (rng.float() - y) * reach)
+  }
+
+  (vertices, faces) = samples.seamed_cube(path)
+  depth = model.deepest_crossing([vertices[4]] + vertices[8..] + [vertices[7]])
+  precision = if rng.chance(0.3) { 0.0 } else { samples.power_of_ten(edit rng, -15, -1) }
+  if depth == 0.0 { expect is_accepted(vertices, faces, precision, edit rng) }
+  if depth > 5.0 * precision + 1e-12 {
+    expect not is_accepted(vertices, faces, precision, edit rng)
+  }
+}
+
+test "a loop in a seam is refused, though it crosses at a corner or its edges are very short" (
+  seed: u32,
+) {
+  var rng = random.new(seed)
+
+  // The seam goes along the diagonal, and round a square whose corner is on it.
+  (at, side) = (0.3 + 0.4 * rng.float(), 0.04 + 0.2 * rng.float())
+  (entry, exit) = ([(at - side, at), (at, at)], [(at, at), (at, at + side)])
+  around = [(at + side, at), (at + side, at - side), (at, at - side)]
+  precision = if rng.chance(0.3) { 0.0 } else { side / 12.0 * rng.float() }
+  step = if rng.chance(0.5) { 1.0 } else { side / F64(1 + rng.below(30)) }
+  (vertices, faces) = samples.seamed_cube(in_steps(entry[..] + around + exit, step))
+  expect not is_accepted(vertices, faces, precision, edit rng)
+
+  // Taken the other way round, the square only touches the rest.
+  (sound, same) = samples.seamed_cube(in_steps(entry[..] + around.reversed() + exit, step))
+  expect is_accepted(sound, same, precision, edit rng)
+}
+
+test "a solid with a fin on any two vertices is refused, whatever its precision" (seed: u32) {
+  var rng = random.new(seed)
+  solid = samples.any_shape(edit rng)
+  var vertices = copy solid.vertices, faces = copy solid.faces
+  for _ in 0..=rng.below(3) {
+    [from, to] = rng.sample(solid.faces[rng.below(solid.faces.size)], 2) else panic("there are two")
+    faces.append([[from, to, vertices.size], [to, from, vertices.size]])
+    vertices.push(vertices[from].mix(vertices[to], rng.float()))
+  }
+
+  rng.shuffle(edit faces)
+  precision = if rng.chance(0.3) { 0.0 } else { samples.power_of_ten(edit rng, -15, 1) }
+  expect not is_accepted(vertices, faces, precision, edit rng)
+}
+
+test "a tunnel is refused, though a stray speck makes up for it in Euler's formula" (seed: u32) {
+  var rng = random.new(seed)
+  (sides, bore) = (3 + rng.below(8), samples.power_of_ten(edit rng, -4, -1))
+
+  // The last of the tank's rings is laid back on the first, so the other two line a tunnel.
+  (long, walls) = samples.round_tank(sides, [1.0, 1.0, bore, bore, 1.0])
+  var vertices = long[..4 * sides].map(vertex => {
+    vec3(if vertex.x == 1.5 or vertex.x == 3.0 { 1.0 } else { 0.0 }, vertex.y, vertex.z)
+  })
+
+  var faces = walls[..4 * sides].map(face => face.map(corner => corner % (4 * sides)))
+  speck = samples.tetrahedron()
+  faces.append(speck.faces.map(face => face.map(corner => vertices.size + corner)))
+  vertices.append(speck.vertices.map(vertex => vertex * 1e-3 + vec3(0.9, 0.2, 0.0)))
+  expect Polyhedron.new(vertices, faces, precision: samples.power_of_ten(edit rng, -3, 1)) fails
 }

@@ -79,11 +79,17 @@ pub fn cube_with_strips(tips: [F64]) -> Polyhedron {
 // Returns a unit cube whose lid is two faces, which meet along a path from vertex 4 to vertex 7.
 // The path gives the x and y of the points between those.
 pub fn cube_with_seam(path: [(F64, F64)]) -> Polyhedron {
+  (vertices, faces) = seamed_cube(path)
+  Polyhedron.new(vertices, faces)
+}
+
+// Returns that cube's vertices and faces, which aren't a solid if the path crosses itself.
+pub fn seamed_cube(path: [(F64, F64)]) -> (List<Point>, List<Face>) {
   plain = cube()
   between = List.filled_by(path.size, i => 8 + i)
   lid: List<Face> = [[4, 5, 7] + between.reversed(), [7, 6, 4] + between]
   vertices = plain.vertices + path.map(((x, y)) => vec3(x, y, 1.0))
-  Polyhedron.new(vertices, lid + [plain.faces[0]] + plain.faces[2..])
+  (vertices, lid + [plain.faces[0]] + plain.faces[2..])
 }
 
 // A path that makes the lid two combs, whose teeth are of many lengths.
@@ -189,9 +195,13 @@ pub fn any_solid(edit rng: Rng) -> Polyhedron {
 }
 
 pub fn turned(solid: Polyhedron, edit rng: Rng) -> Polyhedron {
+  Polyhedron.new(turned_points(solid.vertices, edit rng), solid.faces, solid.precision)
+}
+
+pub fn turned_points(points: [Point], edit rng: Rng) -> List<Point> {
   // Two reflections make a rotation.
   (first, second) = (any_direction(edit rng), any_direction(edit rng))
-  moved(solid, vertex => reflected(reflected(vertex, first), second))
+  points.map(point => reflected(reflected(point, first), second))
 }
 
 pub fn power_of_ten(edit rng: Rng, low: Int, high: Int) -> F64 {
