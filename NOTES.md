@@ -1,11 +1,7 @@
 # Notes
 
 ## Open questions about the spec
-- **Should `Polyhedron.new` refuse a surface with fins?** It accepts a cube with a fin of no area,
-  two triangles back to back, along each diagonal of one square. Either diagonal would then be in
-  four faces, so that square has no triangles that keep the solid closed. We keep rule 3, and leave
-  the square whole, against rule 10. The same can happen with a tunnel that a huge `precision` lets
-  through. Refusing both would close the gap, but would change what today's call accepts.
+None.
 
 ## Rules that must always hold
 1. The piece below the plane holds the fraction that I asked for, within tolerance, and the piece
@@ -16,8 +12,9 @@
 4. Every mixed cell gets one facet, which cuts off that cell's fraction. Empty and full cells get
    none.
 5. A cell with no clear direction is flagged, so a guess never passes for an estimate.
-6. Input that makes no sense, such as an open or dented solid or a fraction of 1.2, is refused with
-   a reason. It never gets an answer that looks right.
+6. Input that makes no sense, such as a fraction of 1.2 or a solid that's open or dented, or has a
+   fin, a tunnel or a face that crosses itself, is refused with a reason. It never gets an answer
+   that looks right.
 7. A higher level or a greater reading never gives a smaller fraction, and a greater fraction never
    gives a smaller reading, not even by a rounding error.
 8. The fraction for a level is the true one within tolerance, so a fraction that's turned into a
@@ -28,7 +25,7 @@
    at 10,000 and 8e-11 at a million.
 9. Each row of a dipstick's table has exactly what its reading gives alone.
 10. Every face of a solid that's given as triangles has three corners, and no vertex is added, lost
-    or moved. Asking for it is never refused, and it's closed like any other solid.
+    or moved. Every solid that's accepted can be given so, and it's closed like any other solid.
 11. A solid that's given as triangles has the solid's volume, within the solid's tolerance.
 12. A gentle, flat surface along a wall is rebuilt exactly, in every cell and with no flag. That's
     one that stays between two opposite walls, at least two cells apart, and rises by under half a
@@ -46,7 +43,14 @@
 - A solid is refused if its volume is lost in rounding, as a plate's is when it's 1e14 times as wide
   as it's thick, and a needle's at 1e7 times as long. So is one that's over about 5e102 across, or
   whose volume is under about 1e-292.
-- A face needn't be convex, so long as it's flat and the solid is convex.
+- A face needn't be convex, so long as it's flat and the solid is convex. It may touch itself, or
+  have no area.
+- A fin is any part of the surface that shares no edge with the rest. It's refused whatever the
+  precision, and so is a tunnel.
+- A face that crosses itself is let through if moving each vertex by up to the `precision` could
+  undo that. It's refused if two edges cross by five times the precision, or if it has a loop that's
+  12 times the precision across. Less than that may be either, and so may a spike of no width that
+  crosses at a corner or in very short edges. A piece of a cut isn't checked for this.
 - A dent or a warp is let through if moving each vertex by up to the `precision` could undo it. It's
   refused if a face is sunk more than four times the precision into the solid's convex hull, however
   fine the mesh is. Between those, it may be either.

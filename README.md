@@ -40,7 +40,7 @@ demo/main.stet is a longer example, with a tank that isn't a box. Run it with
 
 | Call | What it does |
 |-|-|
-| `Polyhedron.new(vertices, faces, precision)` | Makes a solid, or fails with a `BadSolid` that says that it's open, warped, dented or wound twice. A face lists its corners by position in `vertices`. If the coordinates were rounded, give a `precision`, such as 0.001 for three decimals. |
+| `Polyhedron.new(vertices, faces, precision)` | Makes a solid, or fails with a `BadSolid` that says that it's open, warped, dented or wound twice, or has a fin, a tunnel or a face that crosses itself. A face lists its corners by position in `vertices`. If the coordinates were rounded, give a `precision`, such as 0.001 for three decimals. |
 | `Polyhedron.box(a, b)` | Makes a box from two opposite corners. |
 | `solid.tolerance()` | Says how far a cut may be from the fraction that you asked for. It's about 5e-13 for a unit cube, and grows if the solid is thin, is far from the origin or has a `precision`. That last part allows for faces as warped as the precision permits, and for the true solid that the rounded coordinates stand for. |
 | `solid.triangulated()` | Returns the same solid with each face replaced by its triangles, in order, for a viewer or an STL file. It works on a piece too, and keeps the vertices and the `precision`. No triangle has its corners in a line, where that can be avoided. |
@@ -57,7 +57,9 @@ demo/main.stet is a longer example, with a tank that isn't a box. Run it with
 
 On one core, a ball of 120,000 vertices takes about 0.3 s to check and 25 ms to cut. Checking takes
 longer where flat or straight sides are finely meshed, and grows about as the size to the power of
-1.5: a tilted box of 80,000 vertices takes 3 or 4 s. A grid takes about 0.4 µs for each mixed cell.
+1.5: a tilted box of 80,000 vertices takes 3 or 4 s. A face that winds about adds a few
+microseconds for each corner: a lid of two combs or spirals with 50,000 corners takes 0.1 to 0.5 s.
+A grid takes about 0.4 µs for each mixed cell.
 At any tilt, a table of 10,000 rows for that ball takes about 0.2 s. For a round tank of 10,000
 vertices, a reading takes about 1 ms, a table of 2,000 rows 12 ms, and one of a million 0.4 s. Its
 triangles take about 5 ms. Those of a face that isn't convex, or has corners that are in a line to
@@ -126,6 +128,8 @@ piece of a cut isn't checked again, though the tests do that.
 - **A solid is convex, with flat faces, and its surface goes round it once.** The tests have dents
   just over four times the precision, on coarse and fine meshes, and convex solids whose every vertex
   is off by the whole precision, including ones with faces that aren't convex.
+- **It has no fin or tunnel, and no face that crosses itself** by more than the precision explains.
+  The tests have edges that cross by five times the precision, and loops of very short edges.
 - **A solid's volume and a cell's sides are finite, and aren't lost in rounding.**
 
 ## What's only tested

@@ -20,26 +20,48 @@ pub data Outline {
 pub data Blur { rounding: F64, with_precision: F64 }
 
 pub fn Outline.new(vertices: [Point], face: [Int], edges: Edges, blur: Blur) -> Outline {
-  // The plane is that of a large triangle of the corners. The area vector wouldn't do, since a
-  // narrow V has almost none.
-  offsets = face.map(corner => vertices[corner] - vertices[face[0]])
-  along = longest_direction(offsets)
-  across = longest_direction(offsets.map(offset => offset - along * along.dot(offset)))
+  (along, across) = axes_of(vertices, face)
   area = geometry.area_vector(vertices, face).dot(along.cross(across))
-  left = if area < 0.0 { -across } else { across }
   Outline {
     face,
-    spots: offsets.map(offset => vec2(offset.dot(along), offset.dot(left))),
+    spots: spots_along(vertices, face, along, if area < 0.0 { -across } else { across }),
     edges,
     blur,
     has_clear_side: area.abs() > blur.with_precision * geometry.perimeter(vertices, face),
   }
 }
 
-// It's zero if they all are.
-fn longest_direction(offsets: [Point]) -> Point {
-  longest = offsets.max_by(offset => offset.length_squared()) else panic("a face has corners")
-  geometry.unit(longest) else Point.zero()
+// Returns a face's corners in its own plane, where they may run either way.
+pub fn spots_of(vertices: [Point], face: [Int]) -> List<Spot> {
+  (along, across) = axes_of(vertices, face)
+  spots_along(vertices, face, along, across)
+}
+
+fn spots_along(vertices: [Point], face: [Int], along: Point, left: Point) -> List<Spot> {
+  face.map(corner => {
+    offset = vertices[corner] - vertices[face[0]]
+    vec2(offset.dot(along), offset.dot(left))
+  })
+}
+
+// The plane is that of a large triangle of the corners. The area vector wouldn't do, since a narrow
+// V has almost none.
+fn axes_of(vertices: [Point], face: [Int]) -> (Point, Point) {
+  first = vertices[face[0]]
+  along = longest_direction(face, corner => vertices[corner] - first)
+  across = longest_direction(face, corner => {
+    offset = vertices[corner] - first
+    offset - along * along.dot(offset)
+  })
+
+  (along, across)
+}
+
+// It's zero if all of the offsets are.
+fn longest_direction(face: [Int], offset_of: fn(Int) -> Point) -> Point {
+  longest =
+    face.max_by(corner => offset_of(corner).length_squared()) else panic("a face has corners")
+  geometry.unit(offset_of(longest)) else Point.zero()
 }
 
 pub fn Outline.turned_over(self) -> Outline {

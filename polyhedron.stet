@@ -2,8 +2,10 @@
 
 import math
 import vectors { vec3 }
+import ./crossing
 import ./geometry { Extent, Face, Plane, Point }
 import ./mesh
+import ./outline
 import ./point_tree { PointTree }
 import ./support { max_dent }
 import ./triangles
@@ -47,6 +49,8 @@ pub type BadSolid =
   | warped_face(Int)
   | not_convex(Int, Int)  // A face, and a vertex that's outside it.
   | wound_twice
+  | detached_face(Int)
+  | crossed_face(Int)
 
 BadSolid is Shown {
   fn text(self) -> Text {
@@ -64,6 +68,9 @@ BadSolid is Shown {
       :not_convex(face, vertex) =>
         "vertex {vertex} is outside face {face}, by more than the precision that was given"
       :wound_twice => "the faces go round the solid more than once"
+      :detached_face(face) =>
+        "faces 0 and {face} aren't joined by way of edges, so one is in a fin or a loose part"
+      :crossed_face(face) => "face {face} crosses itself, by more than the precision that was given"
     }
   }
 }
@@ -93,7 +100,7 @@ pub fn Polyhedron.new(
 
   if faces.is_empty() { fail BadSolid.no_volume }
   check_corners(vertices.size, faces)
-  check_closed(vertices.size, faces)
+  detached = find_detached(faces, check_closed(vertices.size, faces))
 
   // This bounds every product that measures the solid or any piece of it, so none can overflow.
   extent = Extent.of(vertices)
@@ -111,6 +118,16 @@ pub fn Polyhedron.new(
   if not is_measurable(volume, extent) { fail BadSolid.no_volume }
   check_convex(vertices, faces, precision, extent)
   if winding.count(vertices, faces, volume) > 1 { fail BadSolid.wound_twice }
+
+  // This comes late, since a solid that's listed twice has a better reason.
+  if detached is some(at) { fail BadSolid.detached_face(at) }
+  blur = search_blur(precision, extent)
+  for at, face in faces {
+    if face.size > 3 and crossing.is_crossed(outline.spots_of(vertices, face), blur) {
+      fail BadSolid.crossed_face(at)
+    }
+  }
+
   Polyhedron { vertices, faces, volume, precision }
 }
 
@@ -219,14 +236,15 @@ fn check_corners(vertex_count: Size, faces: [Face]) {
   if last_face.find_where(face => face is none) is some(at) { fail BadSolid.unused_vertex(at) }
 }
 
-fn check_closed(vertex_count: Size, faces: [Face]) {
+// Returns the face that runs along each edge.
+fn check_closed(vertex_count: Size, faces: [Face]) -> Map<(Int, Int), Int> {
   claim if mesh.are_polygons(vertex_count, faces) {
     (fails :unmatched_edge(_, _)) == not mesh.has_paired_edges(faces)
   }
 
   claim never fails :bad_face(_)
 
-  var edges = Set<(Int, Int)>()
+  var edges = Map<(Int, Int), Int>()
   for at, face in faces {
     invariant every a: Int {
       every b: Int { mesh.uses_of(faces[..at], a, b) == Int(edges.has((a, b))) }
@@ -249,7 +267,7 @@ fn check_closed(vertex_count: Size, faces: [Face]) {
         fail BadSolid.unmatched_edge(from, to)
       }
 
-      edges.add((from, to))
+      edges[(from, to)] = at
     }
   }
 
@@ -257,12 +275,31 @@ fn check_closed(vertex_count: Size, faces: [Face]) {
     every b: Int { mesh.uses_of(faces, a, b) == Int(edges.has((a, b))) }
   }
 
-  for (from, to) in edges {
+  for (from, to), _ in edges {
     if not edges.has((to, from)) { fail BadSolid.unmatched_edge(from, to) }
   }
 
   // This is Euler's formula. Without it, a solid that was listed twice would count double.
   if vertex_count - edges.size / 2 + faces.size != 2 { fail BadSolid.not_one_surface }
+  edges
+}
+
+// Returns a face that can't be reached from the first by crossing edges. A part that only shares
+// vertices, as a fin does, can meet Euler's formula, or make up for a tunnel. With no such part,
+// the formula leaves only a surface that's like a ball's.
+fn find_detached(faces: [Face], owners: Map<(Int, Int), Int>) -> Int? {
+  var is_reached = List.filled(faces.size, false), waiting: List<Int> = [0]
+  is_reached[0] = true
+  while waiting.pop() is some(at) {
+    face = faces[at]
+    for i, from in face {
+      neighbor = owners[(face[(i + 1) % face.size], from)]
+      if not is_reached[neighbor] { waiting.push(neighbor) }
+      is_reached[neighbor] = true
+    }
+  }
+
+  is_reached.find(false)
 }
 
 fn check_convex(vertices: [Point], faces: [Face], precision: F64, extent: Extent) {

@@ -205,7 +205,7 @@ test "a narrow V-shaped face isn't called warped for one corner's rounding" {
 test "a lid whose edges cross is refused, and is accepted once they're uncrossed" {
   a = (0.9, 0.6)
   b = (0.4, 0.1)
-  expect samples.cube_with_seam([a, b]) fails
+  expect samples.cube_with_seam([a, b]) fails :crossed_face(0)
 
   made = samples.cube_with_seam([b, a]).triangulated()
   expect made.volume == 1.0 and made.faces.size == 16
@@ -215,7 +215,7 @@ test "a lid whose edges cross is refused, and is accepted once they're uncrossed
 test "a cube with fins is refused" {
   (cube, middle) = (samples.cube(), vec3(0.5, 0.5, 0.0))
   fins: List<Face> = [[0, 3, 8], [3, 0, 8], [1, 2, 9], [2, 1, 9]]
-  expect Polyhedron.new(cube.vertices + [middle, middle], cube.faces + fins) fails
+  expect Polyhedron.new(cube.vertices + [middle, middle], cube.faces + fins) fails :detached_face(6)
 }
 
 // Turns a surface, moves every vertex by the precision, and says whether it's then accepted.

@@ -7,6 +7,7 @@
 import vectors { Axis, Vec2, vec2, vec3 }
 import ./geometry { Point, Vector }
 import ./point_tree { PointTree }
+import ./region
 
 // If each vertex moves by some distance, none ends up more than twice that beyond a face's corners.
 // The normals that are tried here are up to sqrt(3) long, which makes it 3.47 times.
@@ -58,13 +59,13 @@ pub fn find_normal(
 // Tries the normal in the middle of those that are left. A vertex that's too high along that one is
 // also too high along about half of the others.
 fn search(tree: PointTree, vertices: [Point], face: [Int], blur: F64, window: Window) -> Vector? {
-  var region: List<Vec2<F64>> = [vec2(-1.0, -1.0), vec2(1.0, -1.0), vec2(1.0, 1.0), vec2(-1.0, 1.0)]
+  var left = region.box(vec2(-1.0, -1.0), vec2(1.0, 1.0))
   for _ in 0..max_probes {
-    normal = window.normal_at(try centroid(region))
+    normal = window.normal_at(try region.centroid(left))
     corner = lowest_corner(vertices, face, normal)
     above = tree.find_beyond(corner, normal, max_dent * blur) else return normal
     rise = vertices[above] - corner
-    region = trimmed(region, spot => window.normal_at(spot).dot(rise) - max_true_rise * blur)
+    left = region.trimmed(left, spot => window.normal_at(spot).dot(rise) - max_true_rise * blur)
   }
 
   none
@@ -81,29 +82,4 @@ fn Window.normal_at(self, spot: Vec2<F64>) -> Vector {
 fn lowest_corner(vertices: [Point], face: [Int], normal: Vector) -> Point {
   first = vertices[face[0]]
   vertices[face.min_by(corner => normal.dot(vertices[corner] - first)) else face[0]]
-}
-
-// Returns none if the convex region has no area.
-fn centroid(region: [Vec2<F64>]) -> Vec2<F64>? {
-  var moment = vec2(0.0, 0.0), area = 0.0
-  for i in 2..region.size {
-    (a, b) = (region[i - 1] - region[0], region[i] - region[0])
-    moment += (a + b) * a.cross(b).abs()
-    area += a.cross(b).abs()
-  }
-
-  if area > 0.0 { region[0] + moment / (3.0 * area) } else { none }
-}
-
-// Returns the part of a convex region where a linear function isn't positive.
-fn trimmed(region: [Vec2<F64>], excess: fn(Vec2<F64>) -> F64) -> List<Vec2<F64>> {
-  var kept = List<Vec2<F64>>()
-  for i, from in region {
-    to = region[(i + 1) % region.size]
-    (here, there) = (excess(from), excess(to))
-    if here <= 0.0 { kept.push(from) }
-    if (here <= 0.0) != (there <= 0.0) { kept.push(from + (to - from) * (here / (here - there))) }
-  }
-
-  kept
 }

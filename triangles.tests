@@ -349,8 +349,9 @@ fn check_spirals(seed: u32) {
   }
 }
 
-// Each fin is two triangles with no area, back to back, that lie along a diagonal of the floor.
-fn cube_with_fins(diagonals: [(Int, Int)]) -> Polyhedron {
+// Each fin is two triangles with no area, back to back, that lie along a diagonal of the floor. No
+// solid has fins, but they're the plainest way to take a diagonal from a face.
+fn split_with_fins(diagonals: [(Int, Int)]) -> List<Face> {
   cube = samples.cube()
   var vertices = copy cube.vertices, faces = copy cube.faces
   for (from, to) in diagonals {
@@ -358,16 +359,17 @@ fn cube_with_fins(diagonals: [(Int, Int)]) -> Polyhedron {
     vertices.push(vec3(0.5, 0.5, 0.0))
   }
 
-  Polyhedron.new(vertices, faces)
+  made = split(vertices, faces, 0.0)
+  expect model.is_closed(vertices.size, made) and geometry.enclosed_volume(vertices, made) == 1.0
+  made
 }
 
 test "a diagonal that's already an edge isn't drawn again" {
-  _ = checked_triangles(cube_with_fins([each((0, 3), (1, 2))]))
+  made = split_with_fins([each((0, 3), (1, 2))])
+  expect made.all(face => face.size == 3) and model.is_tiling(samples.cube().faces[0], made[..2])
 }
 
 test "a face stays whole if no diagonal would leave the surface closed" {
-  solid = cube_with_fins([(0, 3), (1, 2)])
-  made = solid.triangulated()
-  expect model.is_closed(made.vertices.size, made.faces) and made.volume == 1.0
-  expect made.faces[0] == solid.faces[0] and made.faces[1..].all(face => face.size == 3)
+  made = split_with_fins([(0, 3), (1, 2)])
+  expect made[0] == samples.cube().faces[0] and made[1..].all(face => face.size == 3)
 }

@@ -27,6 +27,8 @@ test "a refusal says where the trouble is, and names the setting that might mend
   expect "{BadSolid.not_convex(3, 7)}"
     == "vertex 7 is outside face 3, by more than the precision that was given"
   expect "{BadSolid.wound_twice}" == "the faces go round the solid more than once"
+  expect "{BadSolid.crossed_face(2)}"
+    == "face 2 crosses itself, by more than the precision that was given"
   expect "{BadGrid.bad_fraction(12)}"
     == "fraction 12 isn't from 0 to 1, to within the noise that was given"
   expect "{BadRequest.bad_fraction}" == "the fraction has to be from 0 to 1"

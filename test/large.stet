@@ -10,6 +10,7 @@ fn main() {
   cut_a_fine_ball(300, 400)
   check_a_rounded_ball(300, 400)
   check_a_tilted_tank(40_000)
+  check_a_jagged_lid(80_000)
   make_a_round_tanks_tables(5_000)
   make_a_fine_balls_table(300, 400)
   make_tables_at_any_tilt(20_000)
@@ -77,6 +78,24 @@ fn time_to_check_a_tank(sides: Size) -> Duration {
   (vertices, faces) =
     round_tank(sides, vec3(2.0, 3.0, 6.0), vec3(6.0, 2.0, -3.0), vec3(-9.0, 18.0, -6.0))
   best_time(() => { _ = Polyhedron.new(copy vertices, copy faces) })
+}
+
+// Eight times the corners take about 10 times as long. They'd take 64 times as long if each edge
+// had to try all of the others.
+fn check_a_jagged_lid(bends: Size) {
+  (small, large) = (time_to_check_a_lid(bends / 8), time_to_check_a_lid(bends))
+  Console.print("check a lid whose seam has {bends} bends: {large}")
+  check(large < small * 28, "the time to check a jagged lid")
+}
+
+fn time_to_check_a_lid(bends: Size) -> Duration {
+  cube = Polyhedron.box(Point.zero(), vec3(1.0, 1.0, 1.0))
+  seam =
+    List.filled_by(bends, i => vec3(F64(i + 1) / F64(bends + 1), 0.5 + 0.4 * F64(i * i).sin(), 1.0))
+  between = List.filled_by(bends, i => 8 + i)
+  lid: List<Face> = [[4, 5, 7] + between.reversed(), [7, 6, 4] + between]
+  faces = lid + [cube.faces[0]] + cube.faces[2..]
+  best_time(() => { _ = Polyhedron.new(cube.vertices + seam, copy faces) })
 }
 
 // The tank slopes and rolls a little, so no two of its vertices have the same height.
