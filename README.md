@@ -77,9 +77,9 @@ Solids and cuts:
   That doesn't rule out a face that crosses itself or points inward.
 - **A solid that's given as triangles is closed too, and keeps its vertices, its edges and its
   precision.** One that already has only triangles keeps the very same faces.
-- **Each of its faces has three corners,** unless splitting it further would put an edge in more than
-  two faces. That only an odd surface causes this, such as one with the fins in NOTES.md, is only
-  tested. So is whether the triangles cover their face, point outward and have any area.
+- **Each of its faces has three corners.** That's checked on every call, which would panic if a face
+  had no diagonal left. It takes a fin or a tunnel to cause that, and that no solid or piece has one
+  is only tested. So is whether the triangles cover their face, point outward and have any area.
 - A solid's `volume` is worked out from its own faces. The exception is when its triangles enclose
   nothing, as NOTES.md describes.
 - If a cut has no piece on one side, the other piece is the whole solid. That a piece is only missing

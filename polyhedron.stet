@@ -166,7 +166,7 @@ pub fn Polyhedron.tolerance(self) -> F64 {
 // Returns the same solid with each face replaced by its triangles, as viewers and STL files need.
 pub fn Polyhedron.triangulated(self) -> Polyhedron {
   claim identical(result.vertices, @vertices) and identical(result.precision, @precision)
-  claim triangles.are_fully_split(result.faces) and triangles.keeps_edges(@faces, result.faces)
+  claim triangles.are_triangles(result.faces) and triangles.keeps_edges(@faces, result.faces)
   claim if every face in @faces { face.size == 3 } { result.faces == @faces }
 
   faces = triangles.split(@vertices, @faces, @precision)

@@ -16,8 +16,8 @@ data Round {
 pub fn split(vertices: [Point], faces: [Face], precision: F64) -> List<Face> {
   proved require mesh.is_closed(vertices.size, faces)
   claim mesh.is_closed(vertices.size, result) and keeps_edges(faces, result)
-  claim are_fully_split(result)
-  claim if every face in faces { face.size == 3 } { result == faces }
+  claim are_triangles(result)
+  claim if are_triangles(faces) { result == faces }
 
   rounding = Extent.of(vertices).length_rounding()
   blur = Blur { rounding, with_precision: rounding + precision }
@@ -34,8 +34,8 @@ fn split_some(vertices: [Point], faces: [Face], blur: Blur, is_wanted: [Bool]) -
   require is_wanted.size == faces.size
   proved require mesh.is_closed(vertices.size, faces)
   claim mesh.is_closed(vertices.size, result.faces) and keeps_edges(faces, result.faces)
-  claim if every flag in is_wanted { flag } { are_fully_split(result.faces) }
-  claim if every face in faces { face.size == 3 } {
+  claim if every flag in is_wanted { flag } { are_triangles(result.faces) }
+  claim if are_triangles(faces) {
     result.faces == faces and every stray in result.strays { stray == 0.0 }
   }
 
@@ -49,11 +49,9 @@ fn split_some(vertices: [Point], faces: [Face], blur: Blur, is_wanted: [Bool]) -
       }
     }
 
-    invariant if every flag in is_wanted { flag } {
-      every done in made { is_finished(done, edges) }
-    }
+    invariant if every flag in is_wanted { flag } { are_triangles(made) }
 
-    invariant if every other in faces { other.size == 3 } {
+    invariant if are_triangles(faces) {
       made == faces[..at] and every stray in strays { stray == 0.0 }
     }
 
@@ -103,7 +101,7 @@ fn split_face(vertex_count: Size, face: [Int], order: [Int], edit edges: Edges) 
     }
   }
 
-  claim every part in result { is_finished(part, edges) }
+  claim are_triangles(result)
 
   var rest = copy face, made = List<Face>()
   for done, wanted in order {
@@ -124,9 +122,9 @@ fn split_face(vertex_count: Size, face: [Int], order: [Int], edit edges: Edges) 
       }
     }
 
-    // One is always free, unless the surface has a fin or a tunnel. Then staying closed comes
-    // first.
-    at = free_corner(rest, wanted, edges) else break
+    // Two diagonals that cross inside the face can't both be edges outside it, unless the surface
+    // has a fin or a tunnel. No solid has either, and a cut doesn't make one.
+    at = free_corner(rest, wanted, edges) else panic("a face has a diagonal that isn't an edge")
     (from, to) = mesh.neighbors(rest, at)
     proof cutting_an_ear(vertex_count, rest, at)
     made.push([to, from, rest[at]])
@@ -144,8 +142,6 @@ fn free_corner(face: [Int], wanted: Int, edges: Edges) -> Int? {
   require 0 <= wanted < face.size
   claim if result is some(at) {
     0 <= at < face.size and not edges.has(mesh.neighbors(face, at))
-  } else {
-    is_finished(face, edges)
   }
 
   if not edges.has(mesh.neighbors(face, wanted)) { return wanted }
@@ -162,19 +158,8 @@ pub spec fn keeps_edges(faces: [Face], made: [Face]) -> Bool {
   }
 }
 
-// Each face is a triangle, unless cutting off any of its corners would repeat an edge.
-pub spec fn are_fully_split(faces: [Face]) -> Bool {
-  every face in faces {
-    face.size == 3 or every at in 0..face.size {
-      mesh.uses_of(faces, face[previous(at, face.size)], face[next(at, face.size)]) > 0
-    }
-  }
-}
-
-spec fn is_finished(face: [Int], edges: Edges) -> Bool {
-  face.size == 3 or every at in 0..face.size {
-    edges.has((face[previous(at, face.size)], face[next(at, face.size)]))
-  }
+pub spec fn are_triangles(faces: [Face]) -> Bool {
+  every face in faces { face.size == 3 }
 }
 
 spec fn go_both_ways(edges: Edges) -> Bool {

@@ -1,5 +1,6 @@
 import random { Rng }
 import vectors { vec3 }
+import ./clip
 import ./cutting
 import ./gauge { Gauge }
 import ./geometry { Plane, Point, Vector }
@@ -349,27 +350,25 @@ fn check_spirals(seed: u32) {
   }
 }
 
-// Each fin is two triangles with no area, back to back, that lie along a diagonal of the floor. No
-// solid has fins, but they're the plainest way to take a diagonal from a face.
-fn split_with_fins(diagonals: [(Int, Int)]) -> List<Face> {
-  cube = samples.cube()
-  var vertices = copy cube.vertices, faces = copy cube.faces
-  for (from, to) in diagonals {
-    faces.append([[from, to, vertices.size], [to, from, vertices.size]])
-    vertices.push(vec3(0.5, 0.5, 0.0))
-  }
-
-  made = split(vertices, faces, 0.0)
-  expect model.is_closed(vertices.size, made) and geometry.enclosed_volume(vertices, made) == 1.0
-  made
-}
-
 test "a diagonal that's already an edge isn't drawn again" {
-  made = split_with_fins([each((0, 3), (1, 2))])
-  expect made.all(face => face.size == 3) and model.is_tiling(samples.cube().faces[0], made[..2])
+  // No solid has a fin, but one along the floor is the plainest way to take that diagonal.
+  (cube, (from, to)) = (samples.cube(), each((0, 3), (1, 2)))
+  vertices = cube.vertices + [vec3(0.5, 0.5, 0.0)]
+  made = split(vertices, cube.faces + [[from, to, 8], [to, from, 8]], 0.0)
+  expect model.is_closed(vertices.size, made) and geometry.enclosed_volume(vertices, made) == 1.0
+  expect made.all(face => face.size == 3) and model.is_tiling(cube.faces[0], made[..2])
 }
 
-test "a face stays whole if no diagonal would leave the surface closed" {
-  made = split_with_fins([(0, 3), (1, 2)])
-  expect made[0] == samples.cube().faces[0] and made[1..].all(face => face.size == 3)
+test "a clipped surface gives triangles only, whichever sides its vertices were on" (seed: u32) {
+  var rng = random.new(seed)
+  solid = samples.with_split_edges(samples.any_shape(edit rng), rng.below(6), edit rng)
+  var vertices = copy solid.vertices, faces = copy solid.faces
+  for _ in 0..3 {
+    piece = clip.clip(vertices, faces, vertices.map(_ => F64(min(rng.below(4) - 1, 1))))
+    if piece.vertices.is_empty() { break }
+    (vertices, faces) = (piece.vertices, piece.faces + piece.caps)
+    made = split(vertices, faces, 0.0)
+    expect made.all(face => face.size == 3) and model.is_closed(vertices.size, made)
+    if rng.chance(0.3) { faces = made }
+  }
 }
