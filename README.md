@@ -80,8 +80,9 @@ Solids and cuts:
 - **Each of its faces has three corners.** That's checked on every call, which would panic if a face
   had no diagonal left. It takes a fin or a tunnel to cause that, and that no solid or piece has one
   is only tested. So is whether the triangles cover their face, point outward and have any area.
-- A solid's `volume` is worked out from its own faces. The exception is when its triangles enclose
-  nothing, as NOTES.md describes.
+- **Every solid's `volume` is worked out from its own faces,** unless they're all triangles and
+  enclose nothing, or less than nothing. What `triangulated()` returns has its own faces' volume, or
+  in that one case the original's. `Polyhedron.new` always gives the faces' own.
 - If a cut has no piece on one side, the other piece is the whole solid. That a piece is only missing
   when it's too thin to measure is only tested.
 

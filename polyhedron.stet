@@ -31,9 +31,9 @@ pub type Polyhedron {
   claim mesh.is_closed(@vertices.size, @faces)
 
   // A gauge divides what these very faces hold by this, so it can't come from another listing,
-  // unless they hold nothing. Only `triangulated` makes such a solid.
+  // unless they're triangles that hold nothing. Only `triangulated` makes such a solid.
   claim is_own_volume(@volume, @vertices, @faces)
-    or not (geometry.enclosed_volume(@vertices, @faces) > 0.0)
+    or (triangles.are_triangles(@faces) and holds_nothing(@vertices, @faces))
 
 pub Polyhedron is Equal
 
@@ -168,6 +168,11 @@ pub fn Polyhedron.triangulated(self) -> Polyhedron {
   claim identical(result.vertices, @vertices) and identical(result.precision, @precision)
   claim triangles.are_triangles(result.faces) and triangles.keeps_edges(@faces, result.faces)
   claim if every face in @faces { face.size == 3 } { result.faces == @faces }
+  claim if holds_nothing(result.vertices, result.faces) {
+    identical(result.volume, @volume)
+  } else {
+    is_own_volume(result.volume, result.vertices, result.faces)
+  }
 
   faces = triangles.split(@vertices, @faces, @precision)
 
@@ -207,6 +212,10 @@ fn is_measurable(volume: F64, extent: Extent) -> Bool { volume > extent.volume_r
 
 spec fn is_own_volume(volume: F64, vertices: [Point], faces: [Face]) -> Bool {
   identical(volume, geometry.enclosed_volume(vertices, faces))
+}
+
+spec fn holds_nothing(vertices: [Point], faces: [Face]) -> Bool {
+  not (geometry.enclosed_volume(vertices, faces) > 0.0)
 }
 
 fn check_corners(vertex_count: Size, faces: [Face]) {
