@@ -6,15 +6,16 @@ None.
 ## Rules that must always hold
 1. The piece below the plane holds the fraction that I asked for, within tolerance, and the piece
    above holds the rest.
-2. A greater fraction never lowers the plane, not even by a rounding error.
+2. A greater fraction never lowers a solid's plane, not even by a rounding error.
 3. Both pieces are closed, whether the cut is at a fraction or at a plane: every edge is shared by
    exactly two faces.
 4. Every mixed cell gets one facet, which cuts off that cell's fraction. Empty and full cells get
    none.
-5. A cell with no clear direction is flagged, so a guess never passes for an estimate.
+5. A cell with no clear direction is flagged, so a guess never passes for an estimate. Where a
+   surface runs into a wall, an estimate will do, and README.md says how far off it can be.
 6. Input that makes no sense, such as a fraction of 1.2 or a solid that's open or dented, or has a
    fin, a tunnel or a face that crosses itself, is refused with a reason. It never gets an answer
-   that looks right.
+   that looks right, apart from the level dipstick in the known limits.
 7. A higher level or a greater reading never gives a smaller fraction, and a greater fraction never
    gives a smaller reading, not even by a rounding error.
 8. The fraction for a level is the true one within tolerance, so a fraction that's turned into a
@@ -80,26 +81,48 @@ None.
   A solid that's made anew from its vertices and faces doesn't, and so isn't `==` to it.
 - A plane that's over about 1e308 from the origin, as one with a tiny normal can be, misses like any
   other. Scaled to a unit normal, it comes back with an infinite height.
-- A dipstick's top has to be higher than its foot by more than rounding, so a level stick is refused
-  however the gauge leans. So is one whose length or whose ends' heights overflow an F64.
+- A dipstick is refused unless its top is higher than its foot by more than the rounding of its
+  length. So is one whose length or whose ends' heights overflow an F64.
 - A reading counts as the stick's length if it's within rounding of it, on either side. That's about
   2e-15 times the ends' coordinates along the stick. A reading of 0 is always 0, and one under 0 is
   always refused.
 - A fraction that's exactly the foot's or the top's gets a number, and not "dry" or "covered". So a
-  stick that's wholly over the solid reads 0 when it's full, and one that's wholly under it reads its
-  length when it's empty.
+  stick that's wholly over the solid reads 0 when it's full, and one that's wholly under it reads
+  its length when it's empty.
 - A table's limit of a million rows counts the rows at 0 and at the length.
 - A solid's triangles come in the order of its faces, and a face that's a triangle stays as it is.
   The same solid always gets the same ones, and keeps its precision.
 - A face's triangles cover it once, stay inside it and run counterclockwise, to within the precision
-  and rounding. None has its corners in one line, wherever that can be avoided.
-- A cut can leave a face that isn't convex crossed over itself, or lying on another, most of all if
-  the plane grazes it. No triangles may then fit inside it and keep the solid closed. It stays
-  closed, and the triangles that stray are kept narrow.
-- A face of over 64 corners that touches itself may get more triangles in a line than it has to. One
-  of over 256 that keeps winding back to within the precision of itself may get some outside it.
+  and rounding, and avoid having their corners in one line. The known limits give the exceptions.
 - The triangles' `volume` is measured again, so it can differ a little if a face is warped. If the
   solid is so much thinner than its warp that they hold nothing, they keep the solid's own `volume`.
+
+### Known limits
+The owner has left these as they are. REVIEWS.md has inputs for all but the first.
+- **A facet can drop by a rounding error as its fraction grows, though its normal stays the same.**
+  The direction that's estimated has changed then, by too little to show in the normal. In the
+  3 x 3 x 3 grid [1, 0, 1, 0, 1, 0.5676714120964235, 1, 1, 0, 0, 0, 1, 1, F, 1, 1, 1, 1, 1, 0, 0, 0,
+  1, 1, 0.6850414922703532, 0, 0.38652894068715804], the middle one drops by 1e-16 as F goes from
+  0.16666666666666702 to the next number.
+- **A level dipstick can be accepted,** if it's short for its distance from the origin and rounding
+  puts its top higher. Every reading between its ends then gives about the same fraction.
+- **A rounded solid may have no cut face at 0 or 1 on a tilted side of its own,** since touching is
+  judged to within rounding, and not the `precision`.
+- **The edge of `noise` differs at 0 and at 1.** With a noise of 0.01, both -0.01 and 0.01 count as
+  empty, but 0.99 gets a facet and 1.01 is refused, since as F64s those are just past the limit.
+- **A triangle can have its corners in a line, though it needn't.** That happens in about 3% of the
+  cuts that cross a lid or a floor of triangles at a slope under 0.001, and in a face of over 64
+  corners that touches itself.
+- **A plain cut can force triangles in a line,** where it leaves two wings of a face that isn't
+  convex as one face.
+- **After a grazing cut, triangles can lie far outside their face.** The cut can leave a face that
+  isn't convex crossed over itself, or lying on another. The piece stays closed, but with a
+  precision of 0.001 its triangles have faced backward at widths of up to 0.18. Nothing warns of it,
+  though `Polyhedron.new` may refuse the piece.
+- **A face of over 256 corners can get triangles outside it,** if it keeps winding back to within
+  the precision of itself. They've been 134 times as wide as the precision.
+- **A plate that's thinner than its warp can turn inside out as triangles.** It keeps its old
+  `volume`, and a cut at 0.3 may then have no piece below. Its huge `tolerance()` warns of that.
 
 ### Settled by the owner
 - **A flagged cell gets a facet.** It's level, holds the right volume and carries the flag.
@@ -114,9 +137,9 @@ None.
   in a grid of random fractions about 4% of the cells are flagged, and a droplet against a wall
   passes for a film on it.
 - **The direction points out of the filled part,** as "up" does in a tank.
-- **A greater fraction never lowers a facet while its direction stays the same.** A cell's own
-  fraction can change that direction, and planes that face different ways have no order. In the
-  column [0.3, f, 0.34], the middle facet faces down at z = 1.61 when f is 0.39, and is flagged and
-  faces up at 1.41 when it's 0.41.
+- **A greater fraction never lowers a facet while its estimated direction stays the same,** to the
+  last digit. A cell's own fraction can change that direction, and planes that face different ways
+  have no order. In the column [0.3, f, 0.34], the middle facet faces down at z = 1.61 when f is
+  0.39, and is flagged and faces up at 1.41 when it's 0.41.
 - **A dipstick whose foot is very far from the solid is accepted,** since no real stick is. Rule 8
   gives the limit. The other choices above for dipsticks and planes are accepted too.
