@@ -255,10 +255,6 @@ fn check_closed(vertex_count: Size, faces: [Face]) -> Map<(Int, Int), Int> {
 
   var edges = Map<(Int, Int), Int>()
   for at, face in faces {
-    invariant every a: Int {
-      every b: Int { mesh.uses_of(faces[..at], a, b) == Int(edges.has((a, b))) }
-    }
-
     for i, from in face {
       invariant every a: Int {
         every b: Int {

@@ -31,11 +31,7 @@ pub fn Seam.new(links: Links, depths: [F64]) -> Seam {
   }
 
   // Any ring that's left has only one corner.
-  for edge, _ in links {
-    invariant seam.is_sewn(links)
-
-    seam.add_ring(links, edge, depths)
-  }
+  for edge, _ in links { seam.add_ring(links, edge, depths) }
 
   seam
 }

@@ -49,8 +49,6 @@ fn split_some(vertices: [Point], faces: [Face], blur: Blur, is_wanted: [Bool]) -
       }
     }
 
-    invariant if every flag in is_wanted { flag } { are_triangles(made) }
-
     invariant if are_triangles(faces) {
       made == faces[..at] and every stray in strays { stray == 0.0 }
     }

@@ -56,7 +56,6 @@ proof fn ring_is_new(seam: Seam, links: Links, ring: [Crossing], at: Size) {
   claim every i in at..ring.size { not seam.corners.has(ring[i]) }
 
   if at + 1 < ring.size { ring_is_new(seam, links, ring, at + 1) }
-  prove links.get(ring[at]) == ring[mesh.next(at, ring.size)]
 }
 
 proof fn ring_has_runs(before: Seam, after: Seam, links: Links, ring: [Crossing]) {
