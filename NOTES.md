@@ -48,10 +48,12 @@ None.
   have no area.
 - A fin is any part of the surface that shares no edge with the rest. It's refused whatever the
   precision, and so is a tunnel.
-- A face that crosses itself is let through if moving each vertex by up to the `precision` could
-  undo that. It's refused if two edges cross by five times the precision, or if it has a loop that's
-  12 times the precision across. Less than that may be either, and so may a spike of no width that
-  crosses at a corner or in very short edges. A piece of a cut isn't checked for this.
+- A face that crosses itself is let through if moving each vertex by up to twice the `precision`
+  could undo that. It's refused if two edges cross by seven times the precision, or if it has a loop
+  that's 24 times the precision across. Less than that may be either, and so may a spike of no width
+  that crosses at a corner or in very short edges.
+- A piece of a cut isn't checked for that. If a rounded face isn't convex, a cut at a shallow angle
+  can leave it crossed, and `Polyhedron.new` would then refuse the piece.
 - A dent or a warp is let through if moving each vertex by up to the `precision` could undo it. It's
   refused if a face is sunk more than four times the precision into the solid's convex hull, however
   fine the mesh is. Between those, it may be either.

@@ -131,7 +131,7 @@ piece of a cut isn't checked again, though the tests do that.
   just over four times the precision, on coarse and fine meshes, and convex solids whose every
   vertex is off by the whole precision, including ones with faces that aren't convex.
 - **It has no fin or tunnel, and no face that crosses itself** by more than the precision explains.
-  The tests have edges that cross by five times the precision, and loops of very short edges.
+  The tests have edges that cross by seven times the precision, and loops of very short edges.
 - **A solid's volume and a cell's sides are finite, and aren't lost in rounding.**
 
 ## What's only tested

@@ -121,7 +121,10 @@ pub fn Polyhedron.new(
 
   // This comes late, since a solid that's listed twice has a better reason.
   if detached is some(at) { fail BadSolid.detached_face(at) }
-  blur = search_blur(precision, extent)
+
+  // As for a dent, twice what the precision explains is let through. A slanting cut leaves that
+  // much in a warped face that isn't convex.
+  blur = 2.0 * search_blur(precision, extent)
   for at, face in faces {
     if face.size > 3 and crossing.is_crossed(outline.spots_of(vertices, face), blur) {
       fail BadSolid.crossed_face(at)

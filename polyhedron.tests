@@ -265,7 +265,7 @@ test "any lid is accepted if it doesn't cross itself, and refused if it does by 
   depth = model.deepest_crossing([vertices[4]] + vertices[8..] + [vertices[7]])
   precision = if rng.chance(0.3) { 0.0 } else { samples.power_of_ten(edit rng, -15, -1) }
   if depth == 0.0 { expect is_accepted(vertices, faces, precision, edit rng) }
-  if depth > 5.0 * precision + 1e-12 {
+  if depth > 7.0 * precision + 1e-12 {
     expect not is_accepted(vertices, faces, precision, edit rng)
   }
 }
@@ -279,7 +279,7 @@ test "a loop in a seam is refused, though it crosses at a corner or its edges ar
   (at, side) = (0.3 + 0.4 * rng.float(), 0.04 + 0.2 * rng.float())
   (entry, exit) = ([(at - side, at), (at, at)], [(at, at), (at, at + side)])
   around = [(at + side, at), (at + side, at - side), (at, at - side)]
-  precision = if rng.chance(0.3) { 0.0 } else { side / 12.0 * rng.float() }
+  precision = if rng.chance(0.3) { 0.0 } else { side / 24.0 * rng.float() }
   step = if rng.chance(0.5) { 1.0 } else { side / F64(1 + rng.below(30)) }
   (vertices, faces) = samples.seamed_cube(in_steps(entry[..] + around + exit, step))
   expect not is_accepted(vertices, faces, precision, edit rng)
@@ -319,4 +319,12 @@ test "a tunnel is refused, though a stray speck makes up for it in Euler's formu
   faces.append(speck.faces.map(face => face.map(corner => vertices.size + corner)))
   vertices.append(speck.vertices.map(vertex => vertex * 1e-3 + vec3(0.9, 0.2, 0.0)))
   expect Polyhedron.new(vertices, faces, precision: samples.power_of_ten(edit rng, -3, 1)) fails
+}
+
+test "a crossing is refused if it's over four times the precision, and not if it's under" {
+  path = [(0.9, 0.6), (0.4, 0.1)]
+  (vertices, faces) = samples.seamed_cube(path)
+  depth = model.deepest_crossing([vertices[4], vertices[8], vertices[9], vertices[7]])
+  expect Polyhedron.new(vertices, faces, depth / 4.01) fails :crossed_face(0)
+  expect Polyhedron.new(vertices, faces, depth / 3.99) succeeds
 }
