@@ -143,7 +143,7 @@ piece of a cut isn't checked again, though the tests do that.
 - **The fraction for a height, a plane or a reading is the true one,** by the same model, and so are
   a reading's volumes. A fraction comes back from its height or its reading within the model's
   limits. The sticks reach up to twice the solid's size outside it. One whose foot is thousands of
-  times that size away can miss `tolerance()`, as rule 8 in NOTES.md says.
+  times that size away can miss `tolerance()`, as NOTES.md says.
 - **A plane that misses or only touches** gives exactly 0 or 1, and leaves the solid on the right
   side.
 - **A side that a cut made comes back whole,** at a fraction of 0 or 1 or at the plane that made it,
