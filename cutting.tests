@@ -522,3 +522,27 @@ test "a slice can be laid on its side by the normal of that side's own corners" 
   face = cut(slice, area_of(first.face), 0.0).face
   expect face.size == 4 and face.all(corner => first.face.has(corner))
 }
+
+fn quarter_of_a_cube() -> Polyhedron {
+  cut(samples.cube(), vec3(0.0, 0.0, 1.0), 0.25).below else panic("it isn't empty")
+}
+
+test "a plane that's parallel to a piece's cut side misses it or cuts it, as it would any solid" {
+  (piece, up) = (quarter_of_a_cube(), vec3(0.0, 0.0, 1.0))
+  over = checked_cut_at(piece, up, 0.5)
+  expect over.fraction == 1.0 and over.face == [] and over.above is none
+
+  turned = checked_cut_at(piece, -up, -0.5)
+  expect turned.fraction == 0.0 and turned.face == [] and turned.below is none
+
+  through = checked_cut_at(piece, up, 0.125)
+  expect through.fraction.is_near(0.5, 1e-15) and through.face.size == 4
+}
+
+test "a piece equals one that's cut the same way, but not a solid that's made anew from it" {
+  piece = quarter_of_a_cube()
+  expect piece == quarter_of_a_cube()
+
+  anew = Polyhedron.new(piece.vertices, piece.faces, piece.precision)
+  expect anew.volume.is_near(0.25, 1e-15) and anew != piece
+}

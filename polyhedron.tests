@@ -328,3 +328,19 @@ test "a crossing is refused if it's over four times the precision, and not if it
   expect Polyhedron.new(vertices, faces, depth / 4.01) fails :crossed_face(0)
   expect Polyhedron.new(vertices, faces, depth / 3.99) succeeds
 }
+
+test "a fin is reported after a warped face, and before a crossed one" {
+  (cube, middle) = (samples.cube(), vec3(0.5, 0.5, 0.0))
+  fin: List<Face> = [[0, 3, 8], [3, 0, 8]]
+  var vertices = cube.vertices + [middle]
+  expect Polyhedron.new(vertices, cube.faces + fin) fails :detached_face(6)
+  expect "{BadSolid.detached_face(6)}"
+    == "faces 0 and 6 aren't joined by way of edges, so one is in a fin or a loose part"
+
+  vertices[7].z = 1.1
+  expect Polyhedron.new(vertices, cube.faces + fin) fails :warped_face(1)
+
+  seamed = cube.vertices + [middle, vec3(0.9, 0.6, 1.0), vec3(0.4, 0.1, 1.0)]
+  faces = [cube.faces[0]] + cube.faces[2..] + [[4, 5, 7, 10, 9], [7, 6, 4, 9, 10]] + fin
+  expect Polyhedron.new(seamed, faces) fails :detached_face(7)
+}

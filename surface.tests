@@ -319,3 +319,28 @@ fn ball(count: Size, center: Point, radius: F64) -> Grid {
 
   Grid.new([count, count, count], fractions)
 }
+
+test "a droplet against a wall passes for a film on it" {
+  (cell, normal, height) =
+    each(([1, 1, 0], vec3(0.0, 0.0, 1.0), 0.25), ([2, 1, 1], vec3(-1.0, 0.0, 0.0), -2.75))
+  fractions = List.filled_by(27, i => if [i % 3, i / 3 % 3, i / 9] == cell { 0.25 } else { 0.0 })
+  facets = reconstruct(Grid.new([3, 3, 3], fractions))
+  expect facets.map(facet => facet.cell) == [cell]
+  check_flat(facets, Plane { normal, height })
+}
+
+test "a cell's own fraction can take away its direction, and so turn its facet over" {
+  clear = reconstruct(Grid.new([1, 1, 3], [0.3, 0.39, 0.34]))[1]
+  check_flat([clear], Plane { normal: vec3(0.0, 0.0, -1.0), height: -1.61 })
+
+  flagged = reconstruct(Grid.new([1, 1, 3], [0.3, 0.41, 0.34]))[1]
+  expect flagged.is_unclear and flagged.plane.normal == vec3(0.0, 0.0, 1.0)
+  expect flagged.plane.height.is_near(1.41, 1e-15)
+}
+
+test "a noise of 0.01 reaches 0.01 on both sides of 0, but falls just short of 0.99 and 1.01" {
+  facets = reconstruct(Grid.new([3, 1, 1], [-0.01, 0.01, 0.99], noise: 0.01))
+  expect facets.map(facet => facet.cell) == [[2, 0, 0]]
+  check_flat(facets, Plane { normal: vec3(-1.0, 0.0, 0.0), height: -2.01 })
+  expect Grid.new([3, 1, 1], [-0.01, 0.01, 1.01], noise: 0.01) fails :bad_fraction(2)
+}

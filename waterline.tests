@@ -35,3 +35,19 @@ test "a refusal says where the trouble is, and names the setting that might mend
   expect "{BadPlane.bad_height}" == "the height has to be finite"
   expect "{BadDipstick.bad_reading}" == "the reading has to be from 0 to the dipstick's length"
 }
+
+test "a corner that's cut from a cube has the table of a pyramid" {
+  cube = Polyhedron.box(Point.zero(), vec3(1.0, 1.0, 1.0))
+  corner = cut_at(cube, Plane { normal: vec3(1.0, 1.0, 1.0), height: 1.0 }).below
+    else panic("it isn't empty")
+  up = vec3(0.0, 0.0, 1.0)
+  rows = Dipstick.new(Gauge.new(corner, up), foot: Point.zero(), top: up).table(0.25)
+  expect rows.size == 5
+  for at, fraction in [0.0, 37.0 / 64.0, 7.0 / 8.0, 63.0 / 64.0, 1.0] {
+    held = rows[at].contents
+    expect held.least_fraction.is_near(fraction, 1e-15)
+    expect held.least_volume.is_near(fraction / 6.0, 1e-15)
+    expect (held.greatest_fraction, held.greatest_volume)
+      == (held.least_fraction, held.least_volume)
+  }
+}
