@@ -11,20 +11,38 @@ import ./polyhedron { Polyhedron }
 // A normal that's worked out from uneven corners can lean by a few times their unevenness.
 const max_lean = 4.0
 
-pub data CutSide {
+// One direction that's given at two lengths can come out as two unit normals, whose parts differ by
+// a few units in the last place. Cuts whose normals are this close make one side.
+const max_normal_gap = 8.0 * F64.epsilon()
+
+// The lowest or the highest part of a solid, along a plane's normal.
+pub table End | fraction: F64 | outward: F64 {
+  floor       | 0.0           | -1.0
+  lid         | 1.0           | 1.0
+}
+
+// Returns the end where the plane for this fraction is, if it's at one.
+pub fn End.of(fraction: F64) -> End? {
+  if fraction == 0.0 { :floor } else if fraction == 1.0 { :lid } else { none }
+}
+
+pub type CutSide {
+  end: End,
+  up: Vector,
   points: List<Point>,  // The vertices that are in it.
 
-  // A plane lies on it at these heights along the outward direction, and at all between them.
+  // A plane lies on it at these heights along `up`, and at all between them.
   low: F64,
   high: F64,
 }
 
-// Returns the side that faces along `outward`, whose length is 1, if a cut made one.
-pub fn facing(solid: Polyhedron, outward: Vector, extent: Extent) -> CutSide? {
+// Returns the side at one end of a solid, if a cut made one there. The length of `up` has to be 1.
+pub fn at_end(solid: Polyhedron, end: End, up: Vector, extent: Extent) -> CutSide? {
+  outward = up * end.outward
   normal = (try solid.cut_planes.min_by(plane => (plane.normal - outward).length_squared())).normal
   var corners = List<Point>(), on_plane = List<Point>()
   for at, plane in solid.cut_planes {
-    if (plane.normal - normal).max_abs_component() > 8.0 * F64.epsilon() { continue }
+    if (plane.normal - normal).max_abs_component() > max_normal_gap { continue }
     for corner in solid.cut_faces()[at] {
       vertex = solid.vertices[corner]
       corners.push(vertex)
@@ -37,20 +55,31 @@ pub fn facing(solid: Polyhedron, outward: Vector, extent: Extent) -> CutSide? {
   lean = (normal - outward).length() * extent.size
   if lean > max_lean * (highest - lowest + rounding) or normal.dot(outward) <= 0.0 { return none }
 
+  // Rounding may have left every corner on one side of the plane that made them. That plane still
+  // has to lie on the side, so the range also takes in the corners as they'd be on it.
+  (low, high) = height_range(corners + on_plane, up)
   (inner, outer) = height_range(corners, outward)
-  (low, high) = height_range(corners + on_plane, outward)
   CutSide {
+    end,
+    up,
     points: solid.vertices.filter(vertex => vertex.dot(outward) >= min(inner, outer - rounding)),
     low: low - rounding,
     high: high + rounding,
   }
 }
 
-// Returns the cut face of a plane that's at `low` or over it. It has no corners if the plane
-// misses.
-pub fn CutSide.face_at(self, height: F64, up: Vector) -> List<Point> {
-  if height <= @high { geometry.convex_outline(@points, up) } else { [] }
+// Says whether a plane at this height lies on the side, or is past it.
+pub fn CutSide.is_reached_at(self, height: F64) -> Bool {
+  match @end {
+    :floor => height <= @high
+    :lid => height >= @low
+  }
 }
+
+pub fn CutSide.is_touched_at(self, height: F64) -> Bool { @low <= height <= @high }
+
+// Returns its corners, counterclockwise when seen from above.
+pub fn CutSide.face(self) -> List<Point> { geometry.convex_outline(@points, @up) }
 
 fn height_range(points: [Point], up: Vector) -> (F64, F64) {
   var low = F64.infinity(), high = -F64.infinity()

@@ -1,6 +1,7 @@
 import math
 import random { Rng }
 import vectors { vec3 }
+import ./geometry { Extent }
 import ./model
 import ./samples { area_of }
 

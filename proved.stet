@@ -1,11 +1,13 @@
 // Rules about the public functions that don't belong to any one call.
 // This file is only here for its proofs.
 
+import ./contact
 import ./direction { estimate }
 import ./gauge
+import ./geometry
 import ./mesh
 import ./surface
-import ./waterline { Gauge, Grid, Polyhedron, Vector }
+import ./waterline { Gauge, Grid, Plane, Polyhedron, Vector }
 
 pub fn greater_fraction_never_lowers_a_cut(
   solid: Polyhedron,
@@ -20,6 +22,31 @@ pub fn greater_fraction_never_lowers_a_cut(
   proof gauge.greater_fraction_never_lowers_the_plane(measured, less, more)
   waterline.cut(solid, direction, less).plane.height
     <= waterline.cut(solid, direction, more).plane.height
+}
+
+pub fn higher_plane_never_cuts_off_a_smaller_fraction(
+  solid: Polyhedron,
+  normal: Vector,
+  lower: F64,
+  higher: F64,
+) -> Bool {
+  require lower <= higher
+  claim if succeeds { result }
+
+  less = waterline.cut_at(solid, Plane { normal, height: lower })
+  more = waterline.cut_at(solid, Plane { normal, height: higher })
+  measured = Gauge.new(solid, normal)
+  proof geometry.scaling_keeps_order(normal, lower, higher)
+  prove less.plane.height <= more.plane.height
+  prove every vertex in solid.vertices { vertex.dot(measured.up).is_finite() }
+  proof contact.contacts_keep_order(solid, measured.up, less.plane.height, more.plane.height)
+  proof if less.plane.height.is_finite() and more.plane.height.is_finite() {
+    gauge.higher_level_never_gives_a_smaller_fraction(
+      measured, less.plane.height, more.plane.height,
+    )
+  }
+
+  less.fraction <= more.fraction
 }
 
 // The two grids might be two steps of a simulation. The facets are one cell's, whose fraction grew
