@@ -13,7 +13,7 @@ import ./seam { Seam }
 
 pub data Clipped {
   vertices: List<Point> = [],
-  faces: List<Face> = [],  // What's left of the old faces.
+  faces: List<Face> = [],  // What's left of the old faces, in their order.
 
   // The new faces, which lie in the plane. There's one, unless the plane only grazes the surface.
   caps: List<Face> = [],
@@ -47,6 +47,11 @@ pub fn clip(vertices: [Point], faces: [Face], depths: [F64]) -> Clipped {
     caps: plan.seam.caps,
     rim_size: plan.seam.ends.size,
   }
+}
+
+// Says whether clipping leaves anything of a face. What it leaves is always one face.
+pub fn has_remains(face: [Int], depths: [F64]) -> Bool {
+  face.any(corner => is_kept(depths, corner))
 }
 
 fn Plan.new(faces: [Face], depths: [F64]) -> Plan {

@@ -5,8 +5,8 @@
 // of a piece can be smaller than the first solid's rounding. So a piece remembers the planes that
 // made its faces, and this measures how far off their corners really are.
 
-import ./geometry { Extent, Point, Vector }
-import ./polyhedron { Polyhedron }
+import ./geometry { Extent, Plane, Point, Vector }
+import ./polyhedron { CutFace, Polyhedron }
 
 // A normal that's worked out from uneven corners can lean by a few times their unevenness.
 const max_lean = 4.0
@@ -39,32 +39,30 @@ pub type CutSide {
 // Returns the side at one end of a solid, if a cut made one there. The length of `up` has to be 1.
 pub fn at_end(solid: Polyhedron, end: End, up: Vector, extent: Extent) -> CutSide? {
   outward = up * end.outward
-  normal = (try solid.cut_planes.min_by(plane => (plane.normal - outward).length_squared())).normal
-  var corners = List<Point>(), on_plane = List<Point>()
-  for at, plane in solid.cut_planes {
-    if (plane.normal - normal).max_abs_component() > max_normal_gap { continue }
-    for corner in solid.cut_faces()[at] {
-      vertex = solid.vertices[corner]
-      corners.push(vertex)
-      on_plane.push(vertex + plane.normal * (plane.height - vertex.dot(plane.normal)))
-    }
-  }
+  var faces = solid.cut_faces()
+  normal = (try faces.min_by(face => (face.plane.normal - outward).length_squared())).plane.normal
+  faces.retain(face => (face.plane.normal - normal).max_abs_component() <= max_normal_gap)
 
   rounding = extent.length_rounding()
-  (lowest, highest) = height_range(corners, normal)
+  (lowest, highest) = height_range(solid, faces, (corner, _) => corner.dot(normal))
   lean = (normal - outward).length() * extent.size
   if lean > max_lean * (highest - lowest + rounding) or normal.dot(outward) <= 0.0 { return none }
 
+  (inner, outer) = height_range(solid, faces, (corner, _) => corner.dot(outward))
+  (low, high) = height_range(solid, faces, (corner, _) => corner.dot(up))
+
   // Rounding may have left every corner on one side of the plane that made them. That plane still
-  // has to lie on the side, so the range also takes in the corners as they'd be on it.
-  (low, high) = height_range(corners + on_plane, up)
-  (inner, outer) = height_range(corners, outward)
+  // has to lie on the side, so its range also takes in the corners as they'd be on the plane.
+  (true_low, true_high) = height_range(solid, faces, (corner, plane) => {
+    (corner + plane.normal * (plane.height - corner.dot(plane.normal))).dot(up)
+  })
+
   CutSide {
     end,
     up,
     points: solid.vertices.filter(vertex => vertex.dot(outward) >= min(inner, outer - rounding)),
-    low: low - rounding,
-    high: high + rounding,
+    low: min(low, true_low) - rounding,
+    high: max(high, true_high) + rounding,
   }
 }
 
@@ -81,10 +79,18 @@ pub fn CutSide.is_touched_at(self, height: F64) -> Bool { @low <= height <= @hig
 // Returns its corners, counterclockwise when seen from above.
 pub fn CutSide.face(self) -> List<Point> { geometry.convex_outline(@points, @up) }
 
-fn height_range(points: [Point], up: Vector) -> (F64, F64) {
+// Returns the least and the greatest height of the faces' corners.
+fn height_range(
+  solid: Polyhedron,
+  faces: [CutFace],
+  height_of: fn(Point, Plane) -> F64,
+) -> (F64, F64) {
   var low = F64.infinity(), high = -F64.infinity()
-  for point in points {
-    (low, high) = (min(low, point.dot(up)), max(high, point.dot(up)))
+  for face in faces {
+    for corner in face.corners {
+      height = height_of(solid.vertices[corner], face.plane)
+      (low, high) = (min(low, height), max(high, height))
+    }
   }
 
   (low, high)

@@ -4,8 +4,6 @@ import ./clip { Clipped }
 import ./contact { Contact }
 import ./gauge { BadPlane, BadRequest, Gauge }
 import ./geometry { Plane, Point, Vector }
-import ./links
-import ./mesh
 import ./polyhedron { Polyhedron }
 
 pub data Cut {
@@ -80,8 +78,8 @@ fn split_through(solid: Polyhedron, plane: Plane, fraction: F64, depths: [F64]) 
     cap_corners(upper, -plane.normal).reversed()
   }
 
-  below = piece_of(solid, lower, depths, plane)
-  above = piece_of(solid, upper, heights, Plane { normal: -plane.normal, height: -plane.height })
+  below = solid.piece(lower, depths, plane)
+  above = solid.piece(upper, heights, Plane { normal: -plane.normal, height: -plane.height })
   if below is none or above is none { return uncut(solid, plane, fraction, face) }
   Cut { plane, fraction, below, above, face }
 }
@@ -93,20 +91,6 @@ fn uncut(solid: Polyhedron, plane: Plane, fraction: F64, take face: List<Point>)
   }
 
   Cut { plane, fraction, below: none, above: solid, face }
-}
-
-// `clipped` is the part that's under the plane, at these depths.
-fn piece_of(solid: Polyhedron, take clipped: Clipped, depths: [F64], plane: Plane) -> Polyhedron? {
-  proved require mesh.is_closed(clipped.vertices.size, clipped.faces + clipped.caps)
-
-  // The faces that have anything left stay in order, and the caps follow them.
-  var planes = List<Plane>()
-  for at, face in solid.cut_faces() {
-    if face.any(corner => links.is_kept(depths, corner)) { planes.push(solid.cut_planes[at]) }
-  }
-
-  planes.grow_by(clipped.caps.size, plane)
-  polyhedron.piece_of(solid, clipped.vertices, clipped.faces + clipped.caps, planes)
 }
 
 // A plane that grazes a dent, even one that's only a rounding error, can meet the solid in several

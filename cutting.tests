@@ -22,7 +22,7 @@ fn checked_cut_at(solid: Polyhedron, normal: Vector, height: F64) -> Cut {
 fn is_on_a_cut_side(solid: Polyhedron, made: Cut) -> Bool {
   (made.fraction == 0.0 or made.fraction == 1.0)
     and not made.face.is_empty()
-    and solid.cut_planes.any(plane => plane.normal.cross(made.plane.normal).length() < 0.1)
+    and solid.cut_faces().any(face => face.plane.normal.cross(made.plane.normal).length() < 0.1)
 }
 
 fn fraction_limit(solid: Polyhedron, made: Cut) -> F64 {

@@ -2,6 +2,7 @@
 
 import math
 import vectors { vec3 }
+import ./clip { Clipped }
 import ./crossing
 import ./geometry { Extent, Face, Plane, Point }
 import ./mesh
@@ -25,8 +26,9 @@ pub type Polyhedron {
   // How far a vertex may be from its true place, beyond the rounding of an F64.
   pub readonly precision: F64,
 
-  // The faces that cuts made come last. This has the plane of each, with its normal pointing out.
-  internal readonly cut_planes: List<Plane> = [],
+  // The planes of the faces that cuts made, which are the last faces. Read them by `cut_faces`, and
+  // pass them on by `cut_planes_of_parts`.
+  cut_planes: List<Plane> = [],
 } where not vertices.is_empty() and volume > 0.0 and cut_planes.size <= faces.size
   claim mesh.is_closed(@vertices.size, @faces)
 
@@ -36,6 +38,9 @@ pub type Polyhedron {
     or (triangles.are_triangles(@faces) and holds_nothing(@vertices, @faces))
 
 pub Polyhedron is Equal
+
+// A face that a cut made, and that cut's plane, with its normal pointing out.
+internal data CutFace { corners: [Int], plane: Plane }
 
 pub type BadSolid =
   | not_finite(Int)  // The vertex.
@@ -182,32 +187,49 @@ pub fn Polyhedron.triangulated(self) -> Polyhedron {
   // If a solid is no thicker than its faces are warped, other diagonals can take all of its volume.
   measured = geometry.enclosed_volume(@vertices, faces)
   volume = if measured > 0.0 { measured } else { @volume }
-  var cut_planes = List<Plane>()
-  for at, face in @cut_faces() { cut_planes.grow_by(face.size - 2, @cut_planes[at]) }
+  cut_planes = @cut_planes_of_parts(face => face.size - 2)
   Polyhedron { vertices: @vertices, faces, volume, precision: @precision, cut_planes }
 }
 
-internal fn Polyhedron.cut_faces(self) -> [Face] { @faces[@faces.size - @cut_planes.size..] }
-
-// Makes a solid from a closed surface that was clipped from another, or returns none if it has no
-// volume to speak of. Such a piece is already convex, so that isn't checked again.
-pub fn piece_of(
-  whole: Polyhedron,
-  take vertices: List<Point>,
-  take faces: List<Face>,
-  take cut_planes: List<Plane>,
+// Makes a piece from what's under a plane, or returns none if that has no volume to speak of.
+// `clipped` is this solid's surface, clipped at these depths. It's still convex, so that isn't
+// checked again.
+internal fn Polyhedron.piece(
+  self,
+  take clipped: Clipped,
+  depths: [F64],
+  plane: Plane,
 ) -> Polyhedron? {
-  proved require mesh.is_closed(vertices.size, faces)
+  proved require mesh.is_closed(clipped.vertices.size, clipped.faces + clipped.caps)
   claim if result is some(piece) { is_own_volume(piece.volume, piece.vertices, piece.faces) }
 
-  if vertices.is_empty() { return none }
+  if clipped.vertices.is_empty() { return none }
+  var cut_planes = @cut_planes_of_parts(face => Int(clip.has_remains(face, depths)))
+  cut_planes.grow_by(clipped.caps.size, plane)
+
+  (vertices, faces) = (clipped.vertices, clipped.faces + clipped.caps)
   volume = geometry.enclosed_volume(vertices, faces)
   if not is_measurable(volume, Extent.of(vertices)) { return none }
 
   // The new vertices were rounded at the scale of the whole, which may be far larger than the
   // piece.
-  precision = whole.precision + Extent.of(whole.vertices).length_rounding()
+  precision = @precision + Extent.of(@vertices).length_rounding()
   Polyhedron { vertices, faces, volume, precision, cut_planes }
+}
+
+internal fn Polyhedron.cut_faces(self) -> List<CutFace> {
+  first = @faces.size - @cut_planes.size
+  List.filled_by(@cut_planes.size, i => CutFace {
+    corners: @faces[first + i],
+    plane: @cut_planes[i],
+  })
+}
+
+// Returns the cut planes for a solid that has each of these faces replaced by its parts, in order.
+fn Polyhedron.cut_planes_of_parts(self, part_count: fn([Int]) -> Int) -> List<Plane> {
+  var planes = List<Plane>()
+  for face in @cut_faces() { planes.grow_by(part_count(face.corners), face.plane) }
+  planes
 }
 
 // No fraction can be taken of a volume that's lost in rounding.
