@@ -1,13 +1,14 @@
 // Finds out whether a face crosses itself by more than moving its corners a little could undo.
 //
-// A sound face goes once round the spots inside it, and not round any others. Moving its corners by
-// the blur only changes that for spots that are within the blur of an edge. So this splits the
-// face's plane into cells until no edge is in them, and counts the turns round those that are wide
-// enough. That finds a loop however short its edges are. A spike has no width, so it's found by its
-// edges.
+// A sound face goes once round the spots inside it, and not round any others. Moving each corner by
+// some distance, the shift, only changes that for spots that are within the shift of an edge. So
+// this splits the face's plane into cells until no edge is in them, and counts the turns round
+// those that are wide enough. That finds a loop however short its edges are. A spike has no width,
+// so it's found by its edges.
 
 import random
 import vectors { vec2 }
+import ./blur { max_crossing }
 import ./curve
 import ./mesh { next }
 import ./outline { Spot }
@@ -16,7 +17,7 @@ import ./region
 // A cell with no more edges than this is split along one of them, even if that ends inside it.
 const few_edges = 4
 
-// A long edge may split a fuller cell too, if it leaves this many times the blur on each side.
+// A long edge may split a fuller cell too, if it leaves this many times the shift on each side.
 const min_room = 16.0
 
 data Segment { from: Spot, to: Spot }
@@ -27,18 +28,21 @@ data Stretch { edge: Segment, part: Segment }
 data Cell {
   corners: List<Spot>,
   stretches: List<Stretch>,
-  probe: Spot,  // A spot in it, over the blur from its sides.
+  probe: Spot,  // A spot in it, over the shift from its sides.
   turns: Int,   // How many times the face goes counterclockwise round that spot.
 }
 
 // `spots` are the face's corners, which may run either way.
-pub fn is_crossed(spots: [Spot], blur: F64) -> Bool {
+pub fn is_crossed(spots: [Spot], leeway: F64) -> Bool {
   if is_star(spots) { return false }
+
+  // Both edges of a crossing can move, so each only has to go half of the way.
+  (depth, shift) = (max_crossing * leeway, max_crossing / 2.0 * leeway)
   edges = List
     .filled_by(spots.size, i => Segment { from: spots[i], to: spots[next(i, spots.size)] })
     .filter(edge => edge.from != edge.to)
   (low, high) = region.bounds(spots)
-  margin = vec2(1.0, 1.0) * ((high - low).length() / 8.0 + 4.0 * blur)
+  margin = vec2(1.0, 1.0) * ((high - low).length() / 8.0 + 4.0 * shift)
   whole = Cell {
     corners: region.box(low - margin, high + margin),
     stretches: edges.map(edge => Stretch { edge, part: edge }),
@@ -60,11 +64,11 @@ pub fn is_crossed(spots: [Spot], blur: F64) -> Bool {
     }
 
     chosen = cell.stretches[rng.below(cell.stretches.size)]
-    if cell.stretches.any(other => chosen.edge.crosses_by(other.edge, 2.0 * blur)) { return true }
+    if cell.stretches.any(other => chosen.edge.crosses_by(other.edge, depth)) { return true }
 
-    line = if cell.is_split_by(chosen, blur) { chosen.edge } else { cell.midline() }
+    line = if cell.is_split_by(chosen, shift) { chosen.edge } else { cell.midline() }
     for side in [1.0, -1.0] {
-      if cell.part(line, side, blur) is some(part) { cells.push(part) }
+      if cell.part(line, side, shift) is some(part) { cells.push(part) }
     }
   }
 
@@ -91,11 +95,11 @@ fn is_star(spots: [Spot]) -> Bool {
 
 // Says whether to split the cell along an edge. Past the edge's ends, its line can shred an area
 // that has to be counted, or leave all of a fine curve on one side.
-fn Cell.is_split_by(self, stretch: Stretch, blur: F64) -> Bool {
+fn Cell.is_split_by(self, stretch: Stretch, shift: F64) -> Bool {
   Stretch { edge, part } = stretch
   if @stretches.size <= few_edges or (part.from != edge.from and part.to != edge.to) { return true }
   (low, high) = region.bounds(@corners)
-  (length, room) = (edge.length(), min_room * blur * edge.length())
+  (length, room) = (edge.length(), min_room * shift * edge.length())
   8.0 * length > (high - low).length()
     and @corners.any(corner => edge.side_of(corner) > room)
     and @corners.any(corner => edge.side_of(corner) < -room)
@@ -111,14 +115,14 @@ fn Cell.midline(self) -> Segment {
   }
 }
 
-// Returns the part that's on one side of a line, or none if that's so narrow that it's all blur.
-fn Cell.part(self, line: Segment, side: F64, blur: F64) -> Cell? {
+// Returns the part that's on one side of a line, or none if that's too narrow to outlast the shift.
+fn Cell.part(self, line: Segment, side: F64, shift: F64) -> Cell? {
   corners = region.trimmed(@corners, spot => -side * line.side_of(spot))
 
   // The very center of a symmetric face is often on one of its edges or corners.
   probe = (try region.centroid(corners)).mix(corners[0].mix(corners[1], 0.3719), 0.0613)
   for i, from in corners {
-    if not (Segment { from, to: corners[next(i, corners.size)] }.distance_to(probe) > blur) {
+    if not (Segment { from, to: corners[next(i, corners.size)] }.distance_to(probe) > shift) {
       return none
     }
   }

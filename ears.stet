@@ -44,17 +44,17 @@ pub fn choose(shape: Outline) -> Choice {
   }
 
   // The corners are taken as they stand first, since the precision may be more than they need.
-  blur = max_false_width * shape.blur.with_precision
+  false_width = max_false_width * shape.blur.with_precision
   var best = plan(shape, first_weighed, slack: shape.blur.rounding)
-  if best.cost.overhang > blur and size > first_weighed {
-    best = cheaper(best, plan(shape, max_weighed, slack: blur))
+  if best.cost.overhang > false_width and size > first_weighed {
+    best = cheaper(best, plan(shape, max_weighed, slack: false_width))
   }
 
-  if best.cost.overhang > blur and not shape.has_clear_side {
-    best = cheaper(best, plan(shape.turned_over(), max_weighed, slack: blur))
+  if best.cost.overhang > false_width and not shape.has_clear_side {
+    best = cheaper(best, plan(shape.turned_over(), max_weighed, slack: false_width))
   }
 
-  Choice { order: best.order, stray: max(best.cost.overhang - blur, 0.0) }
+  Choice { order: best.order, stray: max(best.cost.overhang - false_width, 0.0) }
 }
 
 fn cheaper(take a: Plan, take b: Plan) -> Plan {

@@ -1,6 +1,7 @@
 // A face as it's drawn in its own plane, where its diagonals are chosen.
 
 import vectors { Vec2, vec2 }
+import ./blur { Blur }
 import ./geometry { Point }
 import ./mesh { Edges }
 
@@ -15,9 +16,6 @@ pub data Outline {
   // If the face's area is lost in the blur, they may really run the other way.
   has_clear_side: Bool,
 }
-
-// How far a vertex may be from its true place.
-pub data Blur { rounding: F64, with_precision: F64 }
 
 pub fn Outline.new(vertices: [Point], face: [Int], edges: Edges, blur: Blur) -> Outline {
   (along, across) = axes_of(vertices, face)

@@ -2,13 +2,14 @@
 
 import math
 import vectors { vec3 }
+import ./blur { Blur, max_dent }
 import ./clip { Clipped }
 import ./crossing
 import ./geometry { Extent, Face, Plane, Point }
 import ./mesh
 import ./outline
 import ./point_tree { PointTree }
-import ./support { max_dent }
+import ./support
 import ./triangles
 import ./winding
 
@@ -121,17 +122,15 @@ pub fn Polyhedron.new(
   }
 
   if not is_measurable(volume, extent) { fail BadSolid.no_volume }
-  check_convex(vertices, faces, precision, extent)
+  blur = Blur.new(precision, extent)
+  check_convex(vertices, faces, blur, extent)
   if winding.count(vertices, faces, volume) > 1 { fail BadSolid.wound_twice }
 
   // This comes late, since a solid that's listed twice has a better reason.
   if detached is some(at) { fail BadSolid.detached_face(at) }
 
-  // As for a dent, twice what the precision explains is let through. A slanting cut leaves that
-  // much in a warped face that isn't convex.
-  blur = 2.0 * search_blur(precision, extent)
   for at, face in faces {
-    if face.size > 3 and crossing.is_crossed(outline.spots_of(vertices, face), blur) {
+    if face.size > 3 and crossing.is_crossed(outline.spots_of(vertices, face), blur.leeway) {
       fail BadSolid.crossed_face(at)
     }
   }
@@ -167,7 +166,7 @@ pub fn Polyhedron.tolerance(self) -> F64 {
   extent = Extent.of(@vertices)
 
   // The first is the greater, unless there are very many faces that aren't convex.
-  rounding = max(10.0 * extent.volume_rounding(), max_dent * search_blur(0.0, extent) * area)
+  rounding = max(10.0 * extent.volume_rounding(), max_dent * Blur.new(0.0, extent).leeway * area)
   (rounding + max_warp * @precision * area) / @volume
 }
 
@@ -332,46 +331,38 @@ fn find_detached(faces: [Face], owners: Map<(Int, Int), Int>) -> Int? {
   is_reached.find(false)
 }
 
-fn check_convex(vertices: [Point], faces: [Face], precision: F64, extent: Extent) {
-  // This is how far a vertex may be from its true place.
-  blur = precision + extent.length_rounding()
+fn check_convex(vertices: [Point], faces: [Face], blur: Blur, extent: Extent) {
   tree = PointTree.new(vertices)
   var last_support = vec3(0.0, 0.0, 1.0)
   for at, face in faces {
     // Most faces have every vertex behind their own plane, which settles it.
     area = geometry.area_vector(vertices, face)
     normal = geometry.unit(area) else last_support
-    above = support.find_above(tree, vertices, face, normal, max_dent * blur) else continue
+    above =
+      support.find_above(tree, vertices, face, normal, max_dent * blur.with_precision) else continue
 
     // This catches a face that's folded back over its neighbors, which does have a supporting
     // plane. A sliver of a face has no reliable normal, so it uses the area vector as it is, and
     // allows for how much the blur can change that.
-    area_blur = blur * geometry.perimeter(vertices, face)
+    area_blur = blur.with_precision * geometry.perimeter(vertices, face)
     if tree.find_beyond(vertices[face[0]], area, 2.0 * area_blur * extent.size) is some(outside) {
       fail fault_of(vertices, face, blur, at, outside)
     }
 
     // A neighbor's plane often saves the search its trouble.
-    last_support = support.find_normal(
-      tree,
-      vertices,
-      face,
-      search_blur(precision, extent),
-      guess: last_support,
-    ) else fail fault_of(vertices, face, blur, at, above)
+    last_support = support.find_normal(tree, vertices, face, blur.leeway, guess: last_support)
+      else fail fault_of(vertices, face, blur, at, above)
   }
 }
 
-// The search for a supporting plane does some rounding of its own, on top of the vertices'.
-fn search_blur(precision: F64, extent: Extent) -> F64 { precision + 5.0 * extent.length_rounding() }
-
 // Names the likelier reason that a face was refused. This can't be what refuses it, since a narrow
 // face that isn't convex can seem warped when it has a supporting plane, and so is flat.
-fn fault_of(vertices: [Point], face: [Int], blur: F64, at: Int, outside: Int) -> BadSolid {
+fn fault_of(vertices: [Point], face: [Int], blur: Blur, at: Int, outside: Int) -> BadSolid {
   area = geometry.area_vector(vertices, face)
   perimeter = geometry.perimeter(vertices, face)
   rounding = F64.epsilon() * perimeter * perimeter * perimeter
-  limit = max_warp * blur * (geometry.length(area) + blur * perimeter) + rounding
+  shift = blur.with_precision
+  limit = max_warp * shift * (geometry.length(area) + shift * perimeter) + rounding
   is_warped = face.any(corner => area.dot(vertices[corner] - vertices[face[0]]).abs() > limit)
   if is_warped { :warped_face(at) } else { :not_convex(at, outside) }
 }

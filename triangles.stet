@@ -3,10 +3,11 @@
 // A face loses one corner at a time, along the diagonal between that corner's neighbors. Two faces
 // can share both of those, so a diagonal is only drawn if it isn't an edge already.
 
+import ./blur { Blur }
 import ./ears
 import ./geometry { Extent, Face, Point }
 import ./mesh { Edges, next, previous }
-import ./outline { Blur, Outline }
+import ./outline { Outline }
 
 data Round {
   faces: List<Face>,
@@ -19,8 +20,7 @@ pub fn split(vertices: [Point], faces: [Face], precision: F64) -> List<Face> {
   claim are_triangles(result)
   claim if are_triangles(faces) { result == faces }
 
-  rounding = Extent.of(vertices).length_rounding()
-  blur = Blur { rounding, with_precision: rounding + precision }
+  blur = Blur.new(precision, Extent.of(vertices))
   plain = split_some(vertices, faces, blur, List.filled(faces.size, true))
   if plain.strays.all(stray => stray == 0.0) { return plain.faces }
 
