@@ -9,6 +9,10 @@ import ./geometry { Extent }
 pub const max_dent = 4.0
 pub const max_crossing = 4.0
 
+// If the corners of a flat, convex face each move by some distance, they stay within this many
+// times that distance of its new plane.
+pub const max_warp = 8.0
+
 pub data Blur {
   rounding: F64,        // How far the rounding of an F64 may have moved a vertex.
   with_precision: F64,  // How far it may have moved in all.

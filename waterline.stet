@@ -3,6 +3,7 @@
 
 pub module
 
+import ./checks
 import ./cutting
 import ./dipstick
 import ./gauge
@@ -17,7 +18,7 @@ pub type Face = geometry.Face
 pub type Plane = geometry.Plane
 
 pub type Polyhedron = polyhedron.Polyhedron
-pub type BadSolid = polyhedron.BadSolid
+pub type BadSolid = checks.BadSolid
 
 pub type Gauge = gauge.Gauge
 pub type BadRequest = gauge.BadRequest
