@@ -1,5 +1,6 @@
 // The checks that a solid has to pass, and the reasons that it can be refused.
 
+import graph { UnionFind }
 import vectors { vec3 }
 import ./blur { Blur, max_dent, max_warp }
 import ./crossing
@@ -47,6 +48,9 @@ BadSolid is Shown {
   }
 }
 
+// The two faces that meet along an edge.
+pub data Edge { left: Size, right: Size }
+
 pub fn check_corners(vertex_count: Size, faces: [Face]) {
   claim (fails :bad_face(_)) == not mesh.are_polygons(vertex_count, faces)
   claim never fails :unmatched_edge(_, _)
@@ -74,26 +78,26 @@ pub fn check_corners(vertex_count: Size, faces: [Face]) {
   if last_face.find_where(face => face is none) is some(at) { fail BadSolid.unused_vertex(at) }
 }
 
-// Returns the face that runs along each edge.
-pub fn check_closed(vertex_count: Size, faces: [Face]) -> Map<(Int, Int), Int> {
+// Returns each edge once, or fails unless it has exactly two faces that run opposite ways along it.
+pub fn paired_edges(vertex_count: Size, faces: [Face]) -> List<Edge> {
   claim if mesh.are_polygons(vertex_count, faces) {
     (fails :unmatched_edge(_, _)) == not mesh.has_paired_edges(faces)
   }
 
   claim never fails :bad_face(_)
 
-  var edges = Map<(Int, Int), Int>()
+  var owners = Map<(Int, Int), Size>()
   for at, face in faces {
     for i, from in face {
       invariant every a: Int {
         every b: Int {
           mesh.uses_of(faces[..at], a, b) + Int(mesh.has_edge_before(face, i, a, b))
-            == Int(edges.has((a, b)))
+            == Int(owners.has((a, b)))
         }
       }
 
       to = face[(i + 1) % face.size]
-      if edges.has((from, to)) {
+      if owners.has((from, to)) {
         prove if mesh.are_polygons(vertex_count, faces) {
           mesh.uses_of(faces[..at + 1], from, to) == 2
         }
@@ -101,39 +105,38 @@ pub fn check_closed(vertex_count: Size, faces: [Face]) -> Map<(Int, Int), Int> {
         fail BadSolid.unmatched_edge(from, to)
       }
 
-      edges[(from, to)] = at
+      owners[(from, to)] = at
     }
   }
 
   prove every a: Int {
-    every b: Int { mesh.uses_of(faces, a, b) == Int(edges.has((a, b))) }
+    every b: Int { mesh.uses_of(faces, a, b) == Int(owners.has((a, b))) }
   }
 
-  for (from, to), _ in edges {
-    if not edges.has((to, from)) { fail BadSolid.unmatched_edge(from, to) }
+  var edges = List<Edge>()
+  edges.reserve(owners.size / 2)
+  for (from, to), left in owners {
+    right = owners.get((to, from)) else fail BadSolid.unmatched_edge(from, to)
+    if from < to { edges.push(Edge { left, right }) }
   }
 
-  // This is Euler's formula. Without it, a solid that was listed twice would count double.
-  if vertex_count - edges.size / 2 + faces.size != 2 { fail BadSolid.not_one_surface }
   edges
 }
 
-// Returns a face that can't be reached from the first by crossing edges. A part that only shares
-// vertices, as a fin does, can meet Euler's formula, or make up for a tunnel. With no such part,
-// the formula leaves only a surface that's like a ball's.
-pub fn find_detached(faces: [Face], owners: Map<(Int, Int), Int>) -> Int? {
-  var is_reached = List.filled(faces.size, false), waiting: List<Int> = [0]
-  is_reached[0] = true
-  while waiting.pop() is some(at) {
-    face = faces[at]
-    for i, from in face {
-      neighbor = owners[(face[(i + 1) % face.size], from)]
-      if not is_reached[neighbor] { waiting.push(neighbor) }
-      is_reached[neighbor] = true
-    }
-  }
+// Without this, a solid that was listed twice would count double.
+pub fn check_euler_formula(vertex_count: Size, edge_count: Size, face_count: Size) {
+  if vertex_count - edge_count + face_count != 2 { fail BadSolid.not_one_surface }
+}
 
-  is_reached.find(false)
+// Every face has to be reachable from the first by way of edges. A part that only shares vertices,
+// as a fin does, can meet Euler's formula, or make up for a tunnel. With no such part, the formula
+// leaves only a surface that's like a ball's.
+pub fn check_joined(face_count: Size, edges: [Edge]) {
+  var parts = UnionFind.new()
+  for edge in edges { _ = parts.union(edge.left, edge.right) }
+  for at in 1..face_count {
+    if parts.find(at) != parts.find(0) { fail BadSolid.detached_face(at) }
+  }
 }
 
 pub fn check_convex(vertices: [Point], faces: [Face], blur: Blur, extent: Extent) {

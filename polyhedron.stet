@@ -61,7 +61,8 @@ pub fn Polyhedron.new(
 
   if faces.is_empty() { fail BadSolid.no_volume }
   checks.check_corners(vertices.size, faces)
-  detached = checks.find_detached(faces, checks.check_closed(vertices.size, faces))
+  edges = checks.paired_edges(vertices.size, faces)
+  checks.check_euler_formula(vertices.size, edges.size, faces.size)
 
   // This bounds every product that measures the solid or any piece of it, so none can overflow.
   extent = Extent.of(vertices)
@@ -82,8 +83,7 @@ pub fn Polyhedron.new(
   if winding.count(vertices, faces, volume) > 1 { fail BadSolid.wound_twice }
 
   // This comes late, since a solid that's listed twice has a better reason.
-  if detached is some(at) { fail BadSolid.detached_face(at) }
-
+  checks.check_joined(faces.size, edges)
   checks.check_uncrossed(vertices, faces, blur)
   Polyhedron { vertices, faces, volume, precision }
 }
