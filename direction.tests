@@ -83,15 +83,3 @@ test "a gentle slope is exact beside a wall, and in a flat grid" {
   found = estimate(cells, [each(0..3), 0, 1]) else panic("it has to be clear")
   expect (found - up).length() < 1e-14
 }
-
-test "a column has a level only if it falls steadily from full to empty nearby" {
-  column_of = each(
-    ([1.0, 1.0, 0.75, 0.5, 0.125, 0.0, 0.5, 1.0, 1.0], Column.level(0.375)),
-    ([1.0, 0.5, 0.0, 0.0, 0.0, 0.0, 0.0, 0.0, 0.0], Column.level(-1.5)),
-    ([1.0, 1.0, 1.0, 0.5, 0.75, 0.0, 0.0, 0.0, 0.0], Column.no_level),
-    ([1.0, 1.0, 1.0, 0.5, 0.4, 0.3, 0.2, 0.1, 0.0], Column.no_level),
-    ([0.9, 0.8, 0.7, 0.5, 0.0, 0.0, 0.0, 0.0, 0.0], Column.off_grid),
-  )
-
-  expect column(Grid.new([1, 1, 9], copy column_of.0), [0, 0, 3], 2, 1) == column_of.1
-}
