@@ -1,13 +1,16 @@
 // Finds the plane that has a given fraction of a solid below it, and the fraction below a height.
 //
-// Both searches for a plane are bisections whose probes don't depend on the fraction. Two fractions
-// follow the same path until a probe comes between them, and then the greater one goes up. That's
-// why a greater fraction never lowers the plane, whatever rounding does to the volumes. Newton's
-// method or the cubic formula wouldn't keep that rule.
+// Every search is the same bisection. It halves a span of the vertices' heights until one slice is
+// left, and then halves a bracket within that slice. Searches differ only in which half they take.
 //
-// A height goes through the same probes, and each probe's fraction is held between those of the
-// probes around it. Simply working out the cubic at that height would be as accurate, but rounding
-// could then give a higher level a smaller fraction.
+// The probes don't depend on what's sought. Two fractions follow the same path until a probe comes
+// between them, and then the greater one goes up. That's why a greater fraction never lowers the
+// plane, whatever rounding does to the volumes. Newton's method or the cubic formula wouldn't keep
+// that rule.
+//
+// For a height, each probe's fraction is held between those of the probes around it. Simply working
+// out the cubic at that height would be as accurate, but rounding could then give a higher level a
+// smaller fraction.
 
 part proofs/gauge
 
@@ -25,9 +28,20 @@ pub type Gauge {
   pub readonly up: Vector,   // Its length is 1.
   pub readonly volume: F64,  // The whole solid's.
   levels: List<F64>,         // The heights of the vertices, in order and without repeats.
-  whole: Band,
+  whole: Span,
 } where not levels.is_empty()
   claim is_in_order(@levels) and has_no_repeats(@levels)
+  claim is_span_of(@levels, @whole) and @whole.first == 0 and @whole.last == @levels.size - 1
+  claim identical(@whole.bracket.low.fraction, 0.0) and identical(@whole.bracket.high.fraction, 1.0)
+
+// A height, and the fraction that's below it.
+data Probe { height: F64, fraction: F64 }
+
+// The two probes that a search has its answer between.
+data Bracket { low: Probe, high: Probe }
+
+// The levels that a search has left, from the first to the last, and the solid between them.
+data Span { first: Size, last: Size, bracket: Bracket, band: Band }
 
 pub type BadRequest = bad_direction | bad_fraction
 
@@ -63,7 +77,13 @@ pub fn Gauge.new(solid: Polyhedron, direction: Vector) -> Gauge fails BadRequest
   up = geometry.unit(direction) else fail BadRequest.bad_direction
   heights = solid.vertices.map(vertex => vertex.dot(up))
   levels = distinct_in_order(heights)
-  whole = Band.new(solid, up, heights, levels[0], levels[levels.size - 1])
+  (last, low, high) = (levels.size - 1, levels[0], levels[levels.size - 1])
+  bracket = Bracket {
+    low: Probe { height: low, fraction: 0.0 },
+    high: Probe { height: high, fraction: 1.0 },
+  }
+
+  whole = Span { first: 0, last, bracket, band: Band.new(solid, up, heights, low, high) }
   Gauge { up, volume: solid.volume, levels, whole }
 }
 
@@ -78,51 +98,9 @@ pub fn Gauge.plane_at(self, fraction: F64) -> Plane fails BadRequest {
 
 fn Gauge.height_at(self, fraction: F64) -> F64 {
   // Near a pointed end the volume hardly changes, so a search could stop short of it.
-  top = @levels.size - 1
-  if fraction == 0.0 { return @levels[0] }
-  if fraction == 1.0 { return @levels[top] }
-  @search_levels(@whole, fraction, 0, top)
-}
-
-// Narrows the answer down to one slice between two levels, and then solves within it. `band`
-// reaches from the first level to the last.
-fn Gauge.search_levels(self, band: Band, fraction: F64, first: Size, last: Size) -> F64 {
-  require first <= last < @levels.size
-  decreases last - first
-  claim @levels[first] <= result <= @levels[last]
-
-  if last - first <= 1 {
-    (low, high) = (@levels[first], @levels[last])
-    return search_slice(band.slice(low, high), fraction, low, high, halvings)
-  }
-
-  middle = (first + last) / 2
-  reached = @fraction_at_level(band, middle)
-  if fraction < reached {
-    return @search_levels(@part(band, first, middle), fraction, first, middle)
-  }
-
-  if fraction > reached {
-    return @search_levels(@part(band, middle, last), fraction, middle, last)
-  }
-
-  @levels[middle]
-}
-
-// allow(deep-input): `steps` starts at `halvings`, so this is never deep.
-fn search_slice(slice: Slice, fraction: F64, low: F64, high: F64, steps: Size) -> F64 {
-  decreases steps
-  claim if low <= high { low <= result <= high }
-
-  middle = low + (high - low) / 2.0
-  if steps == 0 or not (low < middle < high) { return high }
-  reached = slice.fraction_below(middle)
-  if fraction < reached { return search_slice(slice, fraction, low, middle, steps - 1) }
-  if fraction > reached {
-    return search_slice(slice, fraction, middle, high, steps - 1)
-  }
-
-  middle
+  if fraction == 0.0 { return @whole.bracket.low.height }
+  if fraction == 1.0 { return @whole.bracket.high.height }
+  @height_in(@whole, fraction)
 }
 
 // Returns the fraction of the solid's volume that's below a height along `up`.
@@ -131,38 +109,7 @@ pub fn Gauge.fraction_at(self, height: F64) -> F64 fails BadPlane {
   claim if succeeds { 0.0 <= result <= 1.0 }
 
   if not height.is_finite() { fail BadPlane.bad_height }
-  @fraction_between(@whole, height, 0, @levels.size - 1, 0.0, 1.0)
-}
-
-// `least` and `most` are the fractions at the first and the last level.
-fn Gauge.fraction_between(
-  self,
-  band: Band,
-  height: F64,
-  first: Size,
-  last: Size,
-  least: F64,
-  most: F64,
-) -> F64 {
-  require first <= last < @levels.size
-  decreases last - first
-  claim if least <= most { least <= result <= most }
-  claim if height <= @levels[first] { identical(result, least) }
-  claim if height >= @levels[last] and first < last { identical(result, most) }
-
-  if last - first <= 1 {
-    (low, high) = (@levels[first], @levels[last])
-    slice = band.slice(low, high)
-    return fraction_in_slice(slice, height, low, high, least, most, halvings)
-  }
-
-  middle = (first + last) / 2
-  reached = within(@fraction_at_level(band, middle), least, most)
-  if height < @levels[middle] {
-    return @fraction_between(@part(band, first, middle), height, first, middle, least, reached)
-  }
-
-  @fraction_between(@part(band, middle, last), height, middle, last, reached, most)
+  @fraction_in(@whole, height)
 }
 
 // Gives each height what `fraction_at` does. They go through the search together, so a level is
@@ -172,72 +119,125 @@ internal fn Gauge.fractions_at(self, heights: [F64]) -> List<F64> {
   claim result.size == heights.size
   claim every i in 0..heights.size { identical(result[i], @fraction_at(heights[i])) }
 
-  @fractions_between(@whole, heights, 0, @levels.size - 1, 0.0, 1.0)
+  @fractions_in(@whole, heights)
 }
 
-fn Gauge.fractions_between(
-  self,
-  band: Band,
-  heights: [F64],
-  first: Size,
-  last: Size,
-  least: F64,
-  most: F64,
-) -> List<F64> {
-  require first <= last < @levels.size
-  proved require is_in_order(heights)
-  decreases last - first
-  claim result.size == heights.size
-  claim every i in 0..heights.size {
-    identical(result[i], @fraction_between(band, heights[i], first, last, least, most))
+// allow(deep-input): each call halves the span.
+fn Gauge.height_in(self, span: Span, fraction: F64) -> F64 {
+  proved require is_span_of(@levels, span)
+  decreases span.last - span.first
+  claim terminates
+  claim span.bracket.low.height <= result <= span.bracket.high.height
+
+  if span.is_one_slice() {
+    return span.bracket.height_in(span.slice(), fraction, halvings)
   }
+
+  probe = @probe(span)
+  if fraction < probe.fraction { return @height_in(span.under(probe), fraction) }
+  if fraction > probe.fraction { return @height_in(span.over(probe), fraction) }
+  probe.height
+}
+
+// allow(deep-input): each call halves the span.
+fn Gauge.fraction_in(self, span: Span, height: F64) -> F64 {
+  proved require is_span_of(@levels, span)
+  decreases span.last - span.first
+  claim terminates
+
+  spec low = span.bracket.low
+  spec high = span.bracket.high
+  claim if low.fraction <= high.fraction { low.fraction <= result <= high.fraction }
+  claim if height <= low.height { identical(result, low.fraction) }
+  claim if height >= high.height and span.first < span.last { identical(result, high.fraction) }
+
+  if span.is_one_slice() {
+    return span.bracket.fraction_in(span.slice(), height, halvings)
+  }
+
+  probe = @probe(span)
+  if height < probe.height { return @fraction_in(span.under(probe), height) }
+  @fraction_in(span.over(probe), height)
+}
+
+// allow(deep-input): each call halves the span.
+fn Gauge.fractions_in(self, span: Span, heights: [F64]) -> List<F64> {
+  proved require is_span_of(@levels, span), is_in_order(heights)
+  decreases span.last - span.first
+  claim terminates
+  claim result.size == heights.size
+  claim every i in 0..heights.size { identical(result[i], @fraction_in(span, heights[i])) }
 
   if heights.is_empty() { return [] }
-  if last - first <= 1 {
-    (low, high) = (@levels[first], @levels[last])
-    slice = band.slice(low, high)
-    return heights.map(height => fraction_in_slice(slice, height, low, high, least, most, halvings))
+  if span.is_one_slice() {
+    slice = span.slice()
+    return heights.map(height => span.bracket.fraction_in(slice, height, halvings))
   }
 
-  middle = (first + last) / 2
-  reached = within(@fraction_at_level(band, middle), least, most)
-  under = heights.partition_point(height => height < @levels[middle])
-  @fractions_between(@part(band, first, middle), heights[..under], first, middle, least, reached)
-    + @fractions_between(@part(band, middle, last), heights[under..], middle, last, reached, most)
+  probe = @probe(span)
+  under = heights.partition_point(height => height < probe.height)
+  @fractions_in(span.under(probe), heights[..under])
+    + @fractions_in(span.over(probe), heights[under..])
+}
+
+// Measures a span's middle level. This and the span's halves visit each of its open triangles, so
+// they're where a search spends its time.
+fn Gauge.probe(self, span: Span) -> Probe {
+  (height, next) = (@levels[span.middle()], @levels[span.middle() + 1])
+  Probe { height, fraction: span.band.slice(height, next).fraction_below(height) }
+}
+
+fn Span.is_one_slice(self) -> Bool { @last - @first <= 1 }
+
+fn Span.middle(self) -> Size { (@first + @last) / 2 }
+
+fn Span.under(self, probe: Probe) -> Span { @part(@first, @middle(), @bracket.under(probe)) }
+
+fn Span.over(self, probe: Probe) -> Span { @part(@middle(), @last, @bracket.over(probe)) }
+
+fn Span.part(self, first: Size, last: Size, bracket: Bracket) -> Span {
+  Span { first, last, bracket, band: @band.part(bracket.low.height, bracket.high.height) }
+}
+
+fn Span.slice(self) -> Slice { @band.slice(@bracket.low.height, @bracket.high.height) }
+
+// allow(deep-input): `steps` starts at `halvings`, so this is never deep.
+fn Bracket.height_in(self, slice: Slice, fraction: F64, steps: Size) -> F64 {
+  decreases steps
+  claim if @low.height <= @high.height { @low.height <= result <= @high.height }
+
+  probe = @probe(slice)
+  if steps == 0 or not (@low.height < probe.height < @high.height) { return @high.height }
+  if fraction < probe.fraction { return @under(probe).height_in(slice, fraction, steps - 1) }
+  if fraction > probe.fraction { return @over(probe).height_in(slice, fraction, steps - 1) }
+  probe.height
 }
 
 // allow(deep-input): `steps` starts at `halvings`, so this is never deep.
-fn fraction_in_slice(
-  slice: Slice,
-  height: F64,
-  low: F64,
-  high: F64,
-  least: F64,
-  most: F64,
-  steps: Size,
-) -> F64 {
+fn Bracket.fraction_in(self, slice: Slice, height: F64, steps: Size) -> F64 {
   decreases steps
-  claim if least <= most { least <= result <= most }
+  claim if @low.fraction <= @high.fraction { @low.fraction <= result <= @high.fraction }
 
-  if height <= low { return least }
-  if height >= high { return most }
-  if steps == 0 { return least }
-  middle = low + (high - low) / 2.0
-  reached = within(slice.fraction_below(middle), least, most)
-  if height < middle {
-    return fraction_in_slice(slice, height, low, middle, least, reached, steps - 1)
-  }
-
-  fraction_in_slice(slice, height, middle, high, reached, most, steps - 1)
+  if height <= @low.height { return @low.fraction }
+  if height >= @high.height { return @high.fraction }
+  if steps == 0 { return @low.fraction }
+  probe = @probe(slice)
+  if height < probe.height { return @under(probe).fraction_in(slice, height, steps - 1) }
+  @over(probe).fraction_in(slice, height, steps - 1)
 }
 
-// These two visit each of the band's open triangles, so they're where a search spends its time.
-fn Gauge.fraction_at_level(self, band: Band, at: Size) -> F64 {
-  band.slice(@levels[at], @levels[at + 1]).fraction_below(@levels[at])
+fn Bracket.probe(self, slice: Slice) -> Probe {
+  height = @low.height + (@high.height - @low.height) / 2.0
+  Probe { height, fraction: slice.fraction_below(height) }
 }
 
-fn Gauge.part(self, band: Band, first: Size, last: Size) -> Band {
-  band.part(@levels[first], @levels[last])
+fn Bracket.under(self, probe: Probe) -> Bracket { Bracket { low: @low, high: @held(probe) } }
+
+fn Bracket.over(self, probe: Probe) -> Bracket { Bracket { low: @held(probe), high: @high } }
+
+// Rounding may have put a probe's fraction outside those of the probes around it.
+fn Bracket.held(self, probe: Probe) -> Probe {
+  Probe { ..probe, fraction: within(probe.fraction, @low.fraction, @high.fraction) }
 }
 
 fn distinct_in_order(heights: [F64]) -> List<F64> {
@@ -249,6 +249,12 @@ fn distinct_in_order(heights: [F64]) -> List<F64> {
   var levels = heights.sorted_by(height => height)
   levels.dedup()
   levels
+}
+
+spec fn is_span_of(levels: [F64], span: Span) -> Bool {
+  span.first <= span.last < levels.size
+    and identical(span.bracket.low.height, levels[span.first])
+    and identical(span.bracket.high.height, levels[span.last])
 }
 
 spec fn is_in_order(levels: [F64]) -> Bool {

@@ -6,47 +6,38 @@ pub proof fn greater_fraction_never_lowers_the_plane(gauge: Gauge, less: F64, mo
   require 0.0 <= less <= more <= 1.0
   claim gauge.plane_at(less).height <= gauge.plane_at(more).height
 
-  level_search_keeps_order(gauge, gauge.whole, less, more, 0, gauge.levels.size - 1)
+  span_heights_keep_order(gauge, gauge.whole, less, more)
 }
 
-proof fn level_search_keeps_order(
-  gauge: Gauge,
-  band: Band,
-  less: F64,
-  more: F64,
-  first: Size,
-  last: Size,
-) {
-  require less <= more, first <= last < gauge.levels.size
-  decreases last - first
-  claim gauge.search_levels(band, less, first, last) <= gauge.search_levels(band, more, first, last)
+proof fn span_heights_keep_order(gauge: Gauge, span: Span, less: F64, more: F64) {
+  require less <= more, is_span_of(gauge.levels, span)
+  decreases span.last - span.first
+  claim gauge.height_in(span, less) <= gauge.height_in(span, more)
 
-  if last - first <= 1 {
-    (low, high) = (gauge.levels[first], gauge.levels[last])
-    slice_search_keeps_order(band.slice(low, high), less, more, low, high, halvings)
+  if span.is_one_slice() {
+    slice_heights_keep_order(span.bracket, span.slice(), less, more, halvings)
   } else {
-    middle = (first + last) / 2
-    level_search_keeps_order(gauge, gauge.part(band, first, middle), less, more, first, middle)
-    level_search_keeps_order(gauge, gauge.part(band, middle, last), less, more, middle, last)
+    probe = gauge.probe(span)
+    span_heights_keep_order(gauge, span.under(probe), less, more)
+    span_heights_keep_order(gauge, span.over(probe), less, more)
   }
 }
 
-proof fn slice_search_keeps_order(
+proof fn slice_heights_keep_order(
+  bracket: Bracket,
   slice: Slice,
   less: F64,
   more: F64,
-  low: F64,
-  high: F64,
   steps: Size,
 ) {
-  require less <= more, low <= high
+  require less <= more, bracket.low.height <= bracket.high.height
   decreases steps
-  claim search_slice(slice, less, low, high, steps) <= search_slice(slice, more, low, high, steps)
+  claim bracket.height_in(slice, less, steps) <= bracket.height_in(slice, more, steps)
 
-  middle = low + (high - low) / 2.0
-  if steps > 0 and low < middle < high {
-    slice_search_keeps_order(slice, less, more, low, middle, steps - 1)
-    slice_search_keeps_order(slice, less, more, middle, high, steps - 1)
+  probe = bracket.probe(slice)
+  if steps > 0 and bracket.low.height < probe.height < bracket.high.height {
+    slice_heights_keep_order(bracket.under(probe), slice, less, more, steps - 1)
+    slice_heights_keep_order(bracket.over(probe), slice, less, more, steps - 1)
   }
 }
 
@@ -54,57 +45,39 @@ pub proof fn higher_level_never_gives_a_smaller_fraction(gauge: Gauge, lower: F6
   require lower.is_finite(), higher.is_finite(), lower <= higher
   claim gauge.fraction_at(lower) <= gauge.fraction_at(higher)
 
-  fractions_keep_order(gauge, gauge.whole, lower, higher, 0, gauge.levels.size - 1, 0.0, 1.0)
+  span_fractions_keep_order(gauge, gauge.whole, lower, higher)
 }
 
-proof fn fractions_keep_order(
-  gauge: Gauge,
-  band: Band,
-  lower: F64,
-  higher: F64,
-  first: Size,
-  last: Size,
-  least: F64,
-  most: F64,
-) {
-  require lower <= higher, first <= last < gauge.levels.size, least <= most
-  decreases last - first
-  claim gauge.fraction_between(band, lower, first, last, least, most)
-    <= gauge.fraction_between(band, higher, first, last, least, most)
+proof fn span_fractions_keep_order(gauge: Gauge, span: Span, lower: F64, higher: F64) {
+  require lower <= higher, is_span_of(gauge.levels, span)
+  require span.bracket.low.fraction <= span.bracket.high.fraction
+  decreases span.last - span.first
+  claim gauge.fraction_in(span, lower) <= gauge.fraction_in(span, higher)
 
-  if last - first <= 1 {
-    (low, high) = (gauge.levels[first], gauge.levels[last])
-    slice = band.slice(low, high)
-    slice_fractions_keep_order(slice, lower, higher, low, high, least, most, halvings)
+  if span.is_one_slice() {
+    slice_fractions_keep_order(span.bracket, span.slice(), lower, higher, halvings)
   } else {
-    middle = (first + last) / 2
-    reached = within(gauge.fraction_at_level(band, middle), least, most)
-    (under, over) = (gauge.part(band, first, middle), gauge.part(band, middle, last))
-    fractions_keep_order(gauge, under, lower, higher, first, middle, least, reached)
-    fractions_keep_order(gauge, over, lower, higher, middle, last, reached, most)
+    probe = gauge.probe(span)
+    span_fractions_keep_order(gauge, span.under(probe), lower, higher)
+    span_fractions_keep_order(gauge, span.over(probe), lower, higher)
   }
 }
 
 proof fn slice_fractions_keep_order(
+  bracket: Bracket,
   slice: Slice,
   lower: F64,
   higher: F64,
-  low: F64,
-  high: F64,
-  least: F64,
-  most: F64,
   steps: Size,
 ) {
-  require lower <= higher, least <= most
+  require lower <= higher, bracket.low.fraction <= bracket.high.fraction
   decreases steps
-  claim fraction_in_slice(slice, lower, low, high, least, most, steps)
-    <= fraction_in_slice(slice, higher, low, high, least, most, steps)
+  claim bracket.fraction_in(slice, lower, steps) <= bracket.fraction_in(slice, higher, steps)
 
   if steps > 0 {
-    middle = low + (high - low) / 2.0
-    reached = within(slice.fraction_below(middle), least, most)
-    slice_fractions_keep_order(slice, lower, higher, low, middle, least, reached, steps - 1)
-    slice_fractions_keep_order(slice, lower, higher, middle, high, reached, most, steps - 1)
+    probe = bracket.probe(slice)
+    slice_fractions_keep_order(bracket.under(probe), slice, lower, higher, steps - 1)
+    slice_fractions_keep_order(bracket.over(probe), slice, lower, higher, steps - 1)
   }
 }
 
