@@ -49,11 +49,19 @@ pub fn Band.new(solid: Polyhedron, up: Vector, heights: [F64], low: F64, high: F
 }
 
 // Returns the part of this band that's between two of its heights.
-pub fn Band.part(self, low: F64, high: F64) -> Band {
+pub fn Band.part(self, low: F64, high: F64) -> Band { @narrowed(low, high, has_vertices: true) }
+
+// No vertex may be strictly between `low` and `high`.
+pub fn Band.slice(self, low: F64, high: F64) -> Slice {
+  @narrowed(low, high, has_vertices: false).settled
+}
+
+// It's inline so that a slice spends no time on triangles that can't be open.
+inline fn Band.narrowed(self, low: F64, high: F64, has_vertices: Bool) -> Band {
   var sum = Sum { curve: @settled.curve_between(low, high) }, open = List<Triangle>()
-  open.reserve(@open.size)
+  if has_vertices { open.reserve(@open.size) }
   for triangle in @open {
-    if triangle.has_corner_between(low, high) {
+    if has_vertices and triangle.has_corner_between(low, high) {
       open.push(triangle)
     } else {
       sum.add(triangle, low, high)
@@ -61,13 +69,6 @@ pub fn Band.part(self, low: F64, high: F64) -> Band {
   }
 
   Band { settled: Slice { low, high, curve: sum.curve }, open }
-}
-
-// No vertex may be strictly between `low` and `high`.
-pub fn Band.slice(self, low: F64, high: F64) -> Slice {
-  var sum = Sum { curve: @settled.curve_between(low, high) }
-  for triangle in @open { sum.add(triangle, low, high) }
-  Slice { low, high, curve: sum.curve }
 }
 
 fn Sum.add(edit self, triangle: Triangle, low: F64, high: F64) {
