@@ -6,7 +6,7 @@ import ./blur { Blur, max_dent, max_warp }
 import ./crossing
 import ./geometry { Extent, Face, Point }
 import ./mesh
-import ./outline
+import ./flat_face
 import ./point_tree { PointTree }
 import ./support
 
@@ -177,7 +177,7 @@ fn fault_of(vertices: [Point], face: [Int], blur: Blur, at: Int, outside: Int) -
 
 pub fn check_uncrossed(vertices: [Point], faces: [Face], blur: Blur) {
   for at, face in faces {
-    if face.size > 3 and crossing.is_crossed(outline.spots_of(vertices, face), blur.leeway) {
+    if face.size > 3 and crossing.is_crossed(flat_face.spots_of(vertices, face), blur.leeway) {
       fail BadSolid.crossed_face(at)
     }
   }

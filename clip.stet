@@ -7,7 +7,7 @@
 part proofs/clip
 
 import ./geometry { Face, Point }
-import ./links { Crossing, Links, is_kept }
+import ./links { CutEdge, Links, is_kept }
 import ./mesh { has_edge, next, previous }
 import ./seam { Seam }
 
@@ -124,7 +124,7 @@ fn Plan.remains_of(self, face: [Int], depths: [F64]) -> Face {
   remains
 }
 
-fn point_on(edge: Crossing, vertices: [Point], depths: [F64]) -> Point {
+fn point_on(edge: CutEdge, vertices: [Point], depths: [F64]) -> Point {
   if depths[edge.dropped] == 0.0 { return vertices[edge.dropped] }
 
   // Starting from the same end, whichever side is kept, gives both pieces the very same point.

@@ -64,15 +64,15 @@ fn depths_under(plane: Plane, vertices: [Point], rounding: F64) -> List<F64> {
   })
 }
 
-// Returns the outline of what a plane touches without going in. It has no corners if that's a point
-// or a line, to within rounding.
+// Returns the convex hull of what a plane touches without going in. It has no corners if that's a
+// point or a line, to within rounding.
 fn touched_side(vertices: [Point], depths: [F64], up: Vector, rounding: F64) -> List<Point> {
   var touched = List<Point>()
   for at, vertex in vertices {
     if depths[at] == 0.0 { touched.push(vertex) }
   }
 
-  corners = geometry.convex_outline(touched, up)
+  corners = geometry.convex_hull(touched, up)
   side = List.filled_by(corners.size, at => at)
   area = geometry.area_vector(corners, side).dot(up)
   if area > rounding * geometry.perimeter(corners, side) { corners } else { [] }

@@ -2,7 +2,7 @@
 //
 // A sound face goes once round the spots inside it, and not round any others. Moving each corner by
 // some distance, the shift, only changes that for spots that are within the shift of an edge. So
-// this splits the face's plane into cells until no edge is in them, and counts the turns round
+// this splits the face's plane into patches until no edge is in them, and counts the turns round
 // those that are wide enough. That finds a loop however short its edges are. A spike has no width,
 // so it's found by its edges.
 
@@ -11,21 +11,22 @@ import vectors { vec2 }
 import ./blur { max_crossing }
 import ./curve
 import ./mesh { next }
-import ./outline { Spot }
+import ./flat_face { Spot }
 import ./region
+import ./floats { clamped }
 
-// A cell with no more edges than this is split along one of them, even if that ends inside it.
+// A patch with no more edges than this is split along one of them, even if that ends inside it.
 const few_edges = 4
 
-// A long edge may split a fuller cell too, if it leaves this many times the shift on each side.
+// A long edge may split a fuller patch too, if it leaves this many times the shift on each side.
 const min_room = 16.0
 
 data Segment { from: Spot, to: Spot }
 
-// An edge, and the part of it that's in a cell.
+// An edge, and the part of it that's in a patch.
 data Stretch { edge: Segment, part: Segment }
 
-data Cell {
+data Patch {
   corners: List<Spot>,
   stretches: List<Stretch>,
   probe: Spot,  // A spot in it, over the shift from its sides.
@@ -43,7 +44,7 @@ pub fn is_crossed(spots: [Spot], leeway: F64) -> Bool {
     .filter(edge => edge.from != edge.to)
   (low, high) = region.bounds(spots)
   margin = vec2(1.0, 1.0) * ((high - low).length() / 8.0 + 4.0 * shift)
-  whole = Cell {
+  whole = Patch {
     corners: region.box(low - margin, high + margin),
     stretches: edges.map(edge => Stretch { edge, part: edge }),
     probe: low - margin * vec2(0.31, 0.73),
@@ -51,24 +52,24 @@ pub fn is_crossed(spots: [Spot], leeway: F64) -> Bool {
   }
 
   // Choosing edges at random keeps the search shallow, whatever order they come in.
-  var cells: List<Cell> = [whole], rng = random.new(0), least = 0, most = 0
-  while cells.pop() is some(cell) {
-    if cell.stretches.is_empty() {
-      if least <= cell.turns <= most { continue }
+  var patches: List<Patch> = [whole], rng = random.new(0), least = 0, most = 0
+  while patches.pop() is some(patch) {
+    if patch.stretches.is_empty() {
+      if least <= patch.turns <= most { continue }
 
       // Rounding can spoil a count that was handed down, so a new one is made again from outside.
-      turns = whole.turns_at(cell.probe)
+      turns = whole.turns_at(patch.probe)
       (least, most) = (min(least, turns), max(most, turns))
       if most - least > 1 { return true }
       continue
     }
 
-    chosen = cell.stretches[rng.below(cell.stretches.size)]
-    if cell.stretches.any(other => chosen.edge.crosses_by(other.edge, depth)) { return true }
+    chosen = patch.stretches[rng.below(patch.stretches.size)]
+    if patch.stretches.any(other => chosen.edge.crosses_by(other.edge, depth)) { return true }
 
-    line = if cell.is_split_by(chosen, shift) { chosen.edge } else { cell.midline() }
+    line = if patch.is_split_by(chosen, shift) { chosen.edge } else { patch.midline() }
     for side in [1.0, -1.0] {
-      if cell.part(line, side, shift) is some(part) { cells.push(part) }
+      if patch.part(line, side, shift) is some(part) { patches.push(part) }
     }
   }
 
@@ -93,9 +94,9 @@ fn is_star(spots: [Spot]) -> Bool {
   laps == 1 and max(forward, backward) == spots.size
 }
 
-// Says whether to split the cell along an edge. Past the edge's ends, its line can shred an area
+// Says whether to split the patch along an edge. Past the edge's ends, its line can shred an area
 // that has to be counted, or leave all of a fine curve on one side.
-fn Cell.is_split_by(self, stretch: Stretch, shift: F64) -> Bool {
+fn Patch.is_split_by(self, stretch: Stretch, shift: F64) -> Bool {
   Stretch { edge, part } = stretch
   if @stretches.size <= few_edges or (part.from != edge.from and part.to != edge.to) { return true }
   (low, high) = region.bounds(@corners)
@@ -105,8 +106,8 @@ fn Cell.is_split_by(self, stretch: Stretch, shift: F64) -> Bool {
     and @corners.any(corner => edge.side_of(corner) < -room)
 }
 
-// Returns a line that halves the cell across its length.
-fn Cell.midline(self) -> Segment {
+// Returns a line that halves the patch across its length.
+fn Patch.midline(self) -> Segment {
   (low, high) = region.bounds(@corners)
   (middle, size) = ((low + high) / 2.0, high - low)
   Segment {
@@ -116,7 +117,7 @@ fn Cell.midline(self) -> Segment {
 }
 
 // Returns the part that's on one side of a line, or none if that's too narrow to outlast the shift.
-fn Cell.part(self, line: Segment, side: F64, shift: F64) -> Cell? {
+fn Patch.part(self, line: Segment, side: F64, shift: F64) -> Patch? {
   corners = region.trimmed(@corners, spot => -side * line.side_of(spot))
 
   // The very center of a symmetric face is often on one of its edges or corners.
@@ -143,11 +144,11 @@ fn Cell.part(self, line: Segment, side: F64, shift: F64) -> Cell? {
     stretches.push(Stretch { edge: stretch.edge, part })
   }
 
-  Cell { corners, stretches, probe, turns: @turns_at(probe) }
+  Patch { corners, stretches, probe, turns: @turns_at(probe) }
 }
 
-// Counts the turns round a spot in the cell, by the edges that lie between it and the probe.
-fn Cell.turns_at(self, spot: Spot) -> Int {
+// Counts the turns round a spot in the patch, by the edges that lie between it and the probe.
+fn Patch.turns_at(self, spot: Spot) -> Int {
   path = Segment { from: @probe, to: spot }
   @turns + @stretches.sum(stretch => {
     edge = stretch.edge
@@ -180,5 +181,5 @@ fn Segment.parts(self, other: Segment, depth: F64) -> Bool {
 
 fn Segment.distance_to(self, spot: Spot) -> F64 {
   (along, offset) = (@to - @from, spot - @from)
-  (offset - along * curve.within(offset.dot(along) / along.length_squared(), 0.0, 1.0)).length()
+  (offset - along * clamped(offset.dot(along) / along.length_squared(), 0.0, 1.0)).length()
 }

@@ -5,6 +5,7 @@
 // as a Gauge does. It then finishes with one step whose every operation keeps numbers in order.
 
 import ./float_order
+import ./floats { clamped }
 
 // After a search among this many spans, one step leaves an error of a few units in the last place.
 const spans = 65_536
@@ -32,11 +33,6 @@ pub fn cube_root(number: F64, halvings: Size = 40) -> F64 {
 
 // (1 + t)^3 - 1
 const cube_past_one = Curve { linear: 3.0, square: 3.0, cube: 1.0, knee: 1.0 }
-
-// Returns the nearest number from `low` to `high`, or `low` for a NaN.
-pub fn within(number: F64, low: F64, high: F64) -> F64 {
-  if number > high { high } else if number > low { number } else { low }
-}
 
 fn Curve.at(self, t: F64) -> F64 {
   past = @past_knee(t)
@@ -68,21 +64,21 @@ fn Curve.solve_in(self, span: Size, target: F64) -> F64 {
   claim start_of(span) <= result <= start_of(span + 1)
 
   t = start_of(span)
-  within(t + 1.0 / max(@slope(t) / @shortfall(t, target) + @bend(t), 1.0), t, start_of(span + 1))
+  clamped(t + 1.0 / max(@slope(t) / @shortfall(t, target) + @bend(t), 1.0), t, start_of(span + 1))
 }
 
 // The limits on these three are far beyond what changes an answer. They only keep the step from
 // dividing by zero or making a NaN.
-fn Curve.shortfall(self, t: F64, target: F64) -> F64 { within(target - @at(t), 1e-100, 1e100) }
+fn Curve.shortfall(self, t: F64, target: F64) -> F64 { clamped(target - @at(t), 1e-100, 1e100) }
 
 fn Curve.slope(self, t: F64) -> F64 {
   past = @past_knee(t)
-  within(@linear + 2.0 * @square * t + 3.0 * @cube * (t * t + past * past), 1e-100, 1e100)
+  clamped(@linear + 2.0 * @square * t + 3.0 * @cube * (t * t + past * past), 1e-100, 1e100)
 }
 
 // Returns half of the second derivative, over the slope.
 fn Curve.bend(self, t: F64) -> F64 {
-  within((@square + 3.0 * @cube * (t + @past_knee(t))) / @slope(t), -1e100, 1e100)
+  clamped((@square + 3.0 * @cube * (t + @past_knee(t))) / @slope(t), -1e100, 1e100)
 }
 
 fn Curve.past_knee(self, t: F64) -> F64 {

@@ -77,7 +77,7 @@ pub fn CutSide.is_reached_at(self, height: F64) -> Bool {
 pub fn CutSide.is_touched_at(self, height: F64) -> Bool { @low <= height <= @high }
 
 // Returns its corners, counterclockwise when seen from above.
-pub fn CutSide.face(self) -> List<Point> { geometry.convex_outline(@points, @up) }
+pub fn CutSide.face(self) -> List<Point> { geometry.convex_hull(@points, @up) }
 
 // Returns the least and the greatest height of the faces' corners.
 fn height_range(

@@ -98,5 +98,5 @@ fn uncut(solid: Polyhedron, plane: Plane, fraction: F64, take face: List<Point>)
 fn cap_corners(piece: Clipped, outward: Vector) -> List<Point> {
   rim = piece.vertices[..piece.rim_size]
   if piece.caps is [cap] and cap.size == rim.size { return cap.map(corner => rim[corner]) }
-  geometry.convex_outline(rim, outward)
+  geometry.convex_hull(rim, outward)
 }

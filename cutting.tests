@@ -484,7 +484,7 @@ test "every side that a cut made comes back whole, however small the piece has b
     for plane in planes {
       on_plane =
         piece.vertices.filter(at => at.dot(plane.normal).is_near(plane.height, 1e-10 * reach))
-      side = geometry.convex_outline(on_plane, plane.normal)
+      side = geometry.convex_hull(on_plane, plane.normal)
       if area_of(side).length() > 0.01 * reach * reach { check_side(piece, plane, side) }
     }
   }
@@ -504,8 +504,8 @@ test "both pieces of any cut give its face back, however little was cut off" (se
     below = made.below else continue
     above = made.above else continue
 
-    // As for any flat side, the outline spans a dent that the precision let through.
-    side = geometry.convex_outline(made.face, made.plane.normal)
+    // As for any flat side, the hull spans a dent that the precision let through.
+    side = geometry.convex_hull(made.face, made.plane.normal)
     check_side(below, made.plane, side)
     turned = Plane { normal: -made.plane.normal, height: -made.plane.height }
     check_side(above, turned, side.reversed())

@@ -1,7 +1,7 @@
 // Turns the wet length of a straight stick into how full a solid is, and back.
 
-import ./curve { within }
 import ./float_order
+import ./floats { clamped }
 import ./gauge { BadRequest, Gauge }
 import ./geometry { Point, Vector }
 
@@ -131,7 +131,7 @@ pub fn Dipstick.reading_at(self, fraction: F64) -> Reading fails BadRequest {
 
   // The plane can be past an end by a rounding error, or if the stick is wholly over or under the
   // solid.
-  :wet(within((height - @foot.height) / @slope, 0.0, @length))
+  :wet(clamped((height - @foot.height) / @slope, 0.0, @length))
 }
 
 // Returns a row at 0, one at each multiple of the step that's under the length, and one at the
@@ -179,7 +179,7 @@ fn Dipstick.is_short(self, reading: F64) -> Bool { @length - reading > @rounding
 
 // Rounding mustn't take this over the top, or a reading could give more than the whole length does.
 fn Dipstick.height_at(self, reading: F64) -> F64 {
-  within(@foot.height + reading * @slope, @foot.height, @top.height)
+  clamped(@foot.height + reading * @slope, @foot.height, @top.height)
 }
 
 fn Dipstick.contents(self, least: F64, greatest: F64) -> Contents {

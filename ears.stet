@@ -5,7 +5,7 @@
 // holds for a face that touches itself, as when a cut leaves two arms of a V joined along a line.
 
 import ./mesh
-import ./outline { Outline }
+import ./flat_face { FlatFace }
 import ./trim
 
 // How many corners are weighed in every way. At first that takes about a millisecond. If a
@@ -37,7 +37,7 @@ pub data Choice {
   stray: F64 = 0.0,  // How far a triangle is outside the face, beyond what the blur explains.
 }
 
-pub fn choose(shape: Outline) -> Choice {
+pub fn choose(shape: FlatFace) -> Choice {
   size = shape.face.size
   if has_clear_fan(shape) {
     return Choice { order: List.filled_by(size - 3, i => size - 1 - i) }
@@ -61,7 +61,7 @@ fn cheaper(take a: Plan, take b: Plan) -> Plan {
   if b.cost < a.cost { b } else { a }
 }
 
-fn plan(shape: Outline, weighed: Size, slack: F64) -> Plan {
+fn plan(shape: FlatFace, weighed: Size, slack: F64) -> Plan {
   trimmed = trim.down_to(weighed, shape, slack)
   var corners = List.filled_by(shape.face.size, at => at), cost = Cost {}
   for at in trimmed {
@@ -75,7 +75,7 @@ fn plan(shape: Outline, weighed: Size, slack: F64) -> Plan {
 
 // A fan from the first corner is how a face is measured, so it leaves even a warped solid's volume
 // as it was. It suits most convex faces.
-fn has_clear_fan(shape: Outline) -> Bool {
+fn has_clear_fan(shape: FlatFace) -> Bool {
   for i in 2..shape.face.size {
     if shape.width(0, i - 1, i) <= max_false_width * shape.blur.with_precision { return false }
     if i > 2 and shape.is_joined(0, i - 1) { return false }
@@ -85,7 +85,7 @@ fn has_clear_fan(shape: Outline) -> Bool {
 }
 
 // Weighs every way to split what's left of a face, in a time that grows as the cube of its size.
-fn best_plan(shape: Outline, corners: [Int]) -> Plan {
+fn best_plan(shape: FlatFace, corners: [Int]) -> Plan {
   size = corners.size
   var best = List.filled(size, List.filled(size, Filling {}))
   for last in 2..size {
@@ -114,7 +114,7 @@ fn order_between(best: [List<Filling>], first: Int, last: Int) -> List<Int> {
   order_between(best, apex, last) + order_between(best, first, apex) + [first + 1]
 }
 
-fn Cost.of(shape: Outline, a: Int, b: Int, c: Int) -> Cost {
+fn Cost.of(shape: FlatFace, a: Int, b: Int, c: Int) -> Cost {
   width = shape.width(a, b, c)
   if width > shape.blur.rounding { return Cost { thinness: 1.0 / width } }
   Cost { misfits: 1, overhang: if width < -shape.blur.rounding { -width } else { 0.0 } }

@@ -14,7 +14,7 @@
 
 part proofs/gauge
 
-import ./curve { within }
+import ./floats { clamped }
 import ./geometry { Plane, Vector }
 import ./polyhedron { Polyhedron }
 import ./profile { Band, Slice }
@@ -237,7 +237,7 @@ fn Bracket.over(self, probe: Probe) -> Bracket { Bracket { low: @held(probe), hi
 
 // Rounding may have put a probe's fraction outside those of the probes around it.
 fn Bracket.held(self, probe: Probe) -> Probe {
-  Probe { ..probe, fraction: within(probe.fraction, @low.fraction, @high.fraction) }
+  Probe { ..probe, fraction: clamped(probe.fraction, @low.fraction, @high.fraction) }
 }
 
 fn distinct_in_order(heights: [F64]) -> List<F64> {

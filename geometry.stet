@@ -127,19 +127,19 @@ pub fn triangle_area_vector(vertices: [Point], a: Int, b: Int, c: Int) -> Vector
 
 // Returns the corners of the least convex polygon around some points of a plane. Seen from the tip
 // of the plane's normal, they run counterclockwise. There are none if the points are all in a line.
-pub fn convex_outline(points: [Point], normal: Vector) -> List<Point> {
+pub fn convex_hull(points: [Point], normal: Vector) -> List<Point> {
   axis = normal.dominant_axis()
   in_order = points.sorted_by(point => (shadow(point, axis).x, shadow(point, axis).y))
-  outline = half_outline(in_order, axis) + half_outline(in_order.reversed(), axis)
-  if outline.size < 3 { return [] }
-  if normal.component(axis) > 0.0 { outline } else { outline.reversed() }
+  hull = half_hull(in_order, axis) + half_hull(in_order.reversed(), axis)
+  if hull.size < 3 { return [] }
+  if normal.component(axis) > 0.0 { hull } else { hull.reversed() }
 }
 
 // Goes from the first point to the last, turning only left. The last is left for the other half.
 //
 // The turns are those of the same shadows that were sorted. If the two could disagree by a rounding
 // error, a corner at the end of a straight side might pass for one in its middle.
-fn half_outline(points: [Point], axis: Axis) -> List<Point> {
+fn half_hull(points: [Point], axis: Axis) -> List<Point> {
   var path = List<Point>()
   for point in points {
     while path is [.., before, last]

@@ -2,7 +2,7 @@ import random
 import vectors { vec3 }
 import ./samples
 
-test "a convex outline turns left at each corner, and leaves out no point" (seed: u32) {
+test "a convex hull turns left at each corner, and leaves out no point" (seed: u32) {
   var rng = random.new(seed)
 
   // Whole coordinates make points that repeat or are in a line, and leave nothing to round.
@@ -12,20 +12,18 @@ test "a convex outline turns left at each corner, and leaves out no point" (seed
     vec3(x, y, -(normal.x * x + normal.y * y) / normal.z)
   })
 
-  outline = convex_outline(points, normal)
+  hull = convex_hull(points, normal)
   is_in_a_line =
     points.all(a => points.all(b => samples.area_of([points[0], a, b]).length() == 0.0))
-  expect outline.is_empty() == is_in_a_line
-  for i, from in outline {
-    (to, next) = (outline[(i + 1) % outline.size], outline[(i + 2) % outline.size])
+  expect hull.is_empty() == is_in_a_line
+  for i, from in hull {
+    (to, next) = (hull[(i + 1) % hull.size], hull[(i + 2) % hull.size])
     expect points.has(from) and samples.area_of([from, to, next]).dot(normal) > 0.0
     expect points.all(point => samples.area_of([from, to, point]).dot(normal) >= 0.0)
   }
 }
 
-test "rounding that moves the points a little changes their outline's area only a little" (
-  seed: u32,
-) {
+test "rounding that moves the points a little changes their hull's area only a little" (seed: u32) {
   var rng = random.new(seed)
   normal = samples.awkward_direction(samples.cube(), edit rng)
   across = vec3(0.0, normal.z, -normal.y).normalize() else vec3(0.0, 1.0, 0.0)
@@ -37,6 +35,5 @@ test "rounding that moves the points a little changes their outline's area only 
     16,
     i => first * F64(i % 4) + second * F64(i / 4) + samples.any_direction(edit rng) * 1e-15,
   )
-  expect (samples.area_of(convex_outline(points, normal)) - first.cross(second) * 9.0).length()
-    < 1e-12
+  expect (samples.area_of(convex_hull(points, normal)) - first.cross(second) * 9.0).length() < 1e-12
 }

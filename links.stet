@@ -1,7 +1,7 @@
 // Finds where a plane parts a closed surface, as links between the edges that it crosses.
 //
 // A clipped face runs along the plane from where it leaves the kept side to where it comes back. A
-// crossing is a way out in one of its two faces and a way back in the other, so these links always
+// cut edge is a way out in one of its two faces and a way back in the other, so these links always
 // join up into rings.
 
 part proofs/links
@@ -10,10 +10,10 @@ import ./geometry { Face }
 import ./mesh { next, previous }
 
 // An edge that leaves the kept side. Its far end may be on the plane.
-pub data Crossing { kept: Int, dropped: Int }
+pub data CutEdge { kept: Int, dropped: Int }
 
 // Leads from each face's way back to its way out. That's the way that a cap has to run.
-pub type Links = Map<Crossing, Crossing>
+pub type Links = Map<CutEdge, CutEdge>
 
 // A vertex is kept if its depth is positive.
 pub fn find(faces: [Face], depths: [F64]) -> Links {
@@ -50,12 +50,12 @@ pub fn is_kept(depths: [F64], vertex: Int) -> Bool {
   depths.get(vertex) is some(depth) and depth > 0.0
 }
 
-pub fn way_back(face: [Int], at: Int) -> Crossing {
-  Crossing { kept: face[at], dropped: face[previous(at, face.size)] }
+pub fn way_back(face: [Int], at: Int) -> CutEdge {
+  CutEdge { kept: face[at], dropped: face[previous(at, face.size)] }
 }
 
-pub fn way_out(face: [Int], at: Int) -> Crossing {
-  Crossing { kept: face[at], dropped: face[next(at, face.size)] }
+pub fn way_out(face: [Int], at: Int) -> CutEdge {
+  CutEdge { kept: face[at], dropped: face[next(at, face.size)] }
 }
 
 // Goes backward round the face, to the nearest corner that's kept.

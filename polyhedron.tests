@@ -64,7 +64,7 @@ test "a solid that's listed twice is refused" {
   expect Polyhedron.new(cube.vertices + cube.vertices, faces) fails :not_one_surface
 }
 
-test "a prism whose outline goes round more than once is refused" {
+test "a prism whose wall goes round more than once is refused" {
   (square, turns) = ([(0.0, 0.0), (1.0, 0.0), (1.0, 1.0), (0.0, 1.0)], each(2, 3))
   sides = 4 * turns
   vertices = List.filled_by(2 * sides, i => vec3(square[i % 4].0, square[i % 4].1, F64(i / sides)))

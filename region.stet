@@ -1,7 +1,7 @@
 // Convex regions of a plane, which a search trims as it goes.
 
 import vectors { vec2 }
-import ./outline { Spot }
+import ./flat_face { Spot }
 
 // The corners run counterclockwise.
 pub fn box(low: Spot, high: Spot) -> List<Spot> {

@@ -4,16 +4,16 @@
 part proofs/seam
 
 import ./geometry { Face }
-import ./links { Crossing, Links, form_rings }
+import ./links { CutEdge, Links, form_rings }
 import ./mesh
 
 pub data Seam {
-  // The corner that each crossing became. They're numbered from 0.
-  corners: Map<Crossing, Int> = Map(),
+  // The corner that each cut edge became. They're numbered from 0.
+  corners: Map<CutEdge, Int> = Map(),
 
   // Neighbors in a ring that end at one vertex on the plane share a corner. This has the last of
-  // each corner's crossings.
-  ends: List<Crossing> = [],
+  // each corner's cut edges.
+  ends: List<CutEdge> = [],
   caps: List<Face> = [],
 }
 
@@ -23,7 +23,7 @@ pub fn Seam.new(links: Links, depths: [F64]) -> Seam {
 
   var seam = Seam {}
 
-  // Starting a ring where a new corner does keeps that corner's crossings together.
+  // Starting a ring where a new corner does keeps that corner's cut edges together.
   for edge, following in links {
     invariant seam.is_sewn(links)
 
@@ -37,7 +37,7 @@ pub fn Seam.new(links: Links, depths: [F64]) -> Seam {
 }
 
 // Adds the ring that `first` is in, unless it's there already.
-fn Seam.add_ring(edit self, links: Links, first: Crossing, depths: [F64]) {
+fn Seam.add_ring(edit self, links: Links, first: CutEdge, depths: [F64]) {
   proved require form_rings(links), @is_sewn(links)
   claim @is_sewn(links)
   claim @corners.has(first) and every edge, _ in old @corners { @corners.has(edge) }
@@ -59,17 +59,17 @@ fn Seam.add_ring(edit self, links: Links, first: Crossing, depths: [F64]) {
   }
 }
 
-fn Seam.add_corners(edit self, ring: [Crossing], depths: [F64]) {
+fn Seam.add_corners(edit self, ring: [CutEdge], depths: [F64]) {
   proved require is_distinct(ring)
   claim identical(@caps, old @caps)
-  claim every edge: Crossing {
+  claim every edge: CutEdge {
     @corners.has(edge) == ((old @corners).has(edge) or ring.has(edge))
   }
 
   claim has_added(old self, self, ring, ring.size)
 
   for i, edge in ring {
-    invariant every other: Crossing {
+    invariant every other: CutEdge {
       @corners.has(other) == ((old @corners).has(other) or ring[..i].has(other))
     }
 
@@ -85,12 +85,12 @@ fn Seam.add_corners(edit self, ring: [Crossing], depths: [F64]) {
   }
 }
 
-fn ring_from(links: Links, first: Crossing) -> List<Crossing> {
+fn ring_from(links: Links, first: CutEdge) -> List<CutEdge> {
   proved require form_rings(links)
   claim terminates
   claim result.size > 0 and result[0] == first and is_ring(links, result)
 
-  var ring: List<Crossing> = [first], edge = links[first]
+  var ring: List<CutEdge> = [first], edge = links[first]
   while edge != first {
     invariant ring.size > 0 and ring[0] == first and links.get(ring[ring.size - 1]) == edge
     invariant every i in 1..ring.size { links.get(ring[i - 1]) == ring[i] }
@@ -105,11 +105,11 @@ fn ring_from(links: Links, first: Crossing) -> List<Crossing> {
   ring
 }
 
-fn is_same_corner(a: Crossing, b: Crossing, depths: [F64]) -> Bool {
+fn is_same_corner(a: CutEdge, b: CutEdge, depths: [F64]) -> Bool {
   a.dropped == b.dropped and (a.kept == b.kept or depths[a.dropped] == 0.0)
 }
 
-// Each corner is a run of crossings that go to one dropped vertex, and only its last leads to
+// Each corner is a run of cut edges that go to one dropped vertex, and only its last leads to
 // another corner. The caps have an edge from each corner to the next, in a ring of three or more.
 pub spec fn Seam.is_sewn(self, links: Links) -> Bool {
   @has_runs(links) and mesh.are_polygons(@ends.size, @caps) and every from: Int {

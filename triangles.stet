@@ -7,7 +7,7 @@ import ./blur { Blur }
 import ./ears
 import ./geometry { Extent, Face, Point }
 import ./mesh { Edges, next, previous }
-import ./outline { Outline }
+import ./flat_face { FlatFace }
 
 data Round {
   faces: List<Face>,
@@ -58,7 +58,7 @@ fn split_some(vertices: [Point], faces: [Face], blur: Blur, is_wanted: [Bool]) -
       continue
     }
 
-    choice = ears.choose(Outline.new(vertices, face, edges, blur))
+    choice = ears.choose(FlatFace.new(vertices, face, edges, blur))
     strays[at] = choice.stray
     made.append(split_face(vertices.size, face, choice.order, edit edges))
   }

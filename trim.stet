@@ -5,7 +5,7 @@
 // others, so the time grows as the square of the face's size.
 
 import ./mesh { previous }
-import ./outline { Outline, Spot }
+import ./flat_face { FlatFace, Spot }
 
 // How good a corner is to cut off.
 data Rating {
@@ -22,7 +22,7 @@ data Side { start: Spot, inward: Spot }
 
 // Returns the corners to cut off until `size` are left, each by its position among those that are
 // left by then. A corner that's just outside a triangle, by up to `slack`, may really be inside it.
-pub fn down_to(size: Size, shape: Outline, slack: F64) -> List<Int> {
+pub fn down_to(size: Size, shape: FlatFace, slack: F64) -> List<Int> {
   require size >= 3
 
   if shape.face.size <= size { return [] }
@@ -47,7 +47,7 @@ pub fn down_to(size: Size, shape: Outline, slack: F64) -> List<Int> {
   order
 }
 
-fn rate(shape: Outline, corners: [Int], at: Int, slack: F64) -> Rating {
+fn rate(shape: FlatFace, corners: [Int], at: Int, slack: F64) -> Rating {
   (from, to) = mesh.neighbors(corners, at)
   (a, b, c) = (shape.spots[from], shape.spots[corners[at]], shape.spots[to])
   (width, rounding) = (shape.width(from, corners[at], to), shape.blur.rounding)

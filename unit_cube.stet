@@ -5,9 +5,10 @@
 // negative part, and the plane is at some depth over the origin, no higher than the center.
 
 import vectors { vec3 }
-import ./curve { Curve, within }
+import ./curve { Curve }
 import ./float_order
 import ./geometry { Point, Vector }
+import ./floats { clamped }
 
 pub data Section {
   offset: F64,           // How far the plane is above the cube's center.
@@ -24,7 +25,7 @@ pub fn section(up: Vector, fraction: F64) -> Section {
   is_mostly_full = fraction > 0.5
   depth = depth_that_holds(slopes, if is_mostly_full { 1.0 - fraction } else { fraction })
 
-  var corners = outline([slopes.x, slopes.y, slopes.z], depth)
+  var corners = corners_at([slopes.x, slopes.y, slopes.z], depth)
   mirrored = [
     (up.x < 0.0) != is_mostly_full,
     (up.y < 0.0) != is_mostly_full,
@@ -36,7 +37,7 @@ pub fn section(up: Vector, fraction: F64) -> Section {
     if mirrored[2] { corner.z = 1.0 - corner.z }
   }
 
-  // Each mirror turns the outline over, and so does seeing it from the other piece.
+  // Each mirror turns the section over, and so does seeing it from the other piece.
   if (mirrored.count(is_mirrored => is_mirrored) % 2 == 1) != is_mostly_full { corners.reverse() }
   under_center = center_depth(slopes) - depth
   Section { offset: if is_mostly_full { under_center } else { -under_center }, corners }
@@ -51,7 +52,7 @@ fn depth_that_holds(slopes: Vector, share: F64) -> F64 {
   (a, b, c) = (min(lesser, slopes.z), max(lesser, min(greater, slopes.z)), max(greater, slopes.z))
 
   // The floor keeps the formulas from underflowing.
-  within(sorted_depth(a, b, c, max(share, 1e-30)), 0.0, center_depth(slopes))
+  clamped(sorted_depth(a, b, c, max(share, 1e-30)), 0.0, center_depth(slopes))
 }
 
 // Each formula here keeps shares in order, and is held to its own range of depths, so that rounding
@@ -69,7 +70,7 @@ fn shallow_depth(a: F64, b: F64, c: F64, target: F64) -> F64 {
   if target < a * a { return corner_depth(a, target) }
 
   depth = edge_depth(a, target)
-  if depth <= b or a == 0.0 { within(depth, a, b) } else { cubic_depth(a, b, c, target) }
+  if depth <= b or a == 0.0 { clamped(depth, a, b) } else { cubic_depth(a, b, c, target) }
 }
 
 // The plane cuts off one corner.
@@ -101,7 +102,7 @@ fn past_second_vertex(a: F64, b: F64, c: F64) -> Curve {
 
 // Three separate paths climb the edges from the origin to the far corner, and the plane crosses
 // each once. Between one path and the next lies one more edge, which it may cross too.
-fn outline(slopes: [F64; 3], depth: F64) -> List<Point> {
+fn corners_at(slopes: [F64; 3], depth: F64) -> List<Point> {
   var corners = List<Point>()
   corners.reserve(6)
   for axis in 0..3 {

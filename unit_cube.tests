@@ -59,7 +59,7 @@ test "a tiny corner has the right size for its own scale" (seed: u32) {
   expect (x.x * y.y * z.z / 6.0 / fraction).is_near(1.0, 1e-14)
 }
 
-test "the outline is the one that the general cut finds" (seed: u32) {
+test "the section is the one that the general cut finds" (seed: u32) {
   var rng = random.new(seed)
   (up, fraction) = (any_up(edit rng), F64(rng.between(1, 1199)) / 1200.0)
   general = cutting.cut(samples.cube(), up, fraction)

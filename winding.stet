@@ -5,8 +5,8 @@
 
 import ./geometry { Face, Point, Vector }
 
-// Slices the surface level with its center of mass, and follows the outline round that center. The
-// center of a convex solid is well away from every face, so rounding can't change the count.
+// Slices the surface level with its center of mass, and follows the slice's rim round that center.
+// The center of a convex solid is well away from every face, so rounding can't change the count.
 pub fn count(vertices: [Point], faces: [Face], volume: F64) -> Int {
   center = center_of_mass(vertices, faces, volume)
   offsets = vertices.map(vertex => (vertex - vertices[0]) - center)
@@ -36,7 +36,7 @@ fn center_of_mass(vertices: [Point], faces: [Face], volume: F64) -> Vector {
   center
 }
 
-// Returns 1 if the triangle's part of the outline passes the positive x axis counterclockwise, -1
+// Returns 1 if the triangle's part of the rim passes the positive x axis counterclockwise, -1
 // if it passes clockwise, and otherwise 0.
 fn passes(corners: [Vector; 3]) -> Int {
   var start = Vector.zero(), end = Vector.zero()
@@ -51,7 +51,7 @@ fn passes(corners: [Vector; 3]) -> Int {
   if x <= 0.0 { 0 } else if end.y > 0.0 { 1 } else { -1 }
 }
 
-// Both of an edge's triangles get the very same point, so the outline has no gaps.
+// Both of an edge's triangles get the very same point, so the rim has no gaps.
 fn level_point(over: Vector, under: Vector) -> Vector {
   over + (under - over) * (over.z / (over.z - under.z))
 }

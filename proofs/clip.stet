@@ -42,7 +42,7 @@ spec fn Plan.fits(self, face: [Int], depths: [F64]) -> Bool {
 
 spec fn Plan.number(self, vertex: Int) -> Int { (@numbers.get(vertex) else none) else -1 }
 
-spec fn Plan.corner(self, edge: Crossing) -> Int { @seam.corners.get(edge) else -1 }
+spec fn Plan.corner(self, edge: CutEdge) -> Int { @seam.corners.get(edge) else -1 }
 
 // Returns the old vertex that a new one is, or for a corner, the dropped one that it replaces.
 spec fn Plan.origin(self, vertex: Int) -> Int {
@@ -65,8 +65,8 @@ spec fn Plan.source(self, from: Int, to: Int) -> (Int, Int)? {
     }
   }
 
-  if is_from_corner and @corner(Crossing { kept: b, dropped: a }) != from { return none }
-  if is_to_corner and @corner(Crossing { kept: a, dropped: b }) != to { return none }
+  if is_from_corner and @corner(CutEdge { kept: b, dropped: a }) != from { return none }
+  if is_to_corner and @corner(CutEdge { kept: a, dropped: b }) != to { return none }
   (a, b)
 }
 

@@ -10,7 +10,7 @@ spec fn come_from_faces(links: Links, faces: [Face], depths: [F64]) -> Bool {
   }
 }
 
-spec fn is_link(face: [Int], depths: [F64], at: Int, edge: Crossing, following: Crossing) -> Bool {
+spec fn is_link(face: [Int], depths: [F64], at: Int, edge: CutEdge, following: CutEdge) -> Bool {
   0 <= at < face.size
     and comes_back(face, depths, at)
     and edge == way_back(face, at)
@@ -27,8 +27,8 @@ proof fn link_has_two_edges(
   face: [Int],
   depths: [F64],
   at: Int,
-  edge: Crossing,
-  following: Crossing,
+  edge: CutEdge,
+  following: CutEdge,
 ) {
   require is_link(face, depths, at, edge, following)
   claim mesh.has_edge(face, edge.dropped, edge.kept)
@@ -42,12 +42,12 @@ proof fn links_are_apart(
   depths: [F64],
   f: Int,
   i: Int,
-  a: Crossing,
-  after_a: Crossing,
+  a: CutEdge,
+  after_a: CutEdge,
   g: Int,
   j: Int,
-  b: Crossing,
-  after_b: Crossing,
+  b: CutEdge,
+  after_b: CutEdge,
 ) {
   require mesh.is_closed(depths.size, faces), 0 <= f < faces.size, 0 <= g < faces.size
   require is_link(faces[f], depths, i, a, after_a), is_link(faces[g], depths, j, b, after_b)
@@ -63,8 +63,8 @@ proof fn found_link_is_apart(
   depths: [F64],
   f: Int,
   i: Int,
-  a: Crossing,
-  after_a: Crossing,
+  a: CutEdge,
+  after_a: CutEdge,
 ) {
   require mesh.is_closed(depths.size, faces), come_from_faces(links, faces, depths)
   require 0 <= f < faces.size, is_link(faces[f], depths, i, a, after_a)
@@ -117,7 +117,7 @@ proof fn found_links_are_right(links: Links, faces: [Face], depths: [F64]) {
 }
 
 // The face on the other side of a way out comes back along it.
-proof fn way_out_is_a_way_back(links: Links, faces: [Face], depths: [F64], f: Int, edge: Crossing) {
+proof fn way_out_is_a_way_back(links: Links, faces: [Face], depths: [F64], f: Int, edge: CutEdge) {
   require mesh.is_closed(depths.size, faces), 0 <= f < faces.size
   require every g in 0..faces.size { has_keys(links, faces[g], depths, faces[g].size) }
   require mesh.has_edge(faces[f], edge.kept, edge.dropped)

@@ -2,21 +2,21 @@
 
 part of seam
 
-spec fn is_distinct(ring: [Crossing]) -> Bool {
+spec fn is_distinct(ring: [CutEdge]) -> Bool {
   every i in 0..ring.size {
     every j in 0..ring.size { i == j or ring[i] != ring[j] }
   }
 }
 
-spec fn is_ring(links: Links, ring: [Crossing]) -> Bool {
+spec fn is_ring(links: Links, ring: [CutEdge]) -> Bool {
   is_distinct(ring)
     and every i in 0..ring.size { links.get(ring[i]) == ring[mesh.next(i, ring.size)] }
 }
 
-spec fn Seam.corner(self, edge: Crossing) -> Int { @corners.get(edge) else -1 }
+spec fn Seam.corner(self, edge: CutEdge) -> Int { @corners.get(edge) else -1 }
 
-// The first few of a ring's crossings have been given new corners, in order.
-spec fn has_added(before: Seam, after: Seam, ring: [Crossing], count: Int) -> Bool {
+// The first few of a ring's cut edges have been given new corners, in order.
+spec fn has_added(before: Seam, after: Seam, ring: [CutEdge], count: Int) -> Bool {
   (start, end) = (before.ends.size, after.ends.size)
   0 <= count <= ring.size
     and start <= end
@@ -29,7 +29,7 @@ spec fn has_added(before: Seam, after: Seam, ring: [Crossing], count: Int) -> Bo
         and after.ends[end - 1] == ring[count - 1]
     })
     and (every corner in 0..start { after.ends[corner] == before.ends[corner] })
-    and (every edge: Crossing {
+    and (every edge: CutEdge {
       after.corners.get(edge) == before.corners.get(edge) or any i in 0..count { ring[i] == edge }
     })
     and (every i in 0..count {
@@ -49,8 +49,8 @@ spec fn has_added(before: Seam, after: Seam, ring: [Crossing], count: Int) -> Bo
     }
 }
 
-// A seam has all of a ring or none of it, since from any crossing the links lead to the first.
-proof fn ring_is_new(seam: Seam, links: Links, ring: [Crossing], at: Size) {
+// A seam has all of a ring or none of it, since from any cut edge the links lead to the first.
+proof fn ring_is_new(seam: Seam, links: Links, ring: [CutEdge], at: Size) {
   require seam.has_runs(links), is_ring(links, ring), at < ring.size, not seam.corners.has(ring[0])
   decreases ring.size - at
   claim every i in at..ring.size { not seam.corners.has(ring[i]) }
@@ -58,7 +58,7 @@ proof fn ring_is_new(seam: Seam, links: Links, ring: [Crossing], at: Size) {
   if at + 1 < ring.size { ring_is_new(seam, links, ring, at + 1) }
 }
 
-proof fn ring_has_runs(before: Seam, after: Seam, links: Links, ring: [Crossing]) {
+proof fn ring_has_runs(before: Seam, after: Seam, links: Links, ring: [CutEdge]) {
   require before.has_runs(links), is_ring(links, ring), ring.size > 0
   require has_added(before, after, ring, ring.size)
   require every i in 0..ring.size { not before.corners.has(ring[i]) }
@@ -103,7 +103,7 @@ proof fn cap_goes_round(cap: [Int], start: Int) {
   }
 }
 
-proof fn ring_is_sewn(before: Seam, after: Seam, links: Links, ring: [Crossing]) {
+proof fn ring_is_sewn(before: Seam, after: Seam, links: Links, ring: [CutEdge]) {
   require before.is_sewn(links), is_ring(links, ring), ring.size > 0
   require has_added(before, after, ring, ring.size)
   require every i in 0..ring.size { not before.corners.has(ring[i]) }

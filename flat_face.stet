@@ -7,7 +7,7 @@ import ./mesh { Edges }
 
 pub type Spot = Vec2<F64>
 
-pub data Outline {
+pub data FlatFace {
   face: [Int],
   spots: List<Spot>,  // One for each corner. They run counterclockwise.
   edges: read Edges,  // Those that the whole surface has so far.
@@ -17,10 +17,10 @@ pub data Outline {
   has_clear_side: Bool,
 }
 
-pub fn Outline.new(vertices: [Point], face: [Int], edges: Edges, blur: Blur) -> Outline {
+pub fn FlatFace.new(vertices: [Point], face: [Int], edges: Edges, blur: Blur) -> FlatFace {
   (along, across) = axes_of(vertices, face)
   area = geometry.area_vector(vertices, face).dot(along.cross(across))
-  Outline {
+  FlatFace {
     face,
     spots: spots_along(vertices, face, along, if area < 0.0 { -across } else { across }),
     edges,
@@ -62,15 +62,15 @@ fn longest_direction(face: [Int], offset_of: fn(Int) -> Point) -> Point {
   geometry.unit(offset_of(longest)) else Point.zero()
 }
 
-pub fn Outline.turned_over(self) -> Outline {
-  Outline { ..self, spots: @spots.map(spot => vec2(spot.x, -spot.y)) }
+pub fn FlatFace.turned_over(self) -> FlatFace {
+  FlatFace { ..self, spots: @spots.map(spot => vec2(spot.x, -spot.y)) }
 }
 
 // Says whether there's already an edge between two corners.
-pub fn Outline.is_joined(self, a: Int, b: Int) -> Bool { @edges.has((@face[a], @face[b])) }
+pub fn FlatFace.is_joined(self, a: Int, b: Int) -> Bool { @edges.has((@face[a], @face[b])) }
 
 // Returns a triangle's height over its longest side. It's negative if the corners run clockwise.
-pub fn Outline.width(self, a: Int, b: Int, c: Int) -> F64 {
+pub fn FlatFace.width(self, a: Int, b: Int, c: Int) -> F64 {
   (ab, bc, ca) = (@spots[b] - @spots[a], @spots[c] - @spots[b], @spots[a] - @spots[c])
   longest = max(max(ab.length_squared(), bc.length_squared()), ca.length_squared()).sqrt()
   if longest > 0.0 { ab.cross(bc) / longest } else { 0.0 }
