@@ -4,9 +4,9 @@ import graph { UnionFind }
 import vectors { vec3 }
 import ./blur { Blur, max_dent, max_warp }
 import ./crossing
+import ./flat_face
 import ./geometry { Extent, Face, Point }
 import ./mesh
-import ./flat_face
 import ./point_tree { PointTree }
 import ./support
 
@@ -96,7 +96,7 @@ pub fn paired_edges(vertex_count: Size, faces: [Face]) -> List<Edge> {
         }
       }
 
-      to = face[(i + 1) % face.size]
+      to = face[mesh.next(i, face.size)]
       if owners.has((from, to)) {
         prove if mesh.are_polygons(vertex_count, faces) {
           mesh.uses_of(faces[..at + 1], from, to) == 2

@@ -10,10 +10,10 @@ import random
 import vectors { vec2 }
 import ./blur { max_crossing }
 import ./curve
-import ./mesh { next }
 import ./flat_face { Spot }
-import ./region
 import ./floats { clamped }
+import ./mesh { next }
+import ./region
 
 // A patch with no more edges than this is split along one of them, even if that ends inside it.
 const few_edges = 4

@@ -4,8 +4,8 @@
 // once. So if none is clockwise they're inside it, and each can be judged on its own. That also
 // holds for a face that touches itself, as when a cut leaves two arms of a V joined along a line.
 
-import ./mesh
 import ./flat_face { FlatFace }
+import ./mesh
 import ./trim
 
 // How many corners are weighed in every way. At first that takes about a millisecond. If a

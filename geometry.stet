@@ -3,6 +3,7 @@
 import math
 import vectors { Axis, Vec2, Vec3, vec2 }
 import ./float_order
+import ./mesh { next }
 
 pub type Point = Vec3<F64>
 pub type Vector = Vec3<F64>
@@ -83,7 +84,7 @@ pub fn length(vector: Vector) -> F64 { vector.x.hypot(vector.y).hypot(vector.z) 
 pub fn perimeter(vertices: [Point], face: [Int]) -> F64 {
   var sum = 0.0
   for i, from in face {
-    sum += length(vertices[face[(i + 1) % face.size]] - vertices[from])
+    sum += length(vertices[face[next(i, face.size)]] - vertices[from])
   }
 
   sum
@@ -115,7 +116,7 @@ pub fn swept_area(vertices: [Point], face: [Int]) -> F64 {
 fn fan_area(vertices: [Point], face: [Int], hub: Int) -> F64 {
   var sum = 0.0
   for i, from in face {
-    sum += length(triangle_area_vector(vertices, hub, from, face[(i + 1) % face.size]))
+    sum += length(triangle_area_vector(vertices, hub, from, face[next(i, face.size)]))
   }
 
   sum

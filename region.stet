@@ -2,6 +2,7 @@
 
 import vectors { vec2 }
 import ./flat_face { Spot }
+import ./mesh { next }
 
 // The corners run counterclockwise.
 pub fn box(low: Spot, high: Spot) -> List<Spot> {
@@ -31,7 +32,7 @@ pub fn centroid(region: [Spot]) -> Spot? {
 pub fn trimmed(region: [Spot], excess: fn(Spot) -> F64) -> List<Spot> {
   var kept = List<Spot>()
   for i, from in region {
-    to = region[(i + 1) % region.size]
+    to = region[next(i, region.size)]
     (here, there) = (excess(from), excess(to))
     if here <= 0.0 { kept.push(from) }
     if (here <= 0.0) != (there <= 0.0) { kept.push(from + (to - from) * (here / (here - there))) }

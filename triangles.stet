@@ -5,9 +5,9 @@
 
 import ./blur { Blur }
 import ./ears
+import ./flat_face { FlatFace }
 import ./geometry { Extent, Face, Point }
 import ./mesh { Edges, next, previous }
-import ./flat_face { FlatFace }
 
 data Round {
   faces: List<Face>,

@@ -4,8 +4,8 @@
 // A face that doesn't touch itself always has a corner with some room. Rating one visits all of the
 // others, so the time grows as the square of the face's size.
 
-import ./mesh { previous }
 import ./flat_face { FlatFace, Spot }
+import ./mesh { next, previous }
 
 // How good a corner is to cut off.
 data Rating {
@@ -36,7 +36,8 @@ pub fn down_to(size: Size, shape: FlatFace, slack: F64) -> List<Int> {
     order.push(best)
     gone = corners.remove(best)
     ratings.remove(best)
-    (before, after) = (previous(best, corners.size), best % corners.size)
+    before = previous(best, corners.size)
+    after = next(before, corners.size)
     for at, edit rating in ratings {
       if at == before or at == after or rating.blocker == gone {
         rating = rate(shape, corners, at, slack)

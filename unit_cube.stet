@@ -7,8 +7,8 @@
 import vectors { vec3 }
 import ./curve { Curve }
 import ./float_order
-import ./geometry { Point, Vector }
 import ./floats { clamped }
+import ./geometry { Point, Vector }
 
 pub data Section {
   offset: F64,           // How far the plane is above the cube's center.

@@ -4,6 +4,7 @@
 // Euler's formula too. But its volume counts double.
 
 import ./geometry { Face, Point, Vector }
+import ./mesh { next }
 
 // Slices the surface level with its center of mass, and follows the slice's rim round that center.
 // The center of a convex solid is well away from every face, so rounding can't change the count.
@@ -41,7 +42,7 @@ fn center_of_mass(vertices: [Point], faces: [Face], volume: F64) -> Vector {
 fn passes(corners: [Vector; 3]) -> Int {
   var start = Vector.zero(), end = Vector.zero()
   for i, from in corners {
-    to = corners[(i + 1) % 3]
+    to = corners[next(i, 3)]
     if from.z > 0.0 and to.z <= 0.0 { start = level_point(from, to) }
     if from.z <= 0.0 and to.z > 0.0 { end = level_point(to, from) }
   }
