@@ -3,6 +3,7 @@ import vectors { vec3 }
 import ./model
 import ./polyhedron { Polyhedron }
 import ./samples
+import ./test/meshes
 
 fn clipped_by(solid: Polyhedron, depth: fn(Point) -> F64) -> Clipped {
   clip(solid.vertices, solid.faces, solid.vertices.map(vertex => depth(vertex)))
@@ -49,7 +50,7 @@ test "a small solid stays closed for every way to put its vertices under, on or 
 test "a larger solid stays closed when its vertices' sides are random" (seed: u32) {
   var rng = random.new(seed)
   solid = samples.any_shape(edit rng)
-  faces = if rng.chance(0.5) { samples.triangles(solid.faces) } else { solid.faces }
+  faces = if rng.chance(0.5) { meshes.triangles(solid.faces) } else { solid.faces }
   depths = List.filled_by(solid.vertices.size, _ => F64(rng.below(3) - 1))
   expect clip(solid.vertices, faces, depths).is_closed()
 }

@@ -4,6 +4,7 @@ import vectors { vec3 }
 import ./geometry { Extent }
 import ./model
 import ./samples { area_of }
+import ./test/meshes
 
 fn volume_of(piece: Polyhedron?) -> F64 { piece.map(solid => model.volume(solid)) else 0.0 }
 
@@ -87,7 +88,7 @@ test "fractions of 0 and 1 leave the solid whole, with a cut face only where it 
 test "a convex solid may have a face that isn't convex" {
   // The cube's lid is a triangle, and a pentagon with that notch in it.
   cube = samples.cube()
-  faces = [cube.faces[0]] + cube.faces[2..] + [[4, 5, 8], [4, 8, 5, 7, 6]]
+  faces = meshes.lidless_cube() + [[4, 5, 8], [4, 8, 5, 7, 6]]
   solid = Polyhedron.new(cube.vertices + [vec3(0.5, 0.5, 1.0)], faces)
   side = each(1.0, -1.0)
   made = checked_cut(solid, vec3(0.0, side, 0.0), each(0.25, 0.5, 0.75))
@@ -132,7 +133,7 @@ test "pieces are closed, convex and the right size, and can be cut again" (seed:
 test "a solid with rounded coordinates is cut within its wider tolerance" (seed: u32) {
   var rng = random.new(seed)
   exact = samples.turned(samples.any_shape(edit rng), edit rng)
-  solid = Polyhedron.new(samples.rounded(exact.vertices, 6), exact.faces, precision: 1e-6)
+  solid = Polyhedron.new(meshes.rounded(exact.vertices, 6), exact.faces, precision: 1e-6)
   expect solid.tolerance() < 2e-4
   (direction, fraction) =
     (samples.awkward_direction(solid, edit rng), samples.awkward_fraction(edit rng))
@@ -144,8 +145,8 @@ test "a solid with rounded coordinates is cut within its wider tolerance" (seed:
 
 test "a precision costs a round tank no accuracy, if its faces are flat" (seed: u32) {
   var rng = random.new(seed)
-  (vertices, faces) = samples.round_tank(each(16, 128), [1.0, 1.0])
-  tank = Polyhedron.new(samples.rounded(vertices, 3), faces, precision: 0.001)
+  (vertices, faces) = meshes.round_tank(each(16, 128), [1.0, 1.0])
+  tank = Polyhedron.new(meshes.rounded(vertices, 3), faces, precision: 0.001)
   fraction = 0.001 + 0.998 * rng.float()
   made = checked_cut(tank, samples.awkward_direction(tank, edit rng), fraction)
   expect (volume_of(made.below) / model.volume(tank)).is_near(fraction, 1e-14)
@@ -155,8 +156,8 @@ test "a precision costs a round tank no accuracy, if its faces are flat" (seed: 
 test "a coarsely rounded solid loses no more than its faces are warped" (seed: u32) {
   var rng = random.new(seed)
   exact = samples.turned(samples.any_shape(edit rng), edit rng)
-  faces = if rng.chance(0.5) { samples.triangles(exact.faces) } else { exact.faces }
-  solid = Polyhedron.new(samples.rounded(exact.vertices, 2), faces, precision: 0.01)
+  faces = if rng.chance(0.5) { meshes.triangles(exact.faces) } else { exact.faces }
+  solid = Polyhedron.new(meshes.rounded(exact.vertices, 2), faces, precision: 0.01)
   _ = checked_cut(
     solid,
     samples.awkward_direction(solid, edit rng),
@@ -170,7 +171,7 @@ test "the tolerance allows for a piece whose volume underflows" {
 }
 
 test "the cut face spans both pools, where a dent that's within the precision parts them" {
-  (vertices, faces) = samples.round_tank(16, [1.0, 0.999, 1.0])
+  (vertices, faces) = meshes.round_tank(16, [1.0, 0.999, 1.0])
   tank = Polyhedron.new(vertices, faces, precision: 0.001)
   (up, fraction) = (each(vec3(0.0, 0.0, 1.0), vec3(0.0, -1.0, 0.0)), each(1e-7, 1.0 - 1e-7))
   made = checked_cut(tank, up, fraction)
@@ -183,30 +184,29 @@ test "the cut face spans both pools, where a dent that's within the precision pa
 }
 
 test "the cut face spans both pools of a leaning tank, however its sides are split up" {
-  (upright, faces) = samples.round_tank(16, [1.0, 1.0, 0.999, 1.0, 1.0])
+  (upright, faces) = meshes.round_tank(16, [1.0, 1.0, 0.999, 1.0, 1.0])
   vertices = upright.map(vertex => vec3(vertex.y, vertex.x, vertex.z + 0.2 * vertex.x))
   roll = F64(each(0..16)) * math.pi / 8.0
   up = vec3(roll.cos(), -0.2 * roll.sin(), roll.sin())
   whole = checked_cut(Polyhedron.new(vertices, faces, precision: 0.001), up, 1e-7)
-  split =
-    checked_cut(Polyhedron.new(vertices, samples.triangles(faces), precision: 0.001), up, 1e-7)
+  split = checked_cut(Polyhedron.new(vertices, meshes.triangles(faces), precision: 0.001), up, 1e-7)
   expect area_of(split.face).length().is_near(area_of(whole.face).length(), 1e-12)
 }
 
 test "a plane that only touches a ridge has no cut face, though the ridge has a vertex partway" {
-  (vertices, faces) = samples.round_tank(16, [1.0, 1.0, 1.0])
+  (vertices, faces) = meshes.round_tank(16, [1.0, 1.0, 1.0])
   expect checked_cut(Polyhedron.new(vertices, faces), vec3(0.0, 0.0, 1.0), each(0.0, 1.0)).face
     == []
 }
 
 test "an empty tank's cut face spans its flat floor, though the middle of that is dented" {
-  (vertices, faces) = samples.round_tank(6, [1.0, 0.999, 1.0])
+  (vertices, faces) = meshes.round_tank(6, [1.0, 0.999, 1.0])
   made = checked_cut(Polyhedron.new(vertices, faces, precision: 0.001), vec3(0.0, 0.0, 1.0), 0.0)
   expect area_of(made.face).z.is_near(6.0, 1e-14)
 }
 
 test "the cut face spans a pool and a far vertex that the plane just touches" {
-  (vertices, faces) = samples.round_tank(4, [1.0, 0.998, 0.999])
+  (vertices, faces) = meshes.round_tank(4, [1.0, 0.998, 0.999])
   tank = Polyhedron.new(vertices, faces, precision: 0.001)
   up = vec3(0.0, 0.0, 1.0)
   made = checked_cut(tank, up, model.fraction_below(tank, Plane { normal: up, height: -0.999 }))
@@ -217,9 +217,9 @@ test "the cut face spans a pool and a far vertex that the plane just touches" {
 // sunk.
 fn any_dented_tank(sides: Size, edit rng: Rng) -> (Polyhedron, List<F64>) {
   radii = List.filled_by(2 + rng.below(5), _ => [1.0, 1.0, 0.999, 0.998][rng.below(4)])
-  (long, faces) = samples.round_tank(sides, radii)
+  (long, faces) = meshes.round_tank(sides, radii)
   vertices = long.map(vertex => vertex / vec3(6.0, 1.0, 1.0))
-  mesh = if rng.chance(0.5) { samples.triangles(faces) } else { faces }
+  mesh = if rng.chance(0.5) { meshes.triangles(faces) } else { faces }
   (Polyhedron.new(vertices, mesh, precision: 0.002), radii)
 }
 
@@ -330,7 +330,7 @@ test "at either end of the sizes that an F64 holds, a solid that's accepted is c
 }
 
 test "a piece that's two pools is closed, and can be cut again" {
-  (vertices, faces) = samples.round_tank(16, [1.0, 0.999, 1.0])
+  (vertices, faces) = meshes.round_tank(16, [1.0, 0.999, 1.0])
   made = checked_cut(Polyhedron.new(vertices, faces, precision: 0.001), vec3(0.0, 0.0, 1.0), 1e-7)
   pools = made.below else panic("it isn't empty")
   expect Polyhedron.new(pools.vertices, pools.faces, pools.precision) fails :not_one_surface

@@ -4,6 +4,7 @@ import ./geometry { Plane }
 import ./model
 import ./polyhedron { Polyhedron }
 import ./samples
+import ./test/meshes
 
 fn in_the_tank(foot: Point, top: Point) -> Dipstick {
   Dipstick.new(Gauge.new(samples.box_tank(), vec3(3.0, 0.0, 4.0)), foot, top)
@@ -124,7 +125,7 @@ test "a stick that's shorter than its own rounding still has two ends" {
 }
 
 test "a sloping round tank holds about 340 liters before a stick near its high end gets wet" {
-  (vertices, faces) = samples.round_tank(256, [1.0, 1.0])
+  (vertices, faces) = meshes.round_tank(256, [1.0, 1.0])
   slope = F64(2).to_radians()
   measured = Gauge.new(Polyhedron.new(vertices, faces), vec3(slope.sin(), 0.0, slope.cos()))
   contents = Dipstick.new(measured, vec3(5.5, 0.0, -1.0), vec3(5.5, 0.0, 1.0)).contents_at(0.0)

@@ -2,6 +2,7 @@ import random
 import vectors { vec3 }
 import ./model
 import ./samples
+import ./test/meshes
 
 const upward = vec3(0.0, 0.0, 1.0)
 
@@ -125,7 +126,7 @@ test "the fraction below a height is the true one, and undoes placing a plane" (
 test "a rounded solid's fraction is within tolerance of the one that it stands for" (seed: u32) {
   var rng = random.new(seed)
   exact = samples.turned(samples.any_shape(edit rng), edit rng)
-  solid = Polyhedron.new(samples.rounded(exact.vertices, 4), exact.faces, precision: 1e-4)
+  solid = Polyhedron.new(meshes.rounded(exact.vertices, 4), exact.faces, precision: 1e-4)
   gauge = Gauge.new(solid, samples.awkward_direction(solid, edit rng))
   level = Plane { normal: gauge.up, height: samples.awkward_height(solid, gauge.up, edit rng) }
   fraction = gauge.fraction_at(level.height)

@@ -1,6 +1,7 @@
 import random
 import ./polyhedron { Polyhedron }
 import ./samples
+import ./test/meshes
 
 test "it finds a point beyond a plane just when a plain search does" (seed: u32) {
   var rng = random.new(seed)
@@ -45,7 +46,7 @@ test "few points are tried for a face, however many are level with it and howeve
 ) {
   var rng = random.new(seed)
   (sides, rings) = [(600, 2), (4, 300)][rng.below(2)]
-  (vertices, faces) = samples.round_tank(sides, List.filled(rings, 1.0))
+  (vertices, faces) = meshes.round_tank(sides, List.filled(rings, 1.0))
   tank = samples.turned(Polyhedron.new(vertices, faces), edit rng)
   tree = PointTree.new(tank.vertices)
 

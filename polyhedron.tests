@@ -2,6 +2,7 @@ import math { tau }
 import random { Rng }
 import ./model
 import ./samples
+import ./test/meshes
 
 test "a box has the volume of its sides, whichever corners name it" {
   (x, y, z) = (each(2.0, -2.0), each(3.0, -3.0), each(4.0, -4.0))
@@ -106,13 +107,13 @@ test "a dented solid is refused, however shallow the dent" {
 }
 
 test "a precision doesn't hide a tank's waist, however narrow its faces are" {
-  (vertices, faces) = samples.round_tank(each(8, 128, 512), [1.0, each(0.7, 0.99), 1.0])
+  (vertices, faces) = meshes.round_tank(each(8, 128, 512), [1.0, each(0.7, 0.99), 1.0])
   expect Polyhedron.new(vertices, faces, precision: 0.001) fails :not_convex(_, _)
 }
 
 test "a precision doesn't hide a gentle waist, where each ring is in line with the next" {
   radii = List.filled_by(41, i => 1.0 - 0.005 * (tau * F64(i) / 80.0).sin())
-  (vertices, faces) = samples.round_tank(24, radii)
+  (vertices, faces) = meshes.round_tank(24, radii)
   expect Polyhedron.new(vertices, faces, precision: 0.001) fails :not_convex(_, _)
   expect Polyhedron.new(vertices, faces, precision: 0.0025) succeeds
 }
@@ -122,7 +123,7 @@ test "a dent is refused if it's over four times the precision, and not if it's u
 ) {
   var rng = random.new(seed)
   (sides, depth) = (3 + rng.below(60), samples.power_of_ten(edit rng, -9, -2))
-  (straight, faces) = samples.round_tank(sides, [1.0, 1.0, 1.0])
+  (straight, faces) = meshes.round_tank(sides, [1.0, 1.0, 1.0])
   var vertices = copy samples.turned(Polyhedron.new(straight, faces), edit rng).vertices
 
   // The middle ring shrinks until its flat sides have sunk by the depth.
@@ -131,7 +132,7 @@ test "a dent is refused if it's over four times the precision, and not if it's u
   shrink = depth / (tau / F64(2 * sides)).cos()
   for edit vertex in vertices[sides..2 * sides] { vertex += (center - vertex) * shrink }
 
-  mesh = if rng.chance(0.5) { samples.triangles(faces) } else { faces }
+  mesh = if rng.chance(0.5) { meshes.triangles(faces) } else { faces }
   expect Polyhedron.new(vertices, mesh, precision: depth / 4.01) fails :not_convex(_, _)
   expect Polyhedron.new(vertices, mesh, precision: shrink / 2.0) succeeds
 }
@@ -140,7 +141,7 @@ test "a lid that's folded over itself is refused, though it lies flat" {
   // The lid is a fan of triangles around a point that's moved past the diagonal of its square.
   cube = samples.cube()
   lid: List<Face> = [[4, 5, 8], [5, 7, 8], [7, 4, 8], [4, 7, 6]]
-  faces = [cube.faces[0]] + cube.faces[2..] + lid
+  faces = meshes.lidless_cube() + lid
   precision = each(0.0, 0.001)
   expect Polyhedron.new(cube.vertices + [vec3(0.75, 0.25, 1.0)], faces, precision) succeeds
   expect Polyhedron.new(
@@ -153,7 +154,7 @@ test "a lid that's folded over itself is refused, though it lies flat" {
 test "a face with no area is accepted along an edge" {
   // The lid has a corner in the middle of one side, and a sliver joins that to the wall.
   cube = samples.cube()
-  faces = [cube.faces[0]] + cube.faces[2..] + [[4, 5, 8], [4, 8, 5, 7, 6]]
+  faces = meshes.lidless_cube() + [[4, 5, 8], [4, 8, 5, 7, 6]]
   expect Polyhedron.new(cube.vertices + [vec3(0.5, 0.0, 1.0)], faces).volume == 1.0
 }
 
@@ -175,23 +176,23 @@ test "a precision has to be a length" {
 test "a convex solid is accepted, however it's stretched, turned and moved" (seed: u32) {
   var rng = random.new(seed)
   solid = samples.any_solid(edit rng)
-  expect Polyhedron.new(solid.vertices, samples.triangles(solid.faces)) succeeds
+  expect Polyhedron.new(solid.vertices, meshes.triangles(solid.faces)) succeeds
 }
 
 test "rounded coordinates are accepted at their precision" (seed: u32) {
   var rng = random.new(seed)
   solid = samples.turned(samples.any_shape(edit rng), edit rng)
-  expect Polyhedron.new(samples.rounded(solid.vertices, 3), solid.faces, precision: 0.001) succeeds
+  expect Polyhedron.new(meshes.rounded(solid.vertices, 3), solid.faces, precision: 0.001) succeeds
 }
 
 test "a fine mesh is accepted when every vertex is off by the whole precision" (seed: u32) {
   var rng = random.new(seed)
-  (vertices, faces) = samples.round_tank(3 + rng.below(60), List.filled(2 + rng.below(4), 1.0))
+  (vertices, faces) = meshes.round_tank(3 + rng.below(60), List.filled(2 + rng.below(4), 1.0))
   shape = if rng.chance(0.5) { Polyhedron.new(vertices, faces) } else { samples.globe(8, 20) }
   solid = samples.turned(shape, edit rng)
   precision = samples.power_of_ten(edit rng, -15, -1)
   shaken = solid.vertices.map(vertex => vertex + samples.any_direction(edit rng) * precision)
-  mesh = if rng.chance(0.5) { samples.triangles(solid.faces) } else { solid.faces }
+  mesh = if rng.chance(0.5) { meshes.triangles(solid.faces) } else { solid.faces }
   expect Polyhedron.new(shaken, mesh, precision) succeeds
 }
 
@@ -261,7 +262,7 @@ test "any lid is accepted if it doesn't cross itself, and refused if it does by 
     path[at] = (x + (rng.float() - x) * reach, y + (rng.float() - y) * reach)
   }
 
-  (vertices, faces) = samples.seamed_cube(path)
+  (vertices, faces) = meshes.seamed_cube(path)
   depth = model.deepest_crossing([vertices[4]] + vertices[8..] + [vertices[7]])
   precision = if rng.chance(0.3) { 0.0 } else { samples.power_of_ten(edit rng, -15, -1) }
   if depth == 0.0 { expect is_accepted(vertices, faces, precision, edit rng) }
@@ -281,11 +282,11 @@ test "a loop in a seam is refused, though it crosses at a corner or its edges ar
   around = [(at + side, at), (at + side, at - side), (at, at - side)]
   precision = if rng.chance(0.3) { 0.0 } else { side / 24.0 * rng.float() }
   step = if rng.chance(0.5) { 1.0 } else { side / F64(1 + rng.below(30)) }
-  (vertices, faces) = samples.seamed_cube(in_steps(entry[..] + around + exit, step))
+  (vertices, faces) = meshes.seamed_cube(in_steps(entry[..] + around + exit, step))
   expect not is_accepted(vertices, faces, precision, edit rng)
 
   // Taken the other way round, the square only touches the rest.
-  (sound, same) = samples.seamed_cube(in_steps(entry[..] + around.reversed() + exit, step))
+  (sound, same) = meshes.seamed_cube(in_steps(entry[..] + around.reversed() + exit, step))
   expect is_accepted(sound, same, precision, edit rng)
 }
 
@@ -309,7 +310,7 @@ test "a tunnel is refused, though a stray speck makes up for it in Euler's formu
   (sides, bore) = (3 + rng.below(8), samples.power_of_ten(edit rng, -4, -1))
 
   // The last of the tank's rings is laid back on the first, so the other two line a tunnel.
-  (long, walls) = samples.round_tank(sides, [1.0, 1.0, bore, bore, 1.0])
+  (long, walls) = meshes.round_tank(sides, [1.0, 1.0, bore, bore, 1.0])
   var vertices = long[..4 * sides].map(vertex => {
     vec3(if vertex.x == 1.5 or vertex.x == 3.0 { 1.0 } else { 0.0 }, vertex.y, vertex.z)
   })
@@ -323,7 +324,7 @@ test "a tunnel is refused, though a stray speck makes up for it in Euler's formu
 
 test "a crossing is refused if it's over four times the precision, and not if it's under" {
   path = [(0.9, 0.6), (0.4, 0.1)]
-  (vertices, faces) = samples.seamed_cube(path)
+  (vertices, faces) = meshes.seamed_cube(path)
   depth = model.deepest_crossing([vertices[4], vertices[8], vertices[9], vertices[7]])
   expect Polyhedron.new(vertices, faces, depth / 4.01) fails :crossed_face(0)
   expect Polyhedron.new(vertices, faces, depth / 3.99) succeeds
@@ -341,6 +342,6 @@ test "a fin is reported after a warped face, and before a crossed one" {
   expect Polyhedron.new(vertices, cube.faces + fin) fails :warped_face(1)
 
   seamed = cube.vertices + [middle, vec3(0.9, 0.6, 1.0), vec3(0.4, 0.1, 1.0)]
-  faces = [cube.faces[0]] + cube.faces[2..] + [[4, 5, 7, 10, 9], [7, 6, 4, 9, 10]] + fin
+  faces = meshes.lidless_cube() + [[4, 5, 7, 10, 9], [7, 6, 4, 9, 10]] + fin
   expect Polyhedron.new(seamed, faces) fails :detached_face(7)
 }

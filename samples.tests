@@ -1,12 +1,13 @@
 // Inputs and helpers that several modules' tests use.
 
-import math { pi, tau }
+import math { tau }
 import random { Rng }
 import vectors { vec3 }
 import ./geometry { Face, Plane, Point, Vector }
 import ./grid { Grid }
 import ./model
 import ./polyhedron { Polyhedron }
+import ./test/meshes
 
 pub fn cube() -> Polyhedron { Polyhedron.box(Point.zero(), vec3(1.0, 1.0, 1.0)) }
 
@@ -19,77 +20,32 @@ pub fn tetrahedron() -> Polyhedron {
   )
 }
 
-// An upright prism, with a radius and a height of 1.
 pub fn prism(sides: Size) -> Polyhedron {
-  var faces = List.filled_by(sides, i => band_face(0, sides, i))
-  faces.push(List.filled_by(sides, i => sides - 1 - i))
-  faces.push(List.filled_by(sides, i => sides + i))
-  Polyhedron.new(ring(sides, 1.0, 0.0) + ring(sides, 1.0, 1.0), faces)
+  (vertices, faces) = meshes.prism(sides)
+  Polyhedron.new(vertices, faces)
 }
 
-// A ball of radius 1, with bands of quadrilaterals between two fans of triangles.
 pub fn globe(bands: Size, sides: Size) -> Polyhedron {
-  var vertices = List<Point>(), faces = List<Face>()
-  for band in 1..bands {
-    angle = pi * F64(band) / F64(bands)
-    vertices.append(ring(sides, angle.sin(), -angle.cos()))
-  }
-
-  (south, north, last_ring) = (vertices.size, vertices.size + 1, vertices.size - sides)
-  for i in 0..sides {
-    faces.push([south, (i + 1) % sides, i])
-    faces.push([north, last_ring + i, last_ring + (i + 1) % sides])
-    for band in 0..bands - 2 { faces.push(band_face(band * sides, sides, i)) }
-  }
-
-  Polyhedron.new(vertices + [vec3(0.0, 0.0, -1.0), vec3(0.0, 0.0, 1.0)], faces)
-}
-
-// Returns the vertices and faces of a round tank that lies along x. Its rings are evenly spaced
-// from 0 to 6, and have these radii.
-pub fn round_tank(sides: Size, radii: [F64]) -> (List<Point>, List<Face>) {
-  var vertices = List<Point>(), faces = List<Face>()
-  for at, radius in radii {
-    if at > 0 {
-      faces.append(List.filled_by(sides, i => band_face((at - 1) * sides, sides, i)))
-    }
-
-    vertices.append(ring(sides, radius, 6.0 * F64(at) / F64(radii.size - 1)))
-  }
-
-  faces.push(List.filled_by(sides, i => sides - 1 - i))
-  faces.push(List.filled_by(sides, i => vertices.size - sides + i))
-  (vertices.map(vertex => vec3(vertex.z, vertex.x, vertex.y)), faces)
+  (vertices, faces) = meshes.globe(bands, sides)
+  Polyhedron.new(vertices, faces)
 }
 
 // Returns a unit cube whose lid is split into V-shaped strips and what they leave. Every strip runs
 // from vertex 4 to vertex 7, and their tips are these shares of the way from vertex 5 to vertex 6.
 pub fn cube_with_strips(tips: [F64]) -> Polyhedron {
-  plain = cube()
-  var faces = [plain.faces[0]] + plain.faces[2..], last = 5
+  var faces = meshes.lidless_cube(), last = 5
   for i in 0..tips.size {
     faces.push([4, last, 7, 8 + i])
     last = 8 + i
   }
 
   faces.push([4, last, 7, 6])
-  Polyhedron.new(plain.vertices + tips.map(tip => vec3(1.0 - tip, tip, 1.0)), faces)
+  Polyhedron.new(cube().vertices + tips.map(tip => vec3(1.0 - tip, tip, 1.0)), faces)
 }
 
-// Returns a unit cube whose lid is two faces, which meet along a path from vertex 4 to vertex 7.
-// The path gives the x and y of the points between those.
 pub fn cube_with_seam(path: [(F64, F64)]) -> Polyhedron {
-  (vertices, faces) = seamed_cube(path)
+  (vertices, faces) = meshes.seamed_cube(path)
   Polyhedron.new(vertices, faces)
-}
-
-// Returns that cube's vertices and faces, which aren't a solid if the path crosses itself.
-pub fn seamed_cube(path: [(F64, F64)]) -> (List<Point>, List<Face>) {
-  plain = cube()
-  between = List.filled_by(path.size, i => 8 + i)
-  lid: List<Face> = [[4, 5, 7] + between.reversed(), [7, 6, 4] + between]
-  vertices = plain.vertices + path.map(((x, y)) => vec3(x, y, 1.0))
-  (vertices, lid + [plain.faces[0]] + plain.faces[2..])
 }
 
 // A path that makes the lid two combs, whose teeth are of many lengths.
@@ -135,31 +91,6 @@ pub fn with_split_edges(solid: Polyhedron, count: Size, edit rng: Rng) -> Polyhe
   }
 
   Polyhedron.new(vertices, faces, solid.precision)
-}
-
-pub fn rounded(vertices: [Point], decimals: Size) -> List<Point> {
-  vertices.map(vertex => vertex.map(x => x.round_to(decimals)))
-}
-
-fn ring(sides: Size, radius: F64, z: F64) -> List<Point> {
-  List.filled_by(sides, i => {
-    angle = tau * F64(i) / F64(sides)
-    vec3(radius * angle.cos(), radius * angle.sin(), z)
-  })
-}
-
-// Returns one of the faces between the ring that starts at `first` and the ring after it.
-fn band_face(first: Int, sides: Size, i: Int) -> Face {
-  next = (i + 1) % sides
-  [first + i, first + next, first + sides + next, first + sides + i]
-}
-
-pub fn triangles(faces: [Face]) -> List<Face> {
-  faces.flat_map(face => List<Face>.filled_by(face.size - 2, i => [
-    face[0],
-    face[i + 1],
-    face[i + 2],
-  ]))
 }
 
 pub fn any_direction(edit rng: Rng) -> Vector {

@@ -7,6 +7,7 @@ import ./geometry { Plane, Point, Vector }
 import ./model
 import ./polyhedron { Polyhedron }
 import ./samples
+import ./test/meshes
 
 fn area_of(solid: Polyhedron, face: [Int]) -> Vector { samples.area_of(corners_of(solid, face)) }
 
@@ -123,7 +124,7 @@ test "a box of triangles is gauged like the box" {
 }
 
 test "a round tank of 5,000 sides gives 19,996 triangles" {
-  (vertices, faces) = samples.round_tank(5_000, [1.0, 1.0])
+  (vertices, faces) = meshes.round_tank(5_000, [1.0, 1.0])
   expect checked_triangles(Polyhedron.new(vertices, faces)).faces.size == 19_996
 }
 
@@ -144,7 +145,7 @@ test "an arrowhead is split through its notch, whichever corner it starts from" 
   (cube, start) = (samples.cube(), each(0..4))
   arrowhead: Face = [5, 8, 6, 4]
   lid: List<Face> = [arrowhead[start..] + arrowhead[..start], [5, 7, 8], [7, 6, 8]]
-  faces = lid + [cube.faces[0]] + cube.faces[2..]
+  faces = lid + meshes.lidless_cube()
   made = checked_triangles(Polyhedron.new(cube.vertices + [vec3(0.25, 0.25, 1.0)], faces))
   expect made.faces.size == 14
   for triangle in made.faces[..2] {
@@ -161,7 +162,7 @@ test "vertices partway along the edges leave no triangle in a line" (seed: u32) 
 test "rounding doesn't pass off a line for a triangle" (seed: u32) {
   var rng = random.new(seed)
   exact = samples.turned(samples.with_split_edges(samples.cube(), 3, edit rng), edit rng)
-  made = checked_triangles(Polyhedron.new(samples.rounded(exact.vertices, 6), exact.faces, 1e-6))
+  made = checked_triangles(Polyhedron.new(meshes.rounded(exact.vertices, 6), exact.faces, 1e-6))
   expect made.faces.all(face => width_of(exact, face) > 0.001)
 }
 
@@ -177,7 +178,7 @@ test "a face with no area is split, and the others keep clear of its line" {
   cube = samples.cube()
   odd: List<Face> = [[4, 9, 5, 8], [4, 8, 5, 7, 6], [0, 1, 5, 9, 4]]
   start = each(0..3)
-  faces = odd[start..] + odd[..start] + [cube.faces[0]] + cube.faces[3..]
+  faces = odd[start..] + odd[..start] + meshes.lidless_cube().filter(face => face != [0, 1, 5, 4])
   vertices = cube.vertices + [vec3(0.5, 0.0, 1.0), vec3(each(0.25, 0.5), 0.0, 1.0)]
   expect flats_of(checked_triangles(Polyhedron.new(vertices, faces))) == 2
 }
@@ -224,7 +225,7 @@ fn check_pieces(take solid: Polyhedron, edit rng: Rng) {
 test "a warped face that's convex keeps the very volume that it was measured with" (seed: u32) {
   var rng = random.new(seed)
   exact = samples.turned(samples.any_shape(edit rng), edit rng)
-  solid = Polyhedron.new(samples.rounded(exact.vertices, 3), exact.faces, precision: 0.001)
+  solid = Polyhedron.new(meshes.rounded(exact.vertices, 3), exact.faces, precision: 0.001)
   expect checked_triangles(solid).volume == solid.volume
 }
 
@@ -234,7 +235,7 @@ test "a plate that's thinner than its warp keeps its volume, if its triangles ho
   vertices = (cube.vertices + [vec3(0.25, 0.25, each(-2.0, -3.0))]).map(
     vertex => vertex * vec3(1.0, 1.0, thickness)
   )
-  faces = [cube.faces[0]] + cube.faces[2..] + [[5, 8, 6, 4], [5, 7, 8], [7, 6, 8]]
+  faces = meshes.lidless_cube() + [[5, 8, 6, 4], [5, 7, 8], [7, 6, 8]]
   plate = Polyhedron.new(vertices, faces, precision: 0.001)
   made = checked_triangles(plate)
   expect model.volume(made) <= 0.0 and made.volume == plate.volume
@@ -310,7 +311,7 @@ fn check_zigzag(bends: Size, seed: u32) {
   lid: List<Face> = [seamed.faces[0], [4] + near + [7] + far.reversed(), [7, 6, 4] + far]
   twins = seamed.vertices[8..].map(vertex => vertex + vec3(0.0, 1e-7, 0.0))
   shaken = (seamed.vertices + twins).map(vertex => vertex + samples.any_direction(edit rng) * 1e-6)
-  _ = checked_triangles(Polyhedron.new(shaken, lid + seamed.faces[2..], precision: 1e-6))
+  _ = checked_triangles(Polyhedron.new(shaken, lid + meshes.lidless_cube(), precision: 1e-6))
 }
 
 test "a spiral whose turns are as close as its blur is covered" {
@@ -321,8 +322,8 @@ test "a spiral whose turns are as close as its blur is covered" {
 }
 
 test "a rounded tank's ends have no triangle in a line, except on an edge of no length" {
-  (exact, faces) = samples.round_tank(each(100, 700), [1.0, 1.0])
-  tank = Polyhedron.new(samples.rounded(exact, 2), faces, precision: 0.01)
+  (exact, faces) = meshes.round_tank(each(100, 700), [1.0, 1.0])
+  tank = Polyhedron.new(meshes.rounded(exact, 2), faces, precision: 0.01)
   end = tank.faces[tank.faces.size - 1]
   repeats = sides_of(end).count(((from, to)) => tank.vertices[from] == tank.vertices[to])
 

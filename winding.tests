@@ -1,5 +1,6 @@
 import random
 import ./samples
+import ./test/meshes
 
 test "a solid's surface goes round once, and as many times as it's listed" (seed: u32) {
   var rng = random.new(seed)
@@ -10,7 +11,7 @@ test "a solid's surface goes round once, and as many times as it's listed" (seed
 
 test "the count is right when the slice goes through vertices and along edges" {
   solid = [samples.cube(), samples.globe(2, 4), samples.globe(4, 8)][each(0..3)]
-  expect count(solid.vertices, samples.triangles(solid.faces), solid.volume) == 1
+  expect count(solid.vertices, meshes.triangles(solid.faces), solid.volume) == 1
 }
 
 test "a tetrahedron's center of mass is the mean of its corners" {

@@ -1,8 +1,9 @@
 // Runs large inputs through the package as a user would import it, and prints how long each takes.
 
-import math { pi, tau }
+import math { pi }
 import vectors { vec3 }
-import waterline { Dipstick, Face, Gauge, Grid, Point, Polyhedron }
+import waterline { Dipstick, Gauge, Grid, Point, Polyhedron }
+import ./meshes { Mesh }
 
 data Wrong { what: Text }
 
@@ -19,7 +20,7 @@ fn main() {
 }
 
 fn cut_a_fine_ball(bands: Size, sides: Size) {
-  (vertices, faces) = ball(bands, sides)
+  (vertices, faces) = meshes.globe(bands, sides)
   solid = timed("check {vertices.size} vertices", () => Polyhedron.new(vertices, faces))
   up = vec3(0.3, -0.4, 1.0)
   gauge = timed("make a gauge", () => Gauge.new(solid, up))
@@ -50,8 +51,8 @@ fn cut_a_fine_ball(bands: Size, sides: Size) {
 
 // Its faces are only about ten times as wide as the precision, so their own normals are poor.
 fn check_a_rounded_ball(bands: Size, sides: Size) {
-  (exact, faces) = ball(bands, sides)
-  rounded = exact.map(vertex => vertex.map(x => x.round_to(3)))
+  (exact, faces) = meshes.globe(bands, sides)
+  rounded = meshes.rounded(exact, 3)
   _ = timed("check {rounded.size} rounded vertices", () => Polyhedron.new(rounded, faces, 0.001))
 
   // This presses a smooth dimple into its side, which is 0.01 deep and 0.45 across.
@@ -75,8 +76,9 @@ fn check_a_tilted_tank(sides: Size) {
 }
 
 fn time_to_check_a_tank(sides: Size) -> Duration {
-  (vertices, faces) =
-    round_tank(sides, vec3(2.0, 3.0, 6.0), vec3(6.0, 2.0, -3.0), vec3(-9.0, 18.0, -6.0))
+  (vertices, faces) = with_fanned_ends(
+    placed_tank(sides, vec3(2.0, 3.0, 6.0), vec3(6.0, 2.0, -3.0), vec3(-9.0, 18.0, -6.0))
+  )
   best_time(() => { _ = Polyhedron.new(copy vertices, copy faces) })
 }
 
@@ -89,19 +91,14 @@ fn check_a_jagged_lid(bends: Size) {
 }
 
 fn time_to_check_a_lid(bends: Size) -> Duration {
-  cube = Polyhedron.box(Point.zero(), vec3(1.0, 1.0, 1.0))
-  seam =
-    List.filled_by(bends, i => vec3(F64(i + 1) / F64(bends + 1), 0.5 + 0.4 * F64(i * i).sin(), 1.0))
-  between = List.filled_by(bends, i => 8 + i)
-  lid: List<Face> = [[4, 5, 7] + between.reversed(), [7, 6, 4] + between]
-  faces = lid + [cube.faces[0]] + cube.faces[2..]
-  best_time(() => { _ = Polyhedron.new(cube.vertices + seam, copy faces) })
+  seam = List.filled_by(bends, i => (F64(i + 1) / F64(bends + 1), 0.5 + 0.4 * F64(i * i).sin()))
+  (vertices, faces) = meshes.seamed_cube(seam)
+  best_time(() => { _ = Polyhedron.new(copy vertices, copy faces) })
 }
 
 // The tank slopes and rolls a little, so no two of its vertices have the same height.
 fn make_a_round_tanks_tables(sides: Size) {
-  (vertices, faces) =
-    round_tank(sides, vec3(0.0, 1.0, 0.0), vec3(0.0, 0.0, 1.0), vec3(6.0, 0.0, 0.0))
+  (vertices, faces) = with_fanned_ends(meshes.round_tank(sides, [1.0, 1.0]))
   gauge = Gauge.new(Polyhedron.new(vertices, faces), vec3(0.035, 0.01, 1.0))
   stick = Dipstick.new(gauge, vec3(3.0, 0.0, -1.0), vec3(3.0, 0.0, 1.0))
 
@@ -125,7 +122,7 @@ fn make_a_round_tanks_tables(sides: Size) {
 }
 
 fn make_a_fine_balls_table(bands: Size, sides: Size) {
-  (vertices, faces) = ball(bands, sides)
+  (vertices, faces) = meshes.globe(bands, sides)
   gauge =
     Gauge.new(Polyhedron.new(vertices.map(vertex => vertex * 5.0), faces), vec3(0.035, 0.01, 1.0))
   stick = Dipstick.new(gauge, vec3(0.0, 0.0, -5.0), vec3(0.0, 0.0, 5.0))
@@ -142,11 +139,10 @@ fn make_a_fine_balls_table(bands: Size, sides: Size) {
 // A table of 10,001 rows takes as long as some dozens of readings. It would take thousands, if each
 // row had to visit every triangle that it crosses, since a long tank's are as long as the tank.
 fn make_tables_at_any_tilt(size: Size) {
-  (x, y, z) = (vec3(1.0, 0.0, 0.0), vec3(0.0, 1.0, 0.0), vec3(0.0, 0.0, 1.0))
   for (vertices, faces) in [
-    ball(size / 200, 200),
-    round_tank(size / 2, y, z, x * 6.0),
-    cone(size),
+    meshes.globe(size / 200, 200),
+    with_fanned_ends(meshes.round_tank(size / 2, [1.0, 1.0])),
+    meshes.cone(size),
   ] {
     solid = Polyhedron.new(vertices, faces)
     for tilt in [0.0, 1e-6, 0.035, 0.4, 1.2, pi / 2.0] {
@@ -164,15 +160,13 @@ fn make_tables_at_any_tilt(size: Size) {
 }
 
 fn split_round_tanks(sides: Size) {
-  (vertices, fanned) =
-    round_tank(sides, vec3(0.0, 0.6, 0.8), vec3(0.0, -0.8, 0.6), vec3(6.0, 0.0, 0.0))
-  ends = [List.filled_by(sides, i => sides - 1 - i), List.filled_by(sides, i => sides + i)]
-  faces = fanned[..sides] + ends
+  (vertices, faces) =
+    placed_tank(sides, vec3(0.0, 0.6, 0.8), vec3(0.0, -0.8, 0.6), vec3(6.0, 0.0, 0.0))
   tank = split_in_time("a round tank", Polyhedron.new(vertices, faces))
   check(tank.faces.size == 4 * sides - 4, "the number of the tank's triangles")
 
   // These ends, and the cut face of a tank of triangles, have many corners that are in a line.
-  rounded = vertices.map(vertex => vertex.map(x => x.round_to(3)))
+  rounded = meshes.rounded(vertices, 3)
   _ = split_in_time("a rounded tank", Polyhedron.new(rounded, faces, 0.001))
   cut = waterline.cut(tank, vec3(1.0, 0.1, 0.5), 0.1)
   for piece in [cut.below, cut.above] {
@@ -192,30 +186,23 @@ fn split_in_time(name: Str, solid: Polyhedron) -> Polyhedron {
   Polyhedron.new(made.vertices, made.faces, made.precision)
 }
 
-// `x` and `y` are two of its radii, and `z` is its axis. Its ends are fans of triangles.
-fn round_tank(sides: Size, x: Point, y: Point, z: Point) -> (List<Point>, List<Face>) {
-  vertices = List.filled_by(2 * sides, i => {
-    angle = tau * F64(i % sides) / F64(sides)
-    x * angle.cos() + y * angle.sin() + z * F64(i / sides)
-  })
-
-  var faces =
-    List<Face>.filled_by(sides, i => [i, (i + 1) % sides, sides + (i + 1) % sides, sides + i])
-  for i in 2..sides {
-    faces.append([[0, i, i - 1], [sides, sides + i - 1, sides + i]])
-  }
-
-  (vertices, faces)
+// Makes a round tank whose radii are `x` and `y`, and whose axis is `z`.
+fn placed_tank(sides: Size, x: Point, y: Point, z: Point) -> Mesh {
+  (vertices, faces) = meshes.round_tank(sides, [1.0, 1.0])
+  (vertices.map(vertex => x * vertex.y + y * vertex.z + z * (vertex.x / 6.0)), faces)
 }
 
-fn cone(sides: Size) -> (List<Point>, List<Face>) {
-  rim = List.filled_by(sides, i => {
-    angle = tau * F64(i) / F64(sides)
-    vec3(angle.cos(), angle.sin(), 0.0)
-  })
+// Splits a round tank's two ends into fans of triangles. They're listed from each end in turn,
+// which is the slowest to check, since one face's plane is then no help with the next.
+fn with_fanned_ends(tank: Mesh) -> Mesh {
+  (vertices, faces) = tank
+  sides = faces.size - 2
+  var fanned = copy faces[..sides]
+  for i in 2..sides {
+    fanned.append([[0, i, i - 1], [sides, sides + i - 1, sides + i]])
+  }
 
-  walls = List<Face>.filled_by(sides, i => [sides, (i + 1) % sides, i])
-  (rim + [vec3(0.0, 0.0, -1.0)], walls + [List.filled_by(sides, i => i)])
+  (vertices, fanned)
 }
 
 fn rebuild_a_large_sea(count: Size) {
@@ -229,24 +216,6 @@ fn rebuild_a_large_sea(count: Size) {
   facets = timed("rebuild {mixed} facets", () => waterline.reconstruct(cells))
   check(facets.size == mixed, "the number of facets")
   check(facets.all(facet => not facet.is_unclear and facet.plane.normal.z > 0.85), "a direction")
-}
-
-fn ball(bands: Size, sides: Size) -> (List<Point>, List<Face>) {
-  var vertices: List<Point> = [vec3(0.0, 0.0, -1.0), vec3(0.0, 0.0, 1.0)], faces = List<Face>()
-  for band in 1..bands {
-    (first, latitude) = (vertices.size, pi * F64(band) / F64(bands))
-    for i in 0..sides {
-      longitude = tau * F64(i) / F64(sides)
-      vertices.push(
-        vec3(latitude.sin() * longitude.cos(), latitude.sin() * longitude.sin(), -latitude.cos())
-      )
-      (here, next) = (first + i, first + (i + 1) % sides)
-      faces.push(if band == 1 { [0, next, here] } else { [here - sides, next - sides, next, here] })
-      if band == bands - 1 { faces.push([1, here, next]) }
-    }
-  }
-
-  (vertices, faces)
 }
 
 fn timed<T: Owned, E>(job: Str, work: fn() -> T fails E) -> T fails E {
