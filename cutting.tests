@@ -19,11 +19,18 @@ fn checked_cut_at(solid: Polyhedron, normal: Vector, height: F64) -> Cut {
   checked(solid, cut_at(solid, Plane { normal, height }))
 }
 
+// The package lets a plane lean on a cut side by as much as the side is uneven for the piece's
+// size. So as not to copy that rule, this takes any lean whose sine is under a round bound, of
+// about six degrees. That's ample for a tiny piece, and still tells the side from most of the
+// others.
+const max_lean_sine = 0.1
+
 // Such a side was rounded at the scale of the solid that was cut, which the precision records.
 fn is_on_a_cut_side(solid: Polyhedron, made: Cut) -> Bool {
   (made.fraction == 0.0 or made.fraction == 1.0)
     and not made.face.is_empty()
-    and solid.cut_faces().any(face => face.plane.normal.cross(made.plane.normal).length() < 0.1)
+    and solid.cut_faces()
+      .any(face => face.plane.normal.cross(made.plane.normal).length() < max_lean_sine)
 }
 
 fn fraction_limit(solid: Polyhedron, made: Cut) -> F64 {
@@ -114,19 +121,17 @@ test "both pieces have the cut face, which faces up" (seed: u32) {
 
 test "pieces are closed, convex and the right size, and can be cut again" (seed: u32) {
   var rng = random.new(seed)
-  var solid = samples.any_solid(edit rng)
-  for _ in 0..6 {
-    made = checked_cut(
-      solid,
-      samples.awkward_direction(solid, edit rng),
-      samples.awkward_fraction(edit rng),
-    )
-    pieces = [made.below, made.above].filter_map(piece => piece)
-    for piece in pieces {
-      expect Polyhedron.new(piece.vertices, piece.faces, piece.precision) succeeds
-    }
+  _ = samples.cut_repeatedly(samples.any_solid(edit rng), 6, edit rng, (solid, draws) => {
+    direction = samples.awkward_direction(solid, edit draws)
+    made = checked_cut(solid, direction, samples.awkward_fraction(edit draws))
+    check_convex_pieces(made)
+    made
+  })
+}
 
-    solid = pieces[rng.below(pieces.size)]
+fn check_convex_pieces(made: Cut) {
+  for piece in samples.pieces_of(made) {
+    expect Polyhedron.new(piece.vertices, piece.faces, piece.precision) succeeds
   }
 }
 
@@ -261,13 +266,8 @@ test "a solid whose faces aren't convex is accepted at its precision, and cut wi
   seed: u32,
 ) {
   var rng = random.new(seed)
-  tips = List.filled_by(1 + rng.below(6), _ => samples.power_of_ten(edit rng, -6, 0))
-  exact = samples.turned(samples.cube_with_strips(tips.sorted_by(tip => tip)), edit rng)
-  precision = if rng.chance(0.3) { 0.0 } else { samples.power_of_ten(edit rng, -15, -2) }
   offset = samples.any_direction(edit rng) * samples.power_of_ten(edit rng, 0, 6)
-  shaken =
-    exact.vertices.map(vertex => vertex + samples.any_direction(edit rng) * precision + offset)
-  solid = Polyhedron.new(shaken, exact.faces, precision)
+  solid = samples.any_strips(edit rng, offset)
   check_shares(
     solid,
     samples.awkward_direction(solid, edit rng),
@@ -402,30 +402,26 @@ test "a plane that makes no sense is refused" {
 }
 
 test "pieces at any plane are closed and convex, and have the fraction that's given" (seed: u32) {
-  check_planes(seed)
+  _ = check_planes(seed)
 }
 
 test "a tiny piece's cut side has a corner that's farther off than its own rounding" {
-  check_planes(2679540830)
+  _ = check_planes(2679540830)
 }
 
-fn check_planes(seed: u32) {
+// Returns the solid, and the pieces that it went on with.
+fn check_planes(seed: u32) -> List<Polyhedron> {
   var rng = random.new(seed)
-  var solid = samples.any_solid(edit rng)
-  for _ in 0..4 {
-    normal = samples.awkward_direction(solid, edit rng) * samples.power_of_ten(edit rng, -99, 99)
-    height = samples.awkward_height(solid, normal, edit rng)
+  samples.cut_repeatedly(samples.any_solid(edit rng), 4, edit rng, (solid, draws) => {
+    normal =
+      samples.awkward_direction(solid, edit draws) * samples.power_of_ten(edit draws, -99, 99)
+    height = samples.awkward_height(solid, normal, edit draws)
     made = checked_cut_at(solid, normal, height)
     share = model.fraction_below(solid, Plane { normal, height })
     expect made.fraction.is_near(share, fraction_limit(solid, made))
-
-    pieces = [made.below, made.above].filter_map(piece => piece)
-    for piece in pieces {
-      expect Polyhedron.new(piece.vertices, piece.faces, piece.precision) succeeds
-    }
-
-    solid = pieces[rng.below(pieces.size)]
-  }
+    check_convex_pieces(made)
+    made
+  })
 }
 
 test "a slice of a long tank gives its whole side, at 0 or 1 and at the plane that made it" {

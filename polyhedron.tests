@@ -191,7 +191,7 @@ test "a fine mesh is accepted when every vertex is off by the whole precision" (
   shape = if rng.chance(0.5) { Polyhedron.new(vertices, faces) } else { samples.globe(8, 20) }
   solid = samples.turned(shape, edit rng)
   precision = samples.power_of_ten(edit rng, -15, -1)
-  shaken = solid.vertices.map(vertex => vertex + samples.any_direction(edit rng) * precision)
+  shaken = samples.shaken(solid.vertices, precision, edit rng)
   mesh = if rng.chance(0.5) { meshes.triangles(solid.faces) } else { solid.faces }
   expect Polyhedron.new(shaken, mesh, precision) succeeds
 }
@@ -222,7 +222,7 @@ test "a cube with fins is refused" {
 // Turns a surface, moves every vertex by the precision, and says whether it's then accepted.
 fn is_accepted(vertices: [Point], faces: [Face], precision: F64, edit rng: Rng) -> Bool {
   placed = if rng.chance(0.7) { samples.turned_points(vertices, edit rng) } else { copy vertices }
-  shaken = placed.map(vertex => vertex + samples.any_direction(edit rng) * precision)
+  shaken = samples.shaken(placed, precision, edit rng)
   solid = Polyhedron.new(shaken, faces, precision) catch _ { return false }
   expect solid.triangulated().faces.all(face => face.size == 3)
   true

@@ -3,8 +3,10 @@
 import math { tau }
 import random { Rng }
 import vectors { vec3 }
+import ./cutting { Cut }
 import ./geometry { Face, Plane, Point, Vector }
 import ./grid { Grid }
+import ./mesh { next }
 import ./model
 import ./polyhedron { Polyhedron }
 import ./test/meshes
@@ -78,11 +80,11 @@ pub fn with_split_edges(solid: Polyhedron, count: Size, edit rng: Rng) -> Polyhe
   for _ in 0..count {
     chosen = faces[rng.below(faces.size)]
     start = rng.below(chosen.size)
-    ends = [chosen[start], chosen[(start + 1) % chosen.size]]
+    ends = [chosen[start], chosen[next(start, chosen.size)]]
     for edit face in faces {
       at = List
           .filled_by(face.size, i => i)
-          .find_where(i => ends.has(face[i]) and ends.has(face[(i + 1) % face.size]))
+          .find_where(i => ends.has(face[i]) and ends.has(face[next(i, face.size)]))
         else continue
       face.insert(if at == face.size - 1 and rng.chance(0.5) { 0 } else { at + 1 }, vertices.size)
     }
@@ -134,6 +136,40 @@ pub fn turned_points(points: [Point], edit rng: Rng) -> List<Point> {
   (first, second) = (any_direction(edit rng), any_direction(edit rng))
   points.map(point => reflected(reflected(point, first), second))
 }
+
+// Moves each point by the whole distance, in a direction of its own.
+pub fn shaken(points: [Point], distance: F64, edit rng: Rng) -> List<Point> {
+  points.map(point => point + any_direction(edit rng) * distance)
+}
+
+// Returns a cube whose lid has narrow strips. It's turned, shaken by its precision, and then moved
+// by the offset.
+pub fn any_strips(edit rng: Rng, offset: Vector = Vector.zero()) -> Polyhedron {
+  tips = List.filled_by(1 + rng.below(6), _ => power_of_ten(edit rng, -6, 0))
+  exact = turned(cube_with_strips(tips.sorted_by(tip => tip)), edit rng)
+  precision = if rng.chance(0.3) { 0.0 } else { power_of_ten(edit rng, -15, -2) }
+  vertices = shaken(exact.vertices, precision, edit rng).map(vertex => vertex + offset)
+  Polyhedron.new(vertices, exact.faces, precision)
+}
+
+// Cuts a solid again and again, and goes on with either piece each time. Returns the solid, and
+// then each piece that it went on with.
+pub fn cut_repeatedly(
+  take solid: Polyhedron,
+  times: Size,
+  edit rng: Rng,
+  cut: fn(Polyhedron, edit Rng) -> Cut,
+) -> List<Polyhedron> {
+  var kept: List<Polyhedron> = [solid]
+  for at in 0..times {
+    pieces = pieces_of(cut(kept[at], edit rng))
+    kept.push(pieces[rng.below(pieces.size)])
+  }
+
+  kept
+}
+
+pub fn pieces_of(cut: Cut) -> List<Polyhedron> { [cut.below, cut.above].filter_map(piece => piece) }
 
 pub fn power_of_ten(edit rng: Rng, low: Int, high: Int) -> F64 {
   F64(10).pow(F64(low) + F64(high - low) * rng.float())

@@ -196,30 +196,21 @@ test "where a cut leaves two arms of a face joined along a line, only that line 
 test "narrow faces that aren't convex, and their pieces, are covered within the precision" (
   seed: u32,
 ) {
-  check_strips(seed)
+  _ = check_strips(seed)
 }
 
 test "a face that a grazing cut has crossed over itself still gets its triangles" {
-  check_strips(2670333843)
+  _ = check_strips(2670333843)
 }
 
-fn check_strips(seed: u32) {
+// Returns the solid with strips, and the pieces that it went on with.
+fn check_strips(seed: u32) -> List<Polyhedron> {
   var rng = random.new(seed)
-  tips = List.filled_by(1 + rng.below(6), _ => samples.power_of_ten(edit rng, -6, 0))
-  exact = samples.turned(samples.cube_with_strips(tips.sorted_by(tip => tip)), edit rng)
-  precision = if rng.chance(0.3) { 0.0 } else { samples.power_of_ten(edit rng, -15, -2) }
-  shaken = exact.vertices.map(vertex => vertex + samples.any_direction(edit rng) * precision)
-  check_pieces(Polyhedron.new(shaken, exact.faces, precision), edit rng)
-}
-
-fn check_pieces(take solid: Polyhedron, edit rng: Rng) {
-  for _ in 0..4 {
+  samples.cut_repeatedly(samples.any_strips(edit rng), 4, edit rng, (solid, draws) => {
     _ = checked_triangles(solid)
-    direction = samples.awkward_direction(solid, edit rng)
-    cut = cutting.cut(solid, direction, samples.awkward_fraction(edit rng))
-    pieces = [cut.below, cut.above].filter_map(piece => piece)
-    solid = pieces[rng.below(pieces.size)]
-  }
+    direction = samples.awkward_direction(solid, edit draws)
+    cutting.cut(solid, direction, samples.awkward_fraction(edit draws))
+  })
 }
 
 test "a warped face that's convex keeps the very volume that it was measured with" (seed: u32) {
@@ -247,14 +238,14 @@ test "a plate that's thinner than its warp keeps its volume, if its triangles ho
 }
 
 test "a sliver from a grazing cut gets its triangles, though they hold nothing" {
-  check_strips(1065379897)
+  _ = check_strips(1065379897)
 }
 
 test "a face stays closed where it needs a diagonal that another face has drawn" {
-  check_strips(59850)
+  _ = check_strips(59850)
 }
 
-test "a face whose area is lost in the blur is tried from both sides" { check_strips(8165) }
+test "a face whose area is lost in the blur is tried from both sides" { _ = check_strips(8165) }
 
 fn any_winding_lid(edit rng: Rng) -> Polyhedron {
   path = if rng.chance(0.5) {
@@ -310,14 +301,14 @@ fn check_zigzag(bends: Size, seed: u32) {
   (near, far) = (List.filled_by(bends, i => 8 + i), List.filled_by(bends, i => 8 + bends + i))
   lid: List<Face> = [seamed.faces[0], [4] + near + [7] + far.reversed(), [7, 6, 4] + far]
   twins = seamed.vertices[8..].map(vertex => vertex + vec3(0.0, 1e-7, 0.0))
-  shaken = (seamed.vertices + twins).map(vertex => vertex + samples.any_direction(edit rng) * 1e-6)
+  shaken = samples.shaken(seamed.vertices + twins, 1e-6, edit rng)
   _ = checked_triangles(Polyhedron.new(shaken, lid + meshes.lidless_cube(), precision: 1e-6))
 }
 
 test "a spiral whose turns are as close as its blur is covered" {
   var rng = random.new(0)
   exact = samples.cube_with_seam(samples.spirals(15, 8))
-  shaken = exact.vertices.map(vertex => vertex + samples.any_direction(edit rng) * 0.012)
+  shaken = samples.shaken(exact.vertices, 0.012, edit rng)
   _ = checked_triangles(Polyhedron.new(shaken, exact.faces, precision: 0.012))
 }
 
@@ -332,23 +323,24 @@ test "a rounded tank's ends have no triangle in a line, except on an edge of no 
 }
 
 test "spirals are covered after several cuts through their corners" (seed: u32) {
-  check_spirals(seed)
+  _ = check_spirals(seed)
 }
 
 test "a face gets the diagonal that it needs, though an earlier one could use it too" {
-  check_spirals(1434524335)
+  _ = check_spirals(1434524335)
 }
 
-fn check_spirals(seed: u32) {
+// Returns the pieces that it checked.
+fn check_spirals(seed: u32) -> List<Polyhedron> {
   var rng = random.new(seed)
-  var solid = samples.cube_with_seam(samples.spirals(1 + rng.below(3), 4 + 2 * rng.below(3)))
-  for _ in 0..3 {
-    corner = solid.vertices[rng.below(solid.vertices.size)]
-    cut = cutting.cut_at(solid, samples.plane_through(corner, samples.any_direction(edit rng)))
-    pieces = [cut.below, cut.above].filter_map(piece => piece)
-    solid = pieces[rng.below(pieces.size)]
-    _ = checked_triangles(solid)
-  }
+  whole = samples.cube_with_seam(samples.spirals(1 + rng.below(3), 4 + 2 * rng.below(3)))
+  solids = samples.cut_repeatedly(whole, 3, edit rng, (solid, draws) => {
+    corner = solid.vertices[draws.below(solid.vertices.size)]
+    cutting.cut_at(solid, samples.plane_through(corner, samples.any_direction(edit draws)))
+  })
+
+  for piece in solids[1..] { _ = checked_triangles(piece) }
+  solids[1..]
 }
 
 test "a diagonal that's already an edge isn't drawn again" {
