@@ -406,7 +406,11 @@ test "pieces at any plane are closed and convex, and have the fraction that's gi
 }
 
 test "a tiny piece's cut side has a corner that's farther off than its own rounding" {
-  _ = check_planes(2679540830)
+  piece = check_planes(2679540830)[3]
+  rounding = Extent.of(piece.vertices).length_rounding()
+  expect piece.cut_faces().any(face => face.corners.any(corner => {
+    not piece.vertices[corner].dot(face.plane.normal).is_near(face.plane.height, rounding)
+  }))
 }
 
 // Returns the solid, and the pieces that it went on with.

@@ -1,4 +1,7 @@
 // Inputs and helpers that several modules' tests use.
+//
+// Some tests keep a seed that once found a fault. Changing what's drawn here, or in what order,
+// would give them other inputs, so each checks that it still has the one that it was kept for.
 
 import math { tau }
 import random { Rng }

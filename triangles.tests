@@ -200,7 +200,8 @@ test "narrow faces that aren't convex, and their pieces, are covered within the 
 }
 
 test "a face that a grazing cut has crossed over itself still gets its triangles" {
-  _ = check_strips(2670333843)
+  piece = check_strips(2670333843)[3]
+  expect Polyhedron.new(piece.vertices, piece.faces, piece.precision) fails :crossed_face(_)
 }
 
 // Returns the solid with strips, and the pieces that it went on with.
@@ -238,14 +239,24 @@ test "a plate that's thinner than its warp keeps its volume, if its triangles ho
 }
 
 test "a sliver from a grazing cut gets its triangles, though they hold nothing" {
-  _ = check_strips(1065379897)
+  expect model.volume(check_strips(1065379897)[2].triangulated()) <= 0.0
 }
 
 test "a face stays closed where it needs a diagonal that another face has drawn" {
-  _ = check_strips(59850)
+  expect has_rival_faces(check_strips(59850)[2])
 }
 
-test "a face whose area is lost in the blur is tried from both sides" { _ = check_strips(8165) }
+// Says whether splitting the faces in order would give a diagonal to one, when another needs it.
+fn has_rival_faces(solid: Polyhedron) -> Bool {
+  blur = Blur.new(solid.precision, Extent.of(solid.vertices))
+  in_order = split_some(solid.vertices, solid.faces, blur, List.filled(solid.faces.size, true))
+  in_order.faces != solid.triangulated().faces
+}
+
+test "a face whose area is lost in the blur is tried from both sides" {
+  sliver = check_strips(8165)[2]
+  expect sliver.vertices.size == 20 and sliver.volume.is_near(3.95e-13, 1e-15)
+}
 
 fn any_winding_lid(edit rng: Rng) -> Polyhedron {
   path = if rng.chance(0.5) {
@@ -286,13 +297,20 @@ test "a large comb that's cut through its teeth has only the flat triangles that
   expect flats_of(checked_triangles(piece)) == fewest
 }
 
-test "a large face that's narrower than its blur is covered" (seed: u32) { check_zigzag(40, seed) }
+test "a large face that's narrower than its blur is covered" (seed: u32) {
+  _ = check_zigzag(40, seed)
+}
 
-test "two corners that are shaken apart may be twice the blur apart" { check_zigzag(40, 64) }
+test "two corners that are shaken apart may be twice the blur apart" {
+  expect check_zigzag(40, 64).volume.to_fixed(10) == "1.0000012687"
+}
 
-test "such a face is covered even if it's too large to weigh" { check_zigzag(400, 1) }
+test "such a face is covered even if it's too large to weigh" {
+  expect check_zigzag(400, 1).volume.to_fixed(10) == "0.9999993206"
+}
 
-fn check_zigzag(bends: Size, seed: u32) {
+// Returns the solid that it checked, whose volume tells one seed's from another's.
+fn check_zigzag(bends: Size, seed: u32) -> Polyhedron {
   var rng = random.new(seed)
 
   // One face is a zigzag, whose two sides cross each other once they're shaken.
@@ -302,14 +320,18 @@ fn check_zigzag(bends: Size, seed: u32) {
   lid: List<Face> = [seamed.faces[0], [4] + near + [7] + far.reversed(), [7, 6, 4] + far]
   twins = seamed.vertices[8..].map(vertex => vertex + vec3(0.0, 1e-7, 0.0))
   shaken = samples.shaken(seamed.vertices + twins, 1e-6, edit rng)
-  _ = checked_triangles(Polyhedron.new(shaken, lid + meshes.lidless_cube(), precision: 1e-6))
+  solid = Polyhedron.new(shaken, lid + meshes.lidless_cube(), precision: 1e-6)
+  _ = checked_triangles(solid)
+  solid
 }
 
 test "a spiral whose turns are as close as its blur is covered" {
   var rng = random.new(0)
   exact = samples.cube_with_seam(samples.spirals(15, 8))
   shaken = samples.shaken(exact.vertices, 0.012, edit rng)
-  _ = checked_triangles(Polyhedron.new(shaken, exact.faces, precision: 0.012))
+  solid = Polyhedron.new(shaken, exact.faces, precision: 0.012)
+  expect solid.volume.to_fixed(10) == "0.9998034037"
+  _ = checked_triangles(solid)
 }
 
 test "a rounded tank's ends have no triangle in a line, except on an edge of no length" {
@@ -327,7 +349,7 @@ test "spirals are covered after several cuts through their corners" (seed: u32) 
 }
 
 test "a face gets the diagonal that it needs, though an earlier one could use it too" {
-  _ = check_spirals(1434524335)
+  expect has_rival_faces(check_spirals(1434524335)[1])
 }
 
 // Returns the pieces that it checked.
