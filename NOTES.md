@@ -29,7 +29,7 @@ None.
     right. That includes a fraction of 1.2, and a solid that's open or dented, or has a fin, a
     tunnel or a face that crosses itself.
 
-The known limits, at the end, give the only exceptions.
+The known limits, at the end, give the exceptions.
 
 ## Other rules that a user would notice
 
