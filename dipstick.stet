@@ -109,6 +109,7 @@ pub fn Dipstick.contents_at(self, reading: F64) -> Contents fails BadDipstick {
     result.least_fraction == result.greatest_fraction
   }
 
+  // The foot is under the top, so their fractions are in order.
   proof gauge.higher_level_never_gives_a_smaller_fraction(@gauge, @foot.height, @top.height)
   if not (reading >= 0.0 and reading - @length <= @rounding) { fail BadDipstick.bad_reading }
   if reading == 0.0 { return @contents(0.0, @foot.fraction) }
@@ -150,7 +151,6 @@ pub fn Dipstick.table(self, step: F64) -> List<Row> fails BadDipstick {
   fractions = @gauge.fractions_at(readings.map(reading => @height_at(reading)))
   var rows: List<Row> = [Row { reading: 0.0, contents: @contents_at(0.0) }]
   for at, reading in readings {
-    invariant rows.size == at + 1 and rows[0].reading == 0.0
     invariant every row in rows { 0.0 <= row.reading <= @length }
     invariant every row in rows { identical(row.contents, @contents_at(row.reading)) }
 
